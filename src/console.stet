@@ -1,0 +1,65 @@
+// The operators' console, which answers one command on each line.
+import net
+import tasks
+import server/listener
+import ./roster { Pump, Roster }
+
+const max_line_size = 256
+
+pub const options: listener.Options = listener.Options {
+  max_connections: 64,
+  files_per_connection: 0,
+  idle_timeout: 10m,
+  shutdown_timeout: 4s,
+  limits: tasks.Limits { cpu: :per_slice(10s), memory: 1 << 20 },
+}
+
+type Command = status
+
+fn parse_command(line: [u8]) -> Command? {
+  match (try line.utf8()).words().list() {
+    ["status"] => :status
+    else => none
+  }
+}
+
+pub fn handle_connection(edit connection: listener.Connection, pumps: Roster) {
+  loop {
+    connection.mark_idle()
+    line = connection.read_line(max_line_size)
+
+    // A bad line closes the connection, since the client may be speaking some other protocol.
+    command = parse_command(line) else return connection.send("error unknown command\n")
+    connection.send(match command {
+      :status => "{describe_station(pumps)}ok\n"
+    })
+  }
+}
+
+pub fn send_goodbye(socket: net.Conn, reason: listener.EndReason) {
+  match reason {
+    :full => _ = Net.write(socket, "error too many connections\n")
+    :too_long => _ = Net.write(socket, "error line too long\n")
+    :draining | :idle | :stopped(_) | :closed | :aborted => {}
+  }
+}
+
+fn describe_station(pumps: Roster) -> Text {
+  var lines = ""
+  for pump in 0..pumps.pump_count { lines.add("{describe_pump(pumps, pump)}\n") }
+
+  lines
+}
+
+fn describe_pump(pumps: Roster, pump: Pump) -> Text {
+  role = if pumps.lead == pump { "lead" } else { "lag" }
+  "pump {roster.number(pump)} {role} {format_hours(pumps.run_times[pump])}"
+}
+
+fn format_hours(time: Duration) -> Text {
+  seconds = time.seconds()
+  "{seconds / 3600}:{(seconds / 60 % 60).zero_pad(2)}:{(seconds % 60).zero_pad(2)}"
+}
+
+expect format_hours(0s) == "0:00:00"
+expect format_hours(1234h + 5m + 6.9s) == "1234:05:06"
