@@ -53,7 +53,7 @@ fn describe_station(pumps: Roster) -> Text {
 
 fn describe_pump(pumps: Roster, pump: Pump) -> Text {
   role = if pumps.lead == pump { "lead" } else { "lag" }
-  "pump {roster.number(pump)} {role} {format_hours(pumps.run_times[pump])}"
+  "pump {roster.number(pump)} {role} {format_hours(pumps.records[pump].run_time)}"
 }
 
 fn format_hours(time: Duration) -> Text {

@@ -1,4 +1,5 @@
 // The station's pumps, with their hours and roles.
+must not panic
 
 pub const max_pumps = 4
 
@@ -9,10 +10,86 @@ pub type Pump = Int where 0 <= it < max_pumps
 
 pub fn number(pump: Pump) -> Int { pump + 1 }
 
+pub data Record { run_time: Duration = 0s, is_out_for_service: Bool = false }
+
 pub type Roster {
   pub readonly pump_count: PumpCount,
-  pub readonly run_times: [Duration; max_pumps] = [0s; max_pumps],
+  pub readonly records: [Record; max_pumps] = [Record {}; max_pumps],
   pub readonly lead: Pump? = 0,
 }
+  // The lead is an available pump, and there is one whenever any pump is available.
+  claim if @lead is some(lead) { lead < @pump_count and not @records[lead].is_out_for_service }
+  claim if @lead is none {
+    every pump in 0..@pump_count { @records[pump].is_out_for_service }
+  }
+  claim every method {
+    if @lead != old @lead { @is_lead_fair() }
+  }
 
-pub fn Roster.new(pump_count: PumpCount) -> Roster { Roster { pump_count } }
+// **Rule 3.** No available pump has fewer hours than the lead, or as few and a lower number.
+pub spec fn Roster.is_lead_fair(self) -> Bool {
+  lead = @lead else return true
+  every other in 0..@pump_count {
+    @records[other].is_out_for_service
+      or @records[lead].run_time < @records[other].run_time
+      or (@records[lead].run_time == @records[other].run_time and lead <= other)
+  }
+}
+
+pub fn Roster.new(pump_count: PumpCount) -> Roster {
+  claim result.is_lead_fair()
+
+  Roster { pump_count }
+}
+
+pub fn Roster.is_available(self, pump: Pump) -> Bool {
+  pump < @pump_count and not @records[pump].is_out_for_service
+}
+
+pub fn Roster.add_run_time(edit self, running: [Pump], time: Duration) {
+  for pump in 0..max_pumps {
+    if running.has(pump) { @records[pump].run_time += time }
+  }
+}
+
+pub fn Roster.pass_lead(edit self) {
+  claim @is_lead_fair()
+
+  @lead = least_run(@records, @pump_count)
+}
+
+// The lead only passes if it has to, so a pump that returns waits for the end of the next cycle.
+pub fn Roster.set_out_for_service(edit self, pump: Pump, is_out: Bool) {
+  @records[pump].is_out_for_service = is_out
+  if @lead is none or (is_out and @lead == pump) { @lead = least_run(@records, @pump_count) }
+}
+
+// Returns the pump to start next, of those that are available and rested. That's the lead if it
+// can be, and otherwise the one with the fewest hours.
+pub fn Roster.next_to_start(self, is_rested: [Bool; max_pumps]) -> Pump? {
+  claim if result is some(pump) { @is_available(pump) and is_rested[pump] }
+  claim if result is none {
+    every pump in 0..max_pumps { not (@is_available(pump) and is_rested[pump]) }
+  }
+
+  claim if @lead is some(lead) and is_rested[lead] { result == lead }
+
+  if @lead is some(lead) and is_rested[lead] { return lead }
+  least_run(@records, @pump_count, among: is_rested)
+}
+
+// Returns the available pump with the fewest hours, and of several, the first.
+fn least_run(
+  records: [Record; max_pumps],
+  pump_count: PumpCount,
+  among: [Bool; max_pumps] = [true; max_pumps],
+) -> Pump? {
+  var best: Pump? = none
+  for pump in 0..pump_count {
+    if records[pump].is_out_for_service or not among[pump] { continue }
+    if best is some(rival) and records[rival].run_time <= records[pump].run_time { continue }
+    best = pump
+  }
+
+  best
+}
