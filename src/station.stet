@@ -1,0 +1,109 @@
+// The whole state of a station, and what each event does to it. Nothing here waits or uses a port.
+import ./motors { Motors }
+import ./roster { Pump, Roster, max_pumps }
+import ./set_points { Demand, Level, SetPoints }
+
+pub data Settings { set_points: SetPoints, min_off: Duration }
+
+pub data Report { sequence: u64, level: Level }
+
+pub type Event =
+  | report(Report)
+  | tick  // Only time has passed.
+  | set_out_for_service(Pump, Bool)
+
+pub type Station {
+  pub readonly settings: Settings,
+  pub readonly roster: Roster,
+  pub readonly motors: Motors,
+  pub readonly now: MonotonicTime,  // the time of the latest event
+  pub readonly last_sequence: u64? = none,
+  pub readonly level: Level? = none,
+  pub readonly demand: Demand = 0,  // what the latest level called for
+}
+  claim @motors.min_off == @settings.min_off
+
+  // **Rule 4.** No more pumps run than the level calls for. Whatever came before, that's no more
+  // than the stages whose stop points it's above, and no fewer than those that it has reached.
+  claim @motors.running.size <= if @level is none { 0 } else { @demand }
+  claim if @level is some(level) {
+    every i, stage in @settings.set_points.stages {
+      if i < @demand { level > stage.stop } else { level < stage.start }
+    }
+  }
+  claim if @level is not none { @demand <= @settings.set_points.stages.size }
+
+  // **Rule 6.**
+  claim every pump in @motors.running { @roster.is_available(pump) }
+
+  // **Rule 1.**
+  claim every method {
+    every pump in @motors.running {
+      (old @motors).running.has(pump)
+        or ((old @motors).stopped_at[pump] is some(time) and @now - time >= @settings.min_off)
+    }
+  }
+
+  // **Rule 3.**
+  claim every method {
+    if @roster.lead != (old @roster).lead { @roster.is_lead_fair() }
+  }
+
+pub fn Station.new(settings: Settings, now: MonotonicTime) -> Station {
+  roster = Roster.new(settings.set_points.pump_count())
+  Station { settings, roster, motors: Motors.new(settings.min_off), now }
+}
+
+// How many pumps should be running.
+pub fn Station.pumps_called_for(self) -> Demand {
+  if @level is none { 0 } else { @demand }
+}
+
+pub fn Station.is_at_high_alarm(self) -> Bool {
+  @level is some(level) and level >= @settings.set_points.high_alarm
+}
+
+pub fn Station.handle(edit self, event: Event, now: MonotonicTime) {
+  require now >= @now
+
+  // **Rule 2.** A report that isn't newer changes nothing, and any other is accepted.
+  spec is_stale =
+    event is :report(sent) and old @last_sequence is some(last) and sent.sequence <= last
+
+  claim if is_stale { identical(self, old self) } else { @now == now }
+  claim if event is :report(sent) and not is_stale {
+    @last_sequence == sent.sequence and @level == sent.level
+  }
+
+  // **Rule 3.** The lead passes at the end of every cycle.
+  claim if old @demand > 0 and @demand == 0 { @roster.is_lead_fair() }
+
+  // **Rule 5.** Fewer pumps run than are called for only if no other can start.
+  claim is_stale or @motors.running.size == @pumps_called_for() or every pump in 0..max_pumps {
+    not (@roster.is_available(pump) and @motors.is_rested(pump, now))
+  }
+
+  if event is :report(report) and @last_sequence is some(last) and report.sequence <= last {
+    return
+  }
+
+  @roster.add_run_time(@motors.running, now - @now)
+  @now = now
+  match event {
+    :report(report) => {
+      demand = @settings.set_points.demand(report.level, before: @demand)
+      if @demand > 0 and demand == 0 { @roster.pass_lead() }
+      @demand = demand
+      @level = report.level
+      @last_sequence = report.sequence
+    }
+    :tick => {}
+    :set_out_for_service(pump, is_out) => @roster.set_out_for_service(pump, is_out)
+  }
+
+  @motors.follow(if @level is none { 0 } else { @demand }, @roster, now)
+}
+
+pub fn Station.note_stop_sent(edit self, pump: Pump, now: MonotonicTime) {
+  @motors.note_stop_sent(pump, now)
+}
