@@ -2,7 +2,9 @@
 import net
 import tasks
 import server/listener
-import ./roster { Pump, Roster }
+import ./controller { Status }
+import ./roster { Pump }
+import ./station { Station }
 
 const max_line_size = 256
 
@@ -23,16 +25,21 @@ fn parse_command(line: [u8]) -> Command? {
   }
 }
 
-pub fn handle_connection(edit connection: listener.Connection, pumps: Roster) {
+pub fn handle_connection(edit connection: listener.Connection) {
   loop {
     connection.mark_idle()
     line = connection.read_line(max_line_size)
 
     // A bad line closes the connection, since the client may be speaking some other protocol.
     command = parse_command(line) else return connection.send("error unknown command\n")
-    connection.send(match command {
-      :status => "{describe_station(pumps)}ok\n"
-    })
+    reply = run_command(command) catch _ { "error shutting down" }
+    connection.send("{reply}\n")
+  }
+}
+
+fn run_command(command: Command) -> Text {
+  match command {
+    :status => "{describe_status(controller.status())}ok"
   }
 }
 
@@ -44,16 +51,21 @@ pub fn send_goodbye(socket: net.Conn, reason: listener.EndReason) {
   }
 }
 
-fn describe_station(pumps: Roster) -> Text {
-  var lines = ""
-  for pump in 0..pumps.pump_count { lines.add("{describe_pump(pumps, pump)}\n") }
+fn describe_status(status: Status) -> Text {
+  station = status.station
+  level = if station.level is some(known) { "{known}" } else { "unknown" }
+  sequence = if station.last_sequence is some(last) { "{last}" } else { "none" }
+  var lines = "level {level}\nsequence {sequence}\ncalled-for {station.pumps_called_for()}\n"
+  for pump in 0..station.roster.pump_count { lines.add("{describe_pump(station, pump)}\n") }
 
+  if station.is_at_high_alarm() { lines.add("alarm high-level\n") }
+  if station.level is none { lines.add("alarm no-level\n") }
   lines
 }
 
-fn describe_pump(pumps: Roster, pump: Pump) -> Text {
-  role = if pumps.lead == pump { "lead" } else { "lag" }
-  "pump {roster.number(pump)} {role} {format_hours(pumps.records[pump].run_time)}"
+fn describe_pump(station: Station, pump: Pump) -> Text {
+  role = if station.roster.lead == pump { "lead" } else { "lag" }
+  "pump {roster.number(pump)} {role} {format_hours(station.roster.records[pump].run_time)}"
 }
 
 fn format_hours(time: Duration) -> Text {

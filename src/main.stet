@@ -1,35 +1,77 @@
 // The controller of a sewage lift station. README.md describes its options and protocols.
 import cli
+import error
 import net
 import settings
 import system
 import tasks
 import server/listener
+import server/mailbox
 import ./console
-import ./roster { PumpCount, Roster }
+import ./controller { Requests }
+import ./sensors
+import ./set_points { Level, SetPoints, Stage }
+import ./station { Settings }
 
-// Starts and stops the pumps of a lift station, and keeps their run hours even.
+const program_name: Literal = "alternator"
+
+// Starts and stops the pumps of a lift station, and keeps their run hours even. Give --panel,
+// --start and --stop once for each pump. Levels are in millimeters.
 data Options {
+  sensors: net.Address,        // the UDP address that level reports are sent to
   console: net.Port,           // the TCP port for operators, on this machine only
-  panel: List<settings.Peer>,  // where a pump's commands go, once for each pump in order
+  panel: List<settings.Peer>,  // the UDP address of pump 1's panel, then pump 2's, and so on
+  start: List<Level>,          // the level that starts the lead, then the first lag, and so on
+  stop: List<Level>,           // the levels that stop them, in the same order
+  high_alarm: Level,           // the level that raises the alarm
+  min_off: Duration,           // how long a pump has to stay off, such as 2m
 }
+  where start.size == panel.size and stop.size == panel.size,
+    "give --panel, --start and --stop once for each pump",
+    min_off > 0s, "--min-off has to be above 0"
 
 Options is cli.Cli
+
+fn station_settings(options: Options) -> Settings {
+  stages = List.filled_by(options.panel.size, i => Stage {
+    start: options.start[i],
+    stop: options.stop[i],
+  })
+
+  set_points = SetPoints.new(stages, options.high_alarm) catch invalid {
+    fail cli.invalid(program_name, invalid.message)
+  }
+
+  Settings { set_points, min_off: options.min_off }
+}
+
+// Returns true after a signal to stop, and false if it couldn't listen or was canceled.
+fn serve_console(port: net.Port) -> Bool {
+  has_listened = listener.serve(
+    "127.0.0.1",
+    port,
+    console.options,
+    number => Console.line("console on 127.0.0.1:{number}"),
+    connection => console.handle_connection(edit connection),
+    console.send_goodbye,
+  )
+  has_listened and listener.is_stopping()
+}
 
 // The exit code is 2 for a bad option, and 1 for any other failure.
 fn main() {
   system.private_file_modes()
-  options = cli.read<Options>("alternator")
-  pump_count = PumpCount.of(options.panel.size)
-    else fail cli.invalid("alternator", "give --panel once for each of two to four pumps")
-  pumps = Roster.new(pump_count)
-  has_listened = listener.serve(
-    "127.0.0.1",
-    options.console,
-    console.options,
-    port => Console.line("console on 127.0.0.1:{port}"),
-    connection => console.handle_connection(edit connection, pumps),
-    console.send_goodbye,
-  )
-  if not has_listened { tasks.quit(1) }
+  options = cli.read<Options>(program_name)
+  chosen = station_settings(options)
+  socket = net.listen_udp(options.sensors.host, options.sensors.port)
+  with Requests = mailbox.new() {
+    (was_told_to_stop, _, _) = tasks.race(
+      () => serve_console(options.console),
+      () => sensors.receive_reports(socket),
+      () => controller.run(chosen),
+    )
+    if not was_told_to_stop {
+      fail error.other("the console or the sensors' socket failed")
+    }
+  }
 }

@@ -20,7 +20,7 @@ pub type SetPoints { pub readonly stages: List<Stage>, pub readonly high_alarm: 
     @stages[i - 1].start < @stages[i].start and @stages[i - 1].stop <= @stages[i].stop
   }
 
-pub table Invalid      | message: Literal {
+pub table Invalid      | message: LogLine {
   stage_count          | "a station has two to four pumps"
   stop_not_below_start | "each --stop has to be below its --start"
   out_of_order         | "each --start has to be above the last, and no --stop below the last"
