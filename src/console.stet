@@ -65,7 +65,13 @@ fn describe_status(status: Status) -> Text {
 
 fn describe_pump(station: Station, pump: Pump) -> Text {
   role = if station.roster.lead == pump { "lead" } else { "lag" }
-  "pump {roster.number(pump)} {role} {format_hours(station.roster.records[pump].run_time)}"
+  hours = format_hours(station.roster.records[pump].run_time)
+  "pump {roster.number(pump)} {role} {describe_motor(station, pump)} {hours}"
+}
+
+fn describe_motor(station: Station, pump: Pump) -> Str {
+  if station.motors.running.has(pump) { return "running" }
+  if station.motors.is_rested(pump, station.now) { "ready" } else { "resting" }
 }
 
 fn format_hours(time: Duration) -> Text {

@@ -1,6 +1,7 @@
 // The task that owns the station. It takes reports, operators' requests and ticks one at a time.
 import tasks
 import server/mailbox
+import ./panels { Panels }
 import ./station { Event, Settings, Station }
 
 const tick_interval = 1s
@@ -16,15 +17,15 @@ pub fn submit(event: Event) -> Status { mailbox.call(Requests, :handle(event)) }
 
 pub fn status() -> Status { mailbox.call(Requests, :status, is_read_only: true) }
 
-type Controller { station: Station }
+pub type Controller { station: Station, panels: Panels }
+
+pub fn Controller.new(settings: Settings, take panels: Panels) -> Controller {
+  Controller { station: Station.new(settings, Clock.monotonic()), panels }
+}
 
 // Runs until it's canceled.
-pub fn run(settings: Settings) {
-  var controller = Controller { station: Station.new(settings, Clock.monotonic()) }
-  tasks.cancel_when(
-    () => mailbox.serve(Requests, request => controller.answer(request)),
-    send_ticks,
-  )
+pub fn Controller.run(edit self) {
+  tasks.cancel_when(() => mailbox.serve(Requests, request => @answer(request)), send_ticks)
 }
 
 fn send_ticks() {
@@ -36,9 +37,29 @@ fn send_ticks() {
 
 fn Controller.answer(edit self, request: Request) -> Status {
   match request {
-    :handle(event) => @station.handle(event, Clock.monotonic())
+    :handle(event) => @handle(event)
     :status => {}
   }
 
   Status { station: @station }
+}
+
+fn Controller.handle(edit self, event: Event) {
+  was_running = @station.motors.running
+  @station.handle(event, Clock.monotonic())
+
+  // Datagrams get lost, so every tick repeats the commands.
+  if event is :tick or @station.motors.running != was_running { @send_commands() }
+}
+
+// The stops go first, so that a pump's replacement doesn't start while it's still running.
+fn Controller.send_commands(edit self) {
+  running = @station.motors.running
+  for pump in 0..@station.roster.pump_count {
+    if not running.has(pump) and @panels.send(pump, :stop) {
+      @station.note_stop_sent(pump, Clock.monotonic())
+    }
+  }
+
+  for pump in running { _ = @panels.send(pump, :start) }
 }

@@ -8,7 +8,8 @@ import tasks
 import server/listener
 import server/mailbox
 import ./console
-import ./controller { Requests }
+import ./controller { Controller, Requests }
+import ./panels { Panels }
 import ./sensors
 import ./set_points { Level, SetPoints, Stage }
 import ./station { Settings }
@@ -64,11 +65,12 @@ fn main() {
   options = cli.read<Options>(program_name)
   chosen = station_settings(options)
   socket = net.listen_udp(options.sensors.host, options.sensors.port)
+  var owner = Controller.new(chosen, Panels.connect(options.panel))
   with Requests = mailbox.new() {
-    (was_told_to_stop, _, _) = tasks.race(
+    (_, was_told_to_stop, _) = tasks.race(
+      () => owner.run(),
       () => serve_console(options.console),
       () => sensors.receive_reports(socket),
-      () => controller.run(chosen),
     )
     if not was_told_to_stop {
       fail error.other("the console or the sensors' socket failed")

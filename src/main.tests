@@ -1,33 +1,13 @@
 // These tests run the real main on a simulated network, disk and clock.
-import server/scenarios { checkpoint, run_command, send_sigterm, udp_connect_to, write_bytes }
-
-with scenarios
-
-const three_pumps = """
-  --sensors 127.0.0.1:7000 --console 8090 --high-alarm 2500 --min-off 10s
-  --panel 127.0.0.1:9001 --start 1000 --stop 400
-  --panel 127.0.0.1:9002 --start 1500 --stop 700
-  --panel 127.0.0.1:9003 --start 2000 --stop 1100
-  """
-
-fn with_station(scene: fn()) {
-  scenarios.run(main, settings: three_pumps.words().list(), () => {
-    udp_connect_to("sensor", 7000)
-    scene()
-  })
+import server/scenarios {
+  becomes_true, checkpoint, consistently, run_command, send_sigterm, udp_connect_to, wait,
+  write_bytes,
 }
+import ./site { FakePanels, Site, ask, report, send_datagram, shows, three_pumps }
 
-// Sends a datagram, and gives the controller a tenth of a second to act on it.
-fn send_datagram(bytes: [u8]) {
-  expect write_bytes("sensor", bytes, 100ms).bytes().is_empty()
-}
+with scenarios, Site = FakePanels {}
 
-fn report(sequence: Int, level: Int) { send_datagram("LEVEL {sequence} {level}") }
-
-// Sends a line to the console, and returns the reply.
-fn ask(line: Str) -> Text { write_bytes("operator", "{line}\n", 2s).bytes().utf8_lossy() }
-
-fn shows(text: Str) -> Bool { ask("status").contains(text) }
+fn with_station(scene: fn()) { site.run(main, scene) }
 
 test "a new station has no hours, and pump 1 leads" {
   with_station(() => {
@@ -35,9 +15,9 @@ test "a new station has no hours, and pump 1 leads" {
       level unknown
       sequence none
       called-for 0
-      pump 1 lead 0:00:00
-      pump 2 lag 0:00:00
-      pump 3 lag 0:00:00
+      pump 1 lead resting 0:00:00
+      pump 2 lag resting 0:00:00
+      pump 3 lag resting 0:00:00
       alarm no-level
       ok
 
@@ -56,6 +36,49 @@ test "the console shows the newest report, and nothing else counts" {
 
     report(9, 2500)
     expect shows("level 2500\nsequence 9\ncalled-for 3\n") and shows("alarm high-level\n")
+  })
+}
+
+test "a cycle starts the pumps in order, stops them in reverse, and passes the lead" {
+  with_station(() => {
+    wait(12s)
+    for i, level in [900, 1000, 1500, 2000, 1100, 700, 400] {
+      report(i, level)
+      wait(2s)
+    }
+
+    expect Site.changes() == ["START 1", "START 2", "START 3", "STOP 3", "STOP 2", "STOP 1"]
+    expect shows("pump 1 lag resting 0:00:10\npump 2 lag resting 0:00:06\n")
+    expect shows("pump 3 lead resting 0:00:02\n")
+
+    wait(10s)
+    expect shows("pump 3 lead ready")
+    report(7, 1000)
+    expect Site.running() == [3] and shows("pump 3 lead running")
+  })
+}
+
+test "at the high alarm, pumps wait out their off-time and then start by themselves" {
+  with_station(() => {
+    wait(12s)
+    report(1, 1500)
+    report(2, 400)
+    report(3, 3000)
+    expect consistently(9500ms, () => Site.running() == [3])
+    expect becomes_true(2s, () => Site.running() == [1, 2, 3])
+  })
+}
+
+test "a command that's lost is made good within a second" {
+  with_station(() => {
+    wait(12s)
+    for (sequence, level, running) in [(1, 1500, 2), (2, 400, 0)] {
+      Site.set_deaf(true)
+      report(sequence, level)
+      expect Site.running().size != running
+      Site.set_deaf(false)
+      expect becomes_true(1100ms, () => Site.running().size == running)
+    }
   })
 }
 

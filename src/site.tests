@@ -1,0 +1,78 @@
+// What surrounds the controller in a scene: its options, a sensor, an operator and three panels.
+import net
+import tasks
+import server/scenarios { udp_connect_to, write_bytes }
+
+pub const three_pumps = """
+  --sensors 127.0.0.1:7000 --console 8090 --high-alarm 2500 --min-off 10s
+  --panel 127.0.0.1:9001 --start 1000 --stop 400
+  --panel 127.0.0.1:9002 --start 1500 --stop 700
+  --panel 127.0.0.1:9003 --start 2000 --stop 1100
+  """
+
+pub fn run(main: concurrent fn() -> u8, scene: fn()) {
+  scenarios.run(main, settings: three_pumps.words().list(), beside: run_panels, () => {
+    udp_connect_to("sensor", 7000)
+    scene()
+  })
+}
+
+// Sends a datagram, and gives the controller a tenth of a second to act on it.
+pub fn send_datagram(bytes: [u8]) {
+  expect write_bytes("sensor", bytes, 100ms).bytes().is_empty()
+}
+
+pub fn report(sequence: Int, level: Int) { send_datagram("LEVEL {sequence} {level}") }
+
+// Sends a line to the console, and returns the reply.
+pub fn ask(line: Str) -> Text { write_bytes("operator", "{line}\n", 2s).bytes().utf8_lossy() }
+
+pub fn shows(text: Str) -> Bool { ask("status").contains(text) }
+
+// ## The panels, which act as README.md says that they should
+
+pub shared port Site = FakePanels { receive, set_deaf, running, changes }
+
+data Panel { is_running: Bool = false, session: Text = "", count: Int = 0 }
+
+pub data FakePanels {
+  by_number: Map<Int, Panel> = Map(),
+  log: List<Text> = [],
+  is_deaf: Bool = false,
+}
+
+pub fn FakePanels.receive(edit self, number: Int, command: Str) {
+  if @is_deaf { return }
+  [word, pump, session, digits] = command.words().list()[..] else panic("a command has four words")
+  count = digits.to_int() else panic("a command ends with its count")
+  expect pump == "{number}" and (word == "START" or word == "STOP")
+
+  edit panel = @by_number.get_or_insert(number, Panel {})
+  if session == panel.session and count <= panel.count { return }
+  panel.session = session
+  panel.count = count
+  if panel.is_running == (word == "START") { return }
+  panel.is_running = not panel.is_running
+  @log.push("{word} {number}")
+}
+
+pub fn FakePanels.set_deaf(edit self, is_deaf: Bool) { @is_deaf = is_deaf }
+
+pub fn FakePanels.running(self) -> List<Int> {
+  @by_number.keys().filter(number => @by_number.get(number)?.is_running == true).sorted()
+}
+
+// The commands that started or stopped a pump.
+pub fn FakePanels.changes(self) -> List<Text> { @log }
+
+fn run_panels() { _ = tasks.map([1, 2, 3], number => run_panel(number)) }
+
+fn run_panel(number: Int) {
+  port = net.Port.of(9000 + number) else panic("that's a port")
+  :ok(socket) = Udp.listen("127.0.0.1", port) else panic("the port is free")
+  loop {
+    var datagram = List<u8>()
+    :ok(_, _) = Udp.receive(socket, edit datagram, 256) else return
+    Site.receive(number, datagram.utf8_lossy())
+  }
+}
