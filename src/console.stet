@@ -3,7 +3,7 @@ import net
 import tasks
 import server/listener
 import ./controller { Status }
-import ./roster { Pump }
+import ./roster { Pump, Roster }
 import ./station { Station }
 
 const max_line_size = 256
@@ -16,11 +16,13 @@ pub const options: listener.Options = listener.Options {
   limits: tasks.Limits { cpu: :per_slice(10s), memory: 1 << 20 },
 }
 
-type Command = status
+type Command = status | set_out_for_service(number: Int, is_out: Bool)
 
 fn parse_command(line: [u8]) -> Command? {
   match (try line.utf8()).words().list() {
     ["status"] => :status
+    ["out", number] => :set_out_for_service(try number.parse_digits(10), true)
+    ["in", number] => :set_out_for_service(try number.parse_digits(10), false)
     else => none
   }
 }
@@ -40,6 +42,14 @@ pub fn handle_connection(edit connection: listener.Connection) {
 fn run_command(command: Command) -> Text {
   match command {
     :status => "{describe_status(controller.status())}ok"
+    :set_out_for_service(number, is_out) => {
+      pump = controller.status().station.roster.find(number) else return "error no such pump"
+      _ = controller.submit(:set_out_for_service(pump, is_out))
+      Log.line(
+        if is_out { "pump {number} is out for service" } else { "pump {number} is in service" }
+      )
+      "ok"
+    }
   }
 }
 
@@ -64,9 +74,14 @@ fn describe_status(status: Status) -> Text {
 }
 
 fn describe_pump(station: Station, pump: Pump) -> Text {
-  role = if station.roster.lead == pump { "lead" } else { "lag" }
+  role = describe_role(station.roster, pump)
   hours = format_hours(station.roster.records[pump].run_time)
   "pump {roster.number(pump)} {role} {describe_motor(station, pump)} {hours}"
+}
+
+fn describe_role(pumps: Roster, pump: Pump) -> Str {
+  if not pumps.is_available(pump) { return "out" }
+  if pumps.lead == pump { "lead" } else { "lag" }
 }
 
 fn describe_motor(station: Station, pump: Pump) -> Str {

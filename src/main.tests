@@ -82,6 +82,28 @@ test "a command that's lost is made good within a second" {
   })
 }
 
+test "a pump that's taken out for service stops, and is skipped until it's back" {
+  with_station(() => {
+    wait(12s)
+    report(1, 1000)
+    expect ask("out 1") == "ok\n"
+    expect Site.changes() == ["START 1", "STOP 1", "START 2"]
+    expect shows("pump 1 out resting") and shows("pump 2 lead running")
+
+    report(2, 3000)
+    expect consistently(15s, () => Site.running() == [2, 3])
+    expect ask("in 1") == "ok\n"
+    expect Site.running() == [1, 2, 3] and shows("pump 1 lag running")
+  })
+}
+
+test "only the station's own pumps can be taken out" {
+  with_station(() => {
+    expect ask("out 0\nout 4\nin 99") == "error no such pump\n".repeat(3)
+    expect not shows(" out ")
+  })
+}
+
 test "a line that isn't a command closes the connection" {
   with_station(() => {
     reply = write_bytes("stranger", "hello\nstatus\n", 1s)

@@ -42,6 +42,11 @@ pub fn Roster.new(pump_count: PumpCount) -> Roster {
   Roster { pump_count }
 }
 
+// Returns the pump with this number, if the station has one.
+pub fn Roster.find(self, pump_number: Int) -> Pump? {
+  if 1 <= pump_number <= @pump_count { pump_number - 1 } else { none }
+}
+
 pub fn Roster.is_available(self, pump: Pump) -> Bool {
   pump < @pump_count and not @records[pump].is_out_for_service
 }
