@@ -16,13 +16,14 @@ pub const options: listener.Options = listener.Options {
   limits: tasks.Limits { cpu: :per_slice(10s), memory: 1 << 20 },
 }
 
-type Command = status | set_out_for_service(number: Int, is_out: Bool)
+type Command = status | set_out_for_service(number: Int, is_out: Bool) | reset_sequence
 
 fn parse_command(line: [u8]) -> Command? {
   match (try line.utf8()).words().list() {
     ["status"] => :status
     ["out", number] => :set_out_for_service(try number.parse_digits(10), true)
     ["in", number] => :set_out_for_service(try number.parse_digits(10), false)
+    ["reset-sequence"] => :reset_sequence
     else => none
   }
 }
@@ -48,6 +49,11 @@ fn run_command(command: Command) -> Text {
       Log.line(
         if is_out { "pump {number} is out for service" } else { "pump {number} is in service" }
       )
+      "ok"
+    }
+    :reset_sequence => {
+      _ = controller.submit(:reset_sequence)
+      Log.line("the sequence number was reset")
       "ok"
     }
   }

@@ -5,6 +5,8 @@ import ./panels { Panels }
 import ./station { Event, Settings, Station }
 
 const tick_interval = 1s
+const final_stop_count = 3
+const final_stop_interval = 100ms
 
 type Request = handle(Event) | status
 
@@ -23,9 +25,10 @@ pub fn Controller.new(settings: Settings, take panels: Panels) -> Controller {
   Controller { station: Station.new(settings, Clock.monotonic()), panels }
 }
 
-// Runs until it's canceled.
+// Runs until it's canceled, and then stops the pumps.
 pub fn Controller.run(edit self) {
   tasks.cancel_when(() => mailbox.serve(Requests, request => @answer(request)), send_ticks)
+  as_cleanup(() => @shut_down())
 }
 
 fn send_ticks() {
@@ -45,11 +48,22 @@ fn Controller.answer(edit self, request: Request) -> Status {
 }
 
 fn Controller.handle(edit self, event: Event) {
-  was_running = @station.motors.running
+  before = @station
   @station.handle(event, Clock.monotonic())
 
   // Datagrams get lost, so every tick repeats the commands.
-  if event is :tick or @station.motors.running != was_running { @send_commands() }
+  if event is :tick or @station.motors.running != before.motors.running { @send_commands() }
+  log_alarms(before, @station)
+}
+
+fn Controller.shut_down(edit self) {
+  @station.handle(:shut_down, Clock.monotonic())
+
+  // There will be no more ticks to repeat them.
+  for _ in 0..final_stop_count {
+    @send_commands()
+    _ = tasks.sleep(final_stop_interval)
+  }
 }
 
 // The stops go first, so that a pump's replacement doesn't start while it's still running.
@@ -62,4 +76,12 @@ fn Controller.send_commands(edit self) {
   }
 
   for pump in running { _ = @panels.send(pump, :start) }
+}
+
+fn log_alarms(before: Station, after: Station) {
+  if before.level is not none and after.level is none {
+    Log.line("alarm: the sensors have sent no new report, so the pumps are stopped")
+  }
+
+  if after.is_at_high_alarm() and not before.is_at_high_alarm() { Log.line("alarm: high level") }
 }

@@ -19,17 +19,19 @@ const program_name: Literal = "alternator"
 // Starts and stops the pumps of a lift station, and keeps their run hours even. Give --panel,
 // --start and --stop once for each pump. Levels are in millimeters.
 data Options {
-  sensors: net.Address,        // the UDP address that level reports are sent to
-  console: net.Port,           // the TCP port for operators, on this machine only
-  panel: List<settings.Peer>,  // the UDP address of pump 1's panel, then pump 2's, and so on
-  start: List<Level>,          // the level that starts the lead, then the first lag, and so on
-  stop: List<Level>,           // the levels that stop them, in the same order
-  high_alarm: Level,           // the level that raises the alarm
-  min_off: Duration,           // how long a pump has to stay off, such as 2m
+  sensors: net.Address,            // the UDP address that level reports are sent to
+  console: net.Port,               // the TCP port for operators, on this machine only
+  panel: List<settings.Peer>,      // the UDP address of pump 1's panel, then pump 2's, and so on
+  start: List<Level>,              // the level that starts the lead, then the first lag, and so on
+  stop: List<Level>,               // the levels that stop them, in the same order
+  high_alarm: Level,               // the level that raises the alarm
+  min_off: Duration,               // how long a pump has to stay off, such as 2m
+  sensor_timeout: Duration = 30s,  // how long pumps may run on without a new report
 }
   where start.size == panel.size and stop.size == panel.size,
     "give --panel, --start and --stop once for each pump",
-    min_off > 0s, "--min-off has to be above 0"
+    min_off > 0s, "--min-off has to be above 0",
+    sensor_timeout > 0s, "--sensor-timeout has to be above 0"
 
 Options is cli.Cli
 
@@ -43,7 +45,7 @@ fn station_settings(options: Options) -> Settings {
     fail cli.invalid(program_name, invalid.message)
   }
 
-  Settings { set_points, min_off: options.min_off }
+  Settings { set_points, min_off: options.min_off, sensor_timeout: options.sensor_timeout }
 }
 
 // Returns true after a signal to stop, and false if it couldn't listen or was canceled.

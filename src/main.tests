@@ -104,6 +104,27 @@ test "only the station's own pumps can be taken out" {
   })
 }
 
+test "sensors that begin to count again raise an alarm, until an operator resets the sequence" {
+  with_station(() => {
+    wait(12s)
+    since = checkpoint()
+    report(500, 1000)
+    for sequence in 0..5 {
+      wait(5s)
+      report(sequence, 1000)
+      expect Site.running() == [1]
+    }
+
+    wait(6s)
+    expect Site.running().is_empty() and shows("alarm no-level\n")
+    expect since.was_logged("no new report")
+
+    expect ask("reset-sequence") == "ok\n"
+    report(5, 1000)
+    expect Site.running() == [2] and not shows("alarm")
+  })
+}
+
 test "a line that isn't a command closes the connection" {
   with_station(() => {
     reply = write_bytes("stranger", "hello\nstatus\n", 1s)
@@ -126,14 +147,18 @@ test "options that make no sense are refused" {
     expect refusal(" --stop 1100", "").contains("once for each pump")
     expect refusal("--stop 400", "--stop 1000").contains("below its --start")
     expect refusal("--min-off 10s", "--min-off 0s").contains("above 0")
+    expect refusal("10s", "10s --sensor-timeout 0s").contains("above 0")
   })
 }
 
-test "a shutdown doesn't wait for an idle operator" {
+test "a shutdown stops the pumps, and doesn't wait for an idle operator" {
   with_station(() => {
-    _ = ask("status")
+    wait(12s)
+    report(1, 1500)
+    expect shows("pump 2 lag running")
     since = checkpoint()
     send_sigterm()
     expect since.exit_codes() == [0] and checkpoint().at - since.at < 1000
+    expect Site.running().is_empty()
   })
 }

@@ -3,7 +3,8 @@ import ./motors { Motors }
 import ./roster { Pump, Roster, max_pumps }
 import ./set_points { Demand, Level, SetPoints }
 
-pub data Settings { set_points: SetPoints, min_off: Duration }
+pub data Settings { set_points: SetPoints, min_off: Duration, sensor_timeout: Duration }
+  where sensor_timeout > 0s
 
 pub data Report { sequence: u64, level: Level }
 
@@ -11,6 +12,8 @@ pub type Event =
   | report(Report)
   | tick  // Only time has passed.
   | set_out_for_service(Pump, Bool)
+  | reset_sequence  // An operator says that the sensors have begun to count again.
+  | shut_down       // Nobody will be watching the level, so no pump can be left running.
 
 pub type Station {
   pub readonly settings: Settings,
@@ -18,7 +21,8 @@ pub type Station {
   pub readonly motors: Motors,
   pub readonly now: MonotonicTime,  // the time of the latest event
   pub readonly last_sequence: u64? = none,
-  pub readonly level: Level? = none,
+  pub readonly level: Level? = none,  // none unless it was reported within the sensor timeout
+  pub readonly reported_at: MonotonicTime = MonotonicTime.distant_past(),
   pub readonly demand: Demand = 0,  // what the latest level called for
 }
   claim @motors.min_off == @settings.min_off
@@ -32,6 +36,7 @@ pub type Station {
     }
   }
   claim if @level is not none { @demand <= @settings.set_points.stages.size }
+  claim @level is none or @now - @reported_at <= @settings.sensor_timeout
 
   // **Rule 6.**
   claim every pump in @motors.running { @roster.is_available(pump) }
@@ -72,7 +77,17 @@ pub fn Station.handle(edit self, event: Event, now: MonotonicTime) {
 
   claim if is_stale { identical(self, old self) } else { @now == now }
   claim if event is :report(sent) and not is_stale {
-    @last_sequence == sent.sequence and @level == sent.level
+    @last_sequence == sent.sequence and @level == sent.level and @reported_at == now
+  }
+
+  claim if event is :tick | :set_out_for_service(_, _) | :shut_down {
+    @last_sequence == old @last_sequence
+  }
+
+  // A level stands until it's too old, or the controller shuts down.
+  claim if event is not :report(_) {
+    spec is_lost = event is :shut_down or now - old @reported_at > @settings.sensor_timeout
+    @level == (if is_lost { none } else { old @level }) and @reported_at == old @reported_at
   }
 
   // **Rule 3.** The lead passes at the end of every cycle.
@@ -89,16 +104,20 @@ pub fn Station.handle(edit self, event: Event, now: MonotonicTime) {
 
   @roster.add_run_time(@motors.running, now - @now)
   @now = now
+  if now - @reported_at > @settings.sensor_timeout { @level = none }
   match event {
     :report(report) => {
       demand = @settings.set_points.demand(report.level, before: @demand)
       if @demand > 0 and demand == 0 { @roster.pass_lead() }
       @demand = demand
       @level = report.level
+      @reported_at = now
       @last_sequence = report.sequence
     }
     :tick => {}
     :set_out_for_service(pump, is_out) => @roster.set_out_for_service(pump, is_out)
+    :reset_sequence => @last_sequence = none
+    :shut_down => @level = none
   }
 
   @motors.follow(if @level is none { 0 } else { @demand }, @roster, now)

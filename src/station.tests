@@ -6,7 +6,7 @@ fn three_pumps() -> Settings {
     Stage { start: 1500, stop: 700 },
     Stage { start: 2000, stop: 1100 },
   ]
-  Settings { set_points: SetPoints.new(stages, high_alarm: 2500), min_off: 1m }
+  Settings { set_points: SetPoints.new(stages, high_alarm: 2500), min_off: 1m, sensor_timeout: 30s }
 }
 
 // Handles an event after a delay, and sends the stops at once.
@@ -85,4 +85,22 @@ test "a lead that's taken out for service hands over at once" {
   station.after(1s, :set_out_for_service(0, true))
   expect station.roster.lead == 1 and station.motors.running == [1]
   expect station.see(2500) == [1, 2]
+}
+
+test "pumps stop when the level is too old, and the cycle goes on when it's back" {
+  var station = rested_station()
+  _ = station.see(1000)
+  station.after(30s, :tick)
+  expect station.motors.running == [0]
+  station.after(1us, :tick)
+  expect station.motors.running.is_empty() and station.level is none
+  expect station.see(800, 5m) == [0]
+}
+
+test "after a reset, any sequence number is accepted" {
+  var station = rested_station()
+  station.after(1s, :report(Report { sequence: u64.max_value(), level: 0 }))
+  station.after(1s, :reset_sequence)
+  station.after(1s, :report(Report { sequence: 0, level: 1000 }))
+  expect station.motors.running == [0] and station.last_sequence == 0
 }
