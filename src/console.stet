@@ -45,18 +45,22 @@ fn run_command(command: Command) -> Text {
     :status => "{describe_status(controller.status())}ok"
     :set_out_for_service(number, is_out) => {
       pump = controller.status().station.roster.find(number) else return "error no such pump"
-      _ = controller.submit(:set_out_for_service(pump, is_out))
+      status = controller.submit(:set_out_for_service(pump, is_out))
       Log.line(
         if is_out { "pump {number} is out for service" } else { "pump {number} is in service" }
       )
-      "ok"
+      confirm(status)
     }
     :reset_sequence => {
-      _ = controller.submit(:reset_sequence)
+      status = controller.submit(:reset_sequence)
       Log.line("the sequence number was reset")
-      "ok"
+      confirm(status)
     }
   }
+}
+
+fn confirm(status: Status) -> Text {
+  if status.is_saved { "ok" } else { "error done but not saved" }
 }
 
 pub fn send_goodbye(socket: net.Conn, reason: listener.EndReason) {
@@ -76,6 +80,7 @@ fn describe_status(status: Status) -> Text {
 
   if station.is_at_high_alarm() { lines.add("alarm high-level\n") }
   if station.level is none { lines.add("alarm no-level\n") }
+  if not status.is_saved { lines.add("alarm not-saved\n") }
   lines
 }
 

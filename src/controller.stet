@@ -2,7 +2,8 @@
 import tasks
 import server/mailbox
 import ./panels { Panels }
-import ./station { Event, Settings, Station }
+import ./station { Event, Memory, Settings, Station }
+import ./storage
 
 const tick_interval = 1s
 const final_stop_count = 3
@@ -10,7 +11,7 @@ const final_stop_interval = 100ms
 
 type Request = handle(Event) | status
 
-pub data Status { station: Station }
+pub data Status { station: Station, is_saved: Bool }
 
 pub shared port Requests = mailbox.Mailbox<Request, Status>
 
@@ -19,10 +20,15 @@ pub fn submit(event: Event) -> Status { mailbox.call(Requests, :handle(event)) }
 
 pub fn status() -> Status { mailbox.call(Requests, :status, is_read_only: true) }
 
-pub type Controller { station: Station, panels: Panels }
+pub type Controller {
+  station: Station,
+  panels: Panels,
+  saved: Memory?,  // what's on the disk, or none if the last save failed
+}
 
-pub fn Controller.new(settings: Settings, take panels: Panels) -> Controller {
-  Controller { station: Station.new(settings, Clock.monotonic()), panels }
+pub fn Controller.load(settings: Settings, take panels: Panels) -> Controller {
+  saved = storage.load()
+  Controller { station: Station.new(settings, saved, Clock.monotonic()), panels, saved }
 }
 
 // Runs until it's canceled, and then stops the pumps.
@@ -44,12 +50,15 @@ fn Controller.answer(edit self, request: Request) -> Status {
     :status => {}
   }
 
-  Status { station: @station }
+  Status { station: @station, is_saved: @saved is not none }
 }
 
 fn Controller.handle(edit self, event: Event) {
   before = @station
   @station.handle(event, Clock.monotonic())
+
+  // While the disk is failing, reports don't wait for it, or they could pile up.
+  if @saved is not none or event is not :report(_) { @save() }
 
   // Datagrams get lost, so every tick repeats the commands.
   if event is :tick or @station.motors.running != before.motors.running { @send_commands() }
@@ -64,6 +73,24 @@ fn Controller.shut_down(edit self) {
     @send_commands()
     _ = tasks.sleep(final_stop_interval)
   }
+
+  @save()
+}
+
+// A failure only raises an alarm, since the well keeps filling whether or not the disk works.
+fn Controller.save(edit self) {
+  memory = @station.memory()
+  if @saved == memory { return }
+  storage.save(memory) catch e {
+    if @saved is not none and not tasks.is_canceled() {
+      Log.line("alarm: hours and roles aren't being saved: {e}")
+    }
+
+    @saved = none
+    return
+  }
+
+  @saved = memory
 }
 
 // The stops go first, so that a pump's replacement doesn't start while it's still running.

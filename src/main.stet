@@ -7,12 +7,14 @@ import system
 import tasks
 import server/listener
 import server/mailbox
+import server/state_machine
 import ./console
 import ./controller { Controller, Requests }
 import ./panels { Panels }
 import ./sensors
 import ./set_points { Level, SetPoints, Stage }
 import ./station { Settings }
+import ./storage { Saves, Storage }
 
 const program_name: Literal = "alternator"
 
@@ -21,6 +23,7 @@ const program_name: Literal = "alternator"
 data Options {
   sensors: net.Address,            // the UDP address that level reports are sent to
   console: net.Port,               // the TCP port for operators, on this machine only
+  data: cli.File,                  // the folder that keeps the hours and roles
   panel: List<settings.Peer>,      // the UDP address of pump 1's panel, then pump 2's, and so on
   start: List<Level>,              // the level that starts the lead, then the first lag, and so on
   stop: List<Level>,               // the levels that stop them, in the same order
@@ -61,13 +64,9 @@ fn serve_console(port: net.Port) -> Bool {
   has_listened and listener.is_stopping()
 }
 
-// The exit code is 2 for a bad option, and 1 for any other failure.
-fn main() {
-  system.private_file_modes()
-  options = cli.read<Options>(program_name)
-  chosen = station_settings(options)
+fn run_station(options: Options, chosen: Settings) {
   socket = net.listen_udp(options.sensors.host, options.sensors.port)
-  var owner = Controller.new(chosen, Panels.connect(options.panel))
+  var owner = Controller.load(chosen, Panels.connect(options.panel))
   with Requests = mailbox.new() {
     (_, was_told_to_stop, _) = tasks.race(
       () => owner.run(),
@@ -77,5 +76,16 @@ fn main() {
     if not was_told_to_stop {
       fail error.other("the console or the sensors' socket failed")
     }
+  }
+}
+
+// The exit code is 2 for a bad option, 3 if the data is in use, 4 if it's damaged, and 1 for any
+// other failure.
+fn main() {
+  system.private_file_modes()
+  options = cli.read<Options>(program_name)
+  chosen = station_settings(options)
+  with Storage = state_machine.new(), Saves = mailbox.new() {
+    storage.run(options.data.path(), () => run_station(options, chosen))
   }
 }

@@ -1,9 +1,9 @@
 // These tests run the real main on a simulated network, disk and clock.
 import server/scenarios {
-  becomes_true, checkpoint, consistently, run_command, send_sigterm, udp_connect_to, wait,
-  write_bytes,
+  becomes_true, checkpoint, consistently, kill, move_clock, power_loss, run_command, send_sigterm,
+  set_disk_fault, udp_connect_to, wait, write_bytes,
 }
-import ./site { FakePanels, Site, ask, report, send_datagram, shows, three_pumps }
+import ./site { FakePanels, Site, ask, report, restart, send_datagram, shows, three_pumps }
 
 with scenarios, Site = FakePanels {}
 
@@ -160,5 +160,96 @@ test "a shutdown stops the pumps, and doesn't wait for an idle operator" {
     send_sigterm()
     expect since.exit_codes() == [0] and checkpoint().at - since.at < 1000
     expect Site.running().is_empty()
+  })
+}
+
+type Ending = signal | crash | power_cut
+
+fn end_controller(ending: Ending) {
+  match ending {
+    :signal => send_sigterm()
+    :crash => kill()
+    :power_cut => power_loss()
+  }
+}
+
+test "hours, roles and the sequence number survive a restart" {
+  with_station(() => {
+    wait(12s)
+    report(1, 1000)
+    wait(20s)
+    report(2, 400)
+    expect ask("out 2") == "ok\n"
+
+    end_controller(each(Ending.all))
+    wait(1h)
+    restart()
+    report(2, 3000)
+    expect ask("status") == """
+      level unknown
+      sequence 2
+      called-for 0
+      pump 1 lag resting 0:00:20
+      pump 2 out resting 0:00:00
+      pump 3 lead resting 0:00:00
+      alarm no-level
+      ok
+
+      """
+  })
+}
+
+test "a restart stops the pumps for an off-time, and then their cycle goes on" {
+  with_station(() => {
+    wait(12500ms)
+    report(1, 1000)
+    wait(5500ms)  // A crash loses the time since the last tick, which came after 5 s of running.
+    expect shows("pump 1 lead running")
+    end_controller(each(Ending.all))
+    restart()
+    expect shows("pump 1 lead resting 0:00:05\n")
+
+    report(2, 800)
+    expect consistently(9s, () => Site.running().is_empty())
+    expect becomes_true(3s, () => Site.running() == [1])
+    report(3, 400)
+    expect shows("pump 2 lead")
+  })
+}
+
+test "pumping goes on while the disk fails, and the hours are saved once it's back" {
+  with_station(() => {
+    wait(12s)
+    since = checkpoint()
+    set_disk_fault(each(:full, :error, :slow(20s)))
+    report(1, 1000)
+    expect becomes_true(1s, () => Site.running() == [1])
+    expect ask("out 3") == "error done but not saved\n"
+    expect shows("alarm not-saved\n") and since.was_logged("aren't being saved")
+    wait(10s)
+    report(2, 400)
+    expect becomes_true(1s, () => Site.running().is_empty())
+
+    set_disk_fault(:ok)
+    wait(1m)
+    before = ask("status")
+    expect not before.contains("not-saved") and not before.contains("pump 1 lag ready 0:00:00")
+    power_loss()
+    restart()
+    expect ask("status") == before.replace("ready", "resting")
+  })
+}
+
+test "the date has no effect on hours or off-times" {
+  with_station(() => {
+    wait(12s)
+    report(1, 2000)
+    move_clock(each(-48h, 48h))
+    wait(5s)
+    report(2, 400)
+    report(3, 3000)
+    move_clock(96h)
+    expect consistently(9s, () => Site.running().is_empty())
+    expect shows("pump 1 lead resting 0:00:05\n")
   })
 }

@@ -1,6 +1,8 @@
 // The station's pumps, with their hours and roles.
 must not panic
 
+import bytes { Bytes }
+
 pub const max_pumps = 4
 
 pub type PumpCount = Int where 2 <= it <= max_pumps
@@ -26,6 +28,8 @@ pub type Roster {
     if @lead != old @lead { @is_lead_fair() }
   }
 
+pub Roster is Bytes
+
 // **Rule 3.** No available pump has fewer hours than the lead, or as few and a lower number.
 pub spec fn Roster.is_lead_fair(self) -> Bool {
   lead = @lead else return true
@@ -40,6 +44,16 @@ pub fn Roster.new(pump_count: PumpCount) -> Roster {
   claim result.is_lead_fair()
 
   Roster { pump_count }
+}
+
+// A pump that's removed keeps its record, so that a mistake in the options doesn't lose its hours.
+pub fn Roster.set_pump_count(edit self, pump_count: PumpCount) {
+  claim @pump_count == pump_count and @records == old @records
+  claim if old @lead is some(lead) and lead < pump_count { @lead == lead }
+
+  @pump_count = pump_count
+  if @lead is some(lead) and lead < pump_count { return }
+  @lead = least_run(@records, pump_count)
 }
 
 // Returns the pump with this number, if the station has one.

@@ -52,3 +52,12 @@ test "the lead starts first, and then the lag with the fewest hours" {
   expect roster.next_to_start([false, true, false, true]) == 1
   expect roster.next_to_start([false, false, false, true]) is none
 }
+
+test "a pump that's removed gives up the lead, and keeps its hours" {
+  var roster = roster_with([3, 2, 1])
+  roster.pass_lead()
+  roster.set_pump_count(2)
+  expect roster.lead == 1 and not roster.is_available(2)
+  roster.set_pump_count(4)
+  expect roster.lead == 1 and roster.records[..].map(record => record.run_time) == [3h, 2h, 1h, 0s]
+}

@@ -1,10 +1,10 @@
 // What surrounds the controller in a scene: its options, a sensor, an operator and three panels.
 import net
 import tasks
-import server/scenarios { udp_connect_to, write_bytes }
+import server/scenarios { close, start, udp_connect_to, write_bytes }
 
 pub const three_pumps = """
-  --sensors 127.0.0.1:7000 --console 8090 --high-alarm 2500 --min-off 10s
+  --sensors 127.0.0.1:7000 --console 8090 --data data --high-alarm 2500 --min-off 10s
   --panel 127.0.0.1:9001 --start 1000 --stop 400
   --panel 127.0.0.1:9002 --start 1500 --stop 700
   --panel 127.0.0.1:9003 --start 2000 --stop 1100
@@ -26,6 +26,12 @@ pub fn report(sequence: Int, level: Int) { send_datagram("LEVEL {sequence} {leve
 
 // Sends a line to the console, and returns the reply.
 pub fn ask(line: Str) -> Text { write_bytes("operator", "{line}\n", 2s).bytes().utf8_lossy() }
+
+// Starts the controller again, with a new connection to its console.
+pub fn restart() {
+  close("operator")
+  start([])
+}
 
 pub fn shows(text: Str) -> Bool { ask("status").contains(text) }
 

@@ -1,4 +1,5 @@
 // The whole state of a station, and what each event does to it. Nothing here waits or uses a port.
+import bytes { Bytes }
 import ./motors { Motors }
 import ./roster { Pump, Roster, max_pumps }
 import ./set_points { Demand, Level, SetPoints }
@@ -14,6 +15,16 @@ pub type Event =
   | set_out_for_service(Pump, Bool)
   | reset_sequence  // An operator says that the sensors have begun to count again.
   | shut_down       // Nobody will be watching the level, so no pump can be left running.
+
+// What outlasts a restart. The level and the off-times don't, since anything may have happened
+// while the controller was down. The demand does, so that a cycle goes on where it left off.
+pub data Memory {
+  roster: Roster = Roster.new(max_pumps),
+  last_sequence: u64? = none,
+  demand: Demand = 0,
+}
+
+pub Memory is Bytes { is_saved = true }
 
 pub type Station {
   pub readonly settings: Settings,
@@ -54,9 +65,28 @@ pub type Station {
     if @roster.lead != (old @roster).lead { @roster.is_lead_fair() }
   }
 
-pub fn Station.new(settings: Settings, now: MonotonicTime) -> Station {
-  roster = Roster.new(settings.set_points.pump_count())
-  Station { settings, roster, motors: Motors.new(settings.min_off), now }
+pub fn Station.new(settings: Settings, memory: Memory, now: MonotonicTime) -> Station {
+  // **Rule 7.**
+  claim if memory.roster.pump_count == settings.set_points.stages.size { result.memory() == memory }
+
+  // **Rule 1.** Every pump has a whole off-time ahead of it.
+  claim result.motors.running.is_empty()
+  claim every pump in 0..max_pumps { result.motors.stopped_at[pump] is none }
+
+  var roster = memory.roster
+  roster.set_pump_count(settings.set_points.pump_count())
+  Station {
+    settings,
+    roster,
+    motors: Motors.new(settings.min_off),
+    now,
+    last_sequence: memory.last_sequence,
+    demand: memory.demand,
+  }
+}
+
+pub fn Station.memory(self) -> Memory {
+  Memory { roster: @roster, last_sequence: @last_sequence, demand: @demand }
 }
 
 // How many pumps should be running.

@@ -23,7 +23,7 @@ fn Station.see(edit self, level: Level, delay: Duration = 5s) -> List<Pump> {
 }
 
 fn rested_station() -> Station {
-  var station = Station.new(three_pumps(), MonotonicTime.distant_past())
+  var station = Station.new(three_pumps(), Memory {}, MonotonicTime.distant_past())
   station.after(0s, :tick)
   station.after(1m, :tick)
   station
