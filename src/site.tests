@@ -37,17 +37,34 @@ pub fn shows(text: Str) -> Bool { ask("status").contains(text) }
 
 // ## The panels, which act as README.md says that they should
 
-pub shared port Site = FakePanels { receive, set_deaf, running, changes }
+pub shared port Site = FakePanels {
+  receive,
+  set_deaf,
+  running,
+  changes,
+  shortest_rest,
+  allow_pumps,
+  most_pumps_allowed,
+  told_to_run,
+}
 
-data Panel { is_running: Bool = false, session: Text = "", count: Int = 0 }
+data Panel {
+  is_running: Bool = false,
+  session: Text = "",
+  count: Int = 0,
+  stopped_at: MonotonicTime? = none,
+}
 
 pub data FakePanels {
   by_number: Map<Int, Panel> = Map(),
   log: List<Text> = [],
   is_deaf: Bool = false,
+  rests: List<Duration> = [],
+  pump_limit: Int = 0,
+  heard_since_limit: Set<Int> = Set(),
 }
 
-pub fn FakePanels.receive(edit self, number: Int, command: Str) {
+pub fn FakePanels.receive(edit self, number: Int, command: Str, now: MonotonicTime) {
   if @is_deaf { return }
   [word, pump, session, digits] = command.words().list()[..] else panic("a command has four words")
   count = digits.to_int() else panic("a command ends with its count")
@@ -57,8 +74,11 @@ pub fn FakePanels.receive(edit self, number: Int, command: Str) {
   if session == panel.session and count <= panel.count { return }
   panel.session = session
   panel.count = count
+  @heard_since_limit.add(number)
   if panel.is_running == (word == "START") { return }
   panel.is_running = not panel.is_running
+  if not panel.is_running { panel.stopped_at = now }
+  if panel.is_running and panel.stopped_at is some(time) { @rests.push(now - time) }
   @log.push("{word} {number}")
 }
 
@@ -71,6 +91,23 @@ pub fn FakePanels.running(self) -> List<Int> {
 // The commands that started or stopped a pump.
 pub fn FakePanels.changes(self) -> List<Text> { @log }
 
+// The least time that any pump has been off between a stop and a start.
+pub fn FakePanels.shortest_rest(self) -> Duration { @rests.min() else forever }
+
+// A test keeps here how many pumps the level calls for, so that `always` can read it.
+pub fn FakePanels.allow_pumps(edit self, count: Int) {
+  if count < @pump_limit { @heard_since_limit = Set() }
+  @pump_limit = count
+}
+
+// The running pumps, apart from any that has heard nothing since the limit fell. Its stop may have
+// been lost, which no controller could prevent.
+pub fn FakePanels.told_to_run(self) -> List<Int> {
+  @running().filter(number => @heard_since_limit.has(number))
+}
+
+pub fn FakePanels.most_pumps_allowed(self) -> Int { @pump_limit }
+
 fn run_panels() { _ = tasks.map([1, 2, 3], number => run_panel(number)) }
 
 fn run_panel(number: Int) {
@@ -79,6 +116,6 @@ fn run_panel(number: Int) {
   loop {
     var datagram = List<u8>()
     :ok(_, _) = Udp.receive(socket, edit datagram, 256) else return
-    Site.receive(number, datagram.utf8_lossy())
+    Site.receive(number, datagram.utf8_lossy(), Clock.monotonic())
   }
 }

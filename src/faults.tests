@@ -1,0 +1,72 @@
+// Runs the real main under crashes, disk faults and races, and watches what the panels are told.
+import tasks
+import server/scenarios { becomes_true, power_loss, udp_connect_to, wait, write_bytes }
+import ./main
+import ./site { FakePanels, Site, ask, report, shows }
+
+with scenarios, Site = FakePanels {}
+
+fn rules_hold() -> Bool {
+  Site.shortest_rest() >= 10s and Site.told_to_run().size <= Site.most_pumps_allowed()
+}
+
+// Reports a level that calls for `pumps`. A lower limit applies once the console shows the report,
+// since a datagram that never reached the controller can't stop a pump.
+fn move_level(sequence: Int, level: Int, pumps: Int) {
+  Site.allow_pumps(max(pumps, Site.most_pumps_allowed()))
+  report(sequence, level)
+  if shows("level {level}\nsequence {sequence}\n") { Site.allow_pumps(pumps) }
+}
+
+test "whatever fails, no pump starts early and no extra pump runs" {
+  site.run(main.main, () => {
+    wait(11s)
+    always(rules_hold, () => {
+      move_level(1, 1500, pumps: 2)
+      simulate(() => {
+        move_level(2, 700, pumps: 1)
+        wait(1s)  // A tick repeats the commands in this time.
+        move_level(3, 400, pumps: 0)
+        report(1, 1500)
+        move_level(4, 3000, pumps: 3)
+        wait(1s)
+      })
+
+      // The station recovers.
+      move_level(5, 3000, pumps: 3)
+      expect becomes_true(13s, () => Site.running() == [1, 2, 3])
+    })
+  })
+}
+
+test "whatever fails, what an operator was told is still true after a power cut" {
+  site.run(main.main, () => {
+    wait(11s)
+    report(1, 1000)
+    wait(2s)
+    reply = simulate(() => ask("out 1"))
+
+    power_loss()
+    site.restart()
+    expect shows("sequence 1\n") and not shows("0:00:00\npump 2")
+    if reply == "ok\n" { expect shows("pump 1 out") and shows("pump 2 lead") }
+  })
+}
+
+test "sensors and operators that act at once are taken one at a time" {
+  site.run(main.main, () => {
+    wait(11s)
+    for name in ["0", "1", "2"] { udp_connect_to(name, 7000) }
+
+    Site.allow_pumps(1)
+    always(rules_hold, () => simulate(only: [], () => {
+      _ = tasks.all(
+        () => tasks.map([1, 2], pump => write_bytes("operator {pump}", "out {pump}\n", 1s)),
+        () => tasks.map_index(3, i => write_bytes("{i}", "LEVEL {i} {1000 + i}", 100ms)),
+      )
+    }))
+
+    expect shows("level 1002\nsequence 2\n") and shows("pump 3 lead running")
+    expect Site.running() == [3]
+  })
+}
