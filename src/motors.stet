@@ -16,6 +16,7 @@ pub type Motors {
   pub readonly stopped_at: [MonotonicTime?; max_pumps] = [none; max_pumps],
 }
   claim every pump in @running { @stopped_at[pump] is none }
+  claim every pump in @running { @running.count(other => other == pump) == 1 }
 
 pub fn Motors.new(min_off: Duration) -> Motors {
   claim result.running.is_empty() and every pump in 0..max_pumps { result.stopped_at[pump] is none }
@@ -46,7 +47,13 @@ pub fn Motors.follow(edit self, wanted: Demand, roster: Roster, now: MonotonicTi
     or every pump in 0..max_pumps { not (roster.is_available(pump) and @is_rested(pump, now)) }
   claim every pump in @running { roster.is_available(pump) }
 
-  // The last pump to start is the first to stop.
+  // Service aside, the pumps that started first are the ones that keep running.
+  claim if every pump in old @running { roster.is_available(pump) } {
+    every i in 0..min(wanted, (old @running).size) {
+      i < @running.size and @running[i] == (old @running)[i]
+    }
+  }
+
   @running.retain(pump => roster.is_available(pump))
   @running.truncate(wanted)
 

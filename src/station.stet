@@ -60,6 +60,8 @@ pub type Station {
     }
   }
 
+  claim every method { @settings == old @settings }
+
   // **Rule 3.**
   claim every method {
     if @roster.lead != (old @roster).lead { @roster.is_lead_fair() }
@@ -114,14 +116,36 @@ pub fn Station.handle(edit self, event: Event, now: MonotonicTime) {
     @last_sequence == old @last_sequence
   }
 
+  // **Rule 4.** Only a report changes what's called for, and it does so by the set points.
+  claim if event is :report(sent) and not is_stale {
+    @demand == @settings.set_points.demand(sent.level, before: old @demand)
+  } else {
+    @demand == old @demand
+  }
+
   // A level stands until it's too old, or the controller shuts down.
   claim if event is not :report(_) {
     spec is_lost = event is :shut_down or now - old @reported_at > @settings.sensor_timeout
     @level == (if is_lost { none } else { old @level }) and @reported_at == old @reported_at
   }
 
-  // **Rule 3.** The lead passes at the end of every cycle.
-  claim if old @demand > 0 and @demand == 0 { @roster.is_lead_fair() }
+  // **Rule 3.** The lead passes at the end of every cycle, and otherwise only for service.
+  claim if old @demand > 0 and @demand == 0 {
+    @roster.is_lead_fair()
+  } else {
+    event is :set_out_for_service(_, _) or @roster.lead == (old @roster).lead
+  }
+
+  // A pump's hours grow by just the time that it has been running.
+  claim is_stale or every pump in 0..max_pumps {
+    spec gained = if (old @motors).running.has(pump) { now - old @now } else { 0s }
+    @roster.records[pump].run_time == (old @roster).records[pump].run_time + gained
+  }
+
+  // **Rule 1.** No event moves the time of a stop.
+  claim every pump in 0..max_pumps {
+    @motors.running.has(pump) or @motors.stopped_at[pump] == (old @motors).stopped_at[pump]
+  }
 
   // **Rule 5.** Fewer pumps run than are called for only if no other can start.
   claim is_stale or @motors.running.size == @pumps_called_for() or every pump in 0..max_pumps {
@@ -154,5 +178,11 @@ pub fn Station.handle(edit self, event: Event, now: MonotonicTime) {
 }
 
 pub fn Station.note_stop_sent(edit self, pump: Pump, now: MonotonicTime) {
+  // **Rule 1.** An off-time can only begin now.
+  claim every other in 0..max_pumps {
+    @motors.stopped_at[other] == (old @motors).stopped_at[other]
+      or (other == pump and @motors.stopped_at[other] == now)
+  }
+
   @motors.note_stop_sent(pump, now)
 }
