@@ -13,3 +13,18 @@
 5. The well isn't left to fill while a pump that it calls for is available and rested.
 6. A pump that's out for service is never told to run.
 7. Hours and roles survive a restart of the controller.
+
+## Other rules
+- A stage comes on when the level is at or above its start point, and goes off at or below its stop point. Between them it stays as it was, even across a restart or a gap in the reports.
+- Start points have to rise, stop points can't fall, and the high alarm can't be below a start point.
+- A cycle ends when the level falls to the lead's stop point.
+- Available means not out for service, so a pump that's resting can be the lead. A rested lag then starts in its place, and isn't swapped for the lead later.
+- The next lag to start is the rested one with the fewest hours, and a tie goes to the lowest number.
+- A lead that's taken out hands over at once. A pump that's put back waits for the end of a cycle, unless there's no lead.
+- A pump that's called for starts within about a second of the end of its off-time, without a new report.
+- `reset-sequence` forgets the last number accepted, which is the only way past rule 2.
+- A shutdown stops every pump, and so does a start. No pump then runs for one off-time, even at the high alarm, since it may have only just stopped.
+- Hours count the time that a pump was told to run while the controller was up. A crash loses about a second of them. Changing the date affects neither hours nor off-times.
+- A change is saved before the panels are told. If the disk fails or takes over half a second, pumping goes on under the `not-saved` alarm, and a crash then loses what changed since the last save. An operator's command still takes effect, and is answered with `error done but not saved`.
+- A pump whose `--panel` is left out keeps its hours, in case it comes back. Only the highest numbers can be left out, since panels are numbered in order.
+- A datagram that isn't a report, or is over 256 bytes, is ignored. A console line that isn't a command, or is over 256 bytes, closes its connection. The console takes 64 connections, and closes one that's idle for ten minutes.
