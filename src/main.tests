@@ -240,6 +240,18 @@ test "pumping goes on while the disk fails, and the hours are saved once it's ba
   })
 }
 
+test "a controller that restarts on a full disk still pumps" {
+  with_station(() => {
+    expect ask("out 1") == "ok\n"
+    kill()
+    set_disk_fault(:full)
+    restart()
+    wait(12s)
+    report(1, 1000)
+    expect Site.running() == [2] and shows("alarm not-saved\n")
+  })
+}
+
 test "the date has no effect on hours or off-times" {
   with_station(() => {
     wait(12s)

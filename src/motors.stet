@@ -25,6 +25,12 @@ pub fn Motors.new(min_off: Duration) -> Motors {
 }
 
 pub fn Motors.is_rested(self, pump: Pump, now: MonotonicTime) -> Bool {
+  claim if @stopped_at[pump] is some(time) {
+    result == (now - time >= @min_off)
+  } else {
+    not result
+  }
+
   @stopped_at[pump] is some(time) and now - time >= @min_off
 }
 

@@ -142,6 +142,15 @@ pub fn Station.handle(edit self, event: Event, now: MonotonicTime) {
     @roster.records[pump].run_time == (old @roster).records[pump].run_time + gained
   }
 
+  // **Rule 6.** A pump is available until it's taken out, and again once it's put back.
+  claim every pump in 0..@roster.pump_count {
+    if event is :set_out_for_service(named, is_out) and named == pump {
+      @roster.is_available(pump) == not is_out
+    } else {
+      @roster.is_available(pump) == (old @roster).is_available(pump)
+    }
+  }
+
   // **Rule 1.** No event moves the time of a stop.
   claim every pump in 0..max_pumps {
     @motors.running.has(pump) or @motors.stopped_at[pump] == (old @motors).stopped_at[pump]

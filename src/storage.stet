@@ -1,5 +1,5 @@
-// Keeps the station's memory on disk. Each command is the whole of it, which is under 200 bytes, so
-// a save that fails is made good by the next one.
+// Keeps the station's memory on disk. Each command is the whole of it, which is small, so a save
+// that fails is made good by the next one.
 import error
 import tasks
 import server/mailbox
