@@ -48,10 +48,14 @@ pub shared port Site = FakePanels {
   told_to_run,
 }
 
+// The three commands that are sent together, one to each panel.
+data Round { session: Text, number: Int }
+
 data Panel {
   is_running: Bool = false,
   session: Text = "",
   count: Int = 0,
+  round: Round? = none,
   stopped_at: MonotonicTime? = none,
 }
 
@@ -60,6 +64,7 @@ pub data FakePanels {
   log: List<Text> = [],
   is_deaf: Bool = false,
   rests: List<Duration> = [],
+  newest_round: Round? = none,
   pump_limit: Int = 0,
   heard_since_limit: Set<Int> = Set(),
 }
@@ -74,6 +79,11 @@ pub fn FakePanels.receive(edit self, number: Int, command: Str, now: MonotonicTi
   if session == panel.session and count <= panel.count { return }
   panel.session = session
   panel.count = count
+  round = Round { session, number: (count - 1) / 3 }
+  panel.round = round
+  is_behind =
+    @newest_round is some(newest) and newest.session == session and newest.number > round.number
+  if not is_behind { @newest_round = round }
   @heard_since_limit.add(number)
   if panel.is_running == (word == "START") { return }
   panel.is_running = not panel.is_running
@@ -100,10 +110,14 @@ pub fn FakePanels.allow_pumps(edit self, count: Int) {
   @pump_limit = count
 }
 
-// The running pumps, apart from any that has heard nothing since the limit fell. Its stop may have
-// been lost, which no controller could prevent.
+// The pumps that the newest round of commands told to run, if it came after the limit fell. A panel
+// that's behind may have a stop that was lost or is still on its way, which no controller could
+// prevent.
 pub fn FakePanels.told_to_run(self) -> List<Int> {
-  @running().filter(number => @heard_since_limit.has(number))
+  @running().filter(number => {
+    round = @by_number.get(number)?.round
+    @heard_since_limit.has(number) and round == @newest_round
+  })
 }
 
 pub fn FakePanels.most_pumps_allowed(self) -> Int { @pump_limit }
