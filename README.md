@@ -29,7 +29,7 @@ Nothing is authenticated, so keep sensors and panels on a network of their own. 
 
 **Sensors** send the UDP datagram `LEVEL <sequence> <millimeters>`, and get no reply. The sequence number is from 0 to 2^64 - 1, and all the sensors share it. If no report is accepted for 30 seconds (`--sensor-timeout`), the level is unknown and the pumps stop.
 
-**Panels** get the UDP datagram `START <pump> <session> <count>` or `STOP <pump> <session> <count>`, at each change and again every second. A panel should ignore one that has the same session as the last and no greater a count, since it was overtaken. It should also stop its pump if the commands cease, since a controller that has crashed can't.
+**Panels** get the UDP datagram `START <pump> <session> <count>` or `STOP <pump> <session> <count>`, at each change and again every second. The session is new each time that the controller starts. A panel should ignore a command that was overtaken, which is one from the current session with no greater a count, or a `START` from the session before. It should also stop its pump if the commands cease, since a controller that has crashed can't.
 
 **Operators** send lines over TCP. Each reply ends with a line that's `ok`, or `error` and a reason.
 

@@ -18,12 +18,12 @@ fn move_level(sequence: Int, level: Int, pumps: Int) {
   if shows("level {level}\nsequence {sequence}\n") { Site.allow_pumps(pumps) }
 }
 
-test "whatever fails, no pump starts early and no extra pump runs" {
+fn empty_and_flood_the_well(replay: Str = "") {
   site.run(main.main, () => {
     wait(11s)
     always(rules_hold, () => {
       move_level(1, 1500, pumps: 2)
-      simulate(() => {
+      simulate(replay: replay, () => {
         move_level(2, 700, pumps: 1)
         wait(1s)  // A tick repeats the commands in this time.
         move_level(3, 400, pumps: 0)
@@ -37,6 +37,14 @@ test "whatever fails, no pump starts early and no extra pump runs" {
       expect becomes_true(13s, () => Site.running() == [1, 2, 3])
     })
   })
+}
+
+test "whatever fails, no pump starts early and no extra pump runs" { empty_and_flood_the_well() }
+
+test "a start that was sent before a crash, and arrives after it, is ignored" {
+  empty_and_flood_the_well(
+    replay: "late(datagram, 16), disk_full(write, 1), crash(after_full_disk, 1)"
+  )
 }
 
 test "whatever fails, what an operator was told is still true after a power cut" {

@@ -54,6 +54,7 @@ data Round { session: Text, number: Int }
 data Panel {
   is_running: Bool = false,
   session: Text = "",
+  previous_session: Text = "",
   count: Int = 0,
   round: Round? = none,
   stopped_at: MonotonicTime? = none,
@@ -77,7 +78,11 @@ pub fn FakePanels.receive(edit self, number: Int, command: Str, now: MonotonicTi
 
   edit panel = @by_number.get_or_insert(number, Panel {})
   if session == panel.session and count <= panel.count { return }
-  panel.session = session
+  if session == panel.previous_session and word == "START" { return }
+  if session != panel.session {
+    panel.previous_session = replace(edit panel.session, session)
+  }
+
   panel.count = count
   round = Round { session, number: (count - 1) / 3 }
   panel.round = round
