@@ -34,6 +34,18 @@ pub fn Motors.is_rested(self, pump: Pump, now: MonotonicTime) -> Bool {
   @stopped_at[pump] is some(time) and now - time >= @min_off
 }
 
+// Of the pumps that were running and are still available, the first `wanted` run on, and keep their
+// places ahead of any that start. So taking one pump out never stops another.
+pub spec fn stops_in_reverse_order(
+  before: [Pump],
+  after: [Pump],
+  wanted: Int,
+  roster: Roster,
+) -> Bool {
+  available = before.filter(pump => roster.is_available(pump))
+  every i in 0..min(wanted, available.size) { i < after.size and after[i] == available[i] }
+}
+
 // Stops and starts pumps, to run as near to `wanted` as their service and off-times allow.
 pub fn Motors.follow(edit self, wanted: Demand, roster: Roster, now: MonotonicTime) {
   // **Rule 1.** A pump starts only if it has been off for long enough, and that time isn't moved.
@@ -53,12 +65,7 @@ pub fn Motors.follow(edit self, wanted: Demand, roster: Roster, now: MonotonicTi
     or every pump in 0..max_pumps { not (roster.is_available(pump) and @is_rested(pump, now)) }
   claim every pump in @running { roster.is_available(pump) }
 
-  // Service aside, the pumps that started first are the ones that keep running.
-  claim if every pump in old @running { roster.is_available(pump) } {
-    every i in 0..min(wanted, (old @running).size) {
-      i < @running.size and @running[i] == (old @running)[i]
-    }
-  }
+  claim stops_in_reverse_order(old @running, @running, wanted, roster)
 
   @running.retain(pump => roster.is_available(pump))
   @running.truncate(wanted)

@@ -60,6 +60,15 @@ pub type Station {
     }
   }
 
+  claim every method {
+    motors.stops_in_reverse_order(
+      (old @motors).running,
+      @motors.running,
+      @pumps_called_for(),
+      @roster,
+    )
+  }
+
   claim every method { @settings == old @settings }
 
   // **Rule 3.**

@@ -87,6 +87,17 @@ test "a lead that's taken out for service hands over at once" {
   expect station.see(2500) == [1, 2]
 }
 
+test "taking out a running pump stops no other, and the rest still stop in reverse order" {
+  var station = rested_station()
+  expect station.see(2000) == [0, 1, 2]
+  taken: Pump = each(0, 1, 2)
+  station.after(1s, :set_out_for_service(taken, true))
+  others = station.motors.running
+  expect "{others}" == ["[1, 2]", "[0, 2]", "[0, 1]"][taken]
+  expect station.see(1100) == others
+  expect station.see(700) == [others[0]]
+}
+
 test "pumps stop when the level is too old, and the cycle goes on when it's back" {
   var station = rested_station()
   _ = station.see(1000)
