@@ -46,6 +46,23 @@ pub spec fn stops_in_reverse_order(
   every i in 0..min(wanted, available.size) { i < after.size and after[i] == available[i] }
 }
 
+// Each pump that starts goes ahead of those that start after it, and of any that could have started
+// and didn't.
+pub spec fn starts_in_turn(
+  before: Motors,
+  after: Motors,
+  roster: Roster,
+  now: MonotonicTime,
+) -> Bool {
+  every i, pump in after.running {
+    before.running.has(pump) or every other in 0..max_pumps {
+      if roster.is_available(other) and before.is_rested(other, now) {
+        after.running[..=i].has(other) or roster.starts_before(pump, other)
+      }
+    }
+  }
+}
+
 // Stops and starts pumps, to run as near to `wanted` as their service and off-times allow.
 pub fn Motors.follow(edit self, wanted: Demand, roster: Roster, now: MonotonicTime) {
   // **Rule 1.** A pump starts only if it has been off for long enough, and that time isn't moved.
@@ -65,6 +82,7 @@ pub fn Motors.follow(edit self, wanted: Demand, roster: Roster, now: MonotonicTi
     or every pump in 0..max_pumps { not (roster.is_available(pump) and @is_rested(pump, now)) }
   claim every pump in @running { roster.is_available(pump) }
 
+  claim starts_in_turn(old self, self, roster, now)
   claim stops_in_reverse_order(old @running, @running, wanted, roster)
 
   @running.retain(pump => roster.is_available(pump))

@@ -40,6 +40,14 @@ pub spec fn Roster.is_lead_fair(self) -> Bool {
   }
 }
 
+// The lead starts before any lag, and lags start by fewest hours and then by lowest number.
+pub spec fn Roster.starts_before(self, pump: Pump, other: Pump) -> Bool {
+  if @lead == pump { return true }
+  if @lead == other { return false }
+  @records[pump].run_time < @records[other].run_time
+    or (@records[pump].run_time == @records[other].run_time and pump < other)
+}
+
 pub fn Roster.new(pump_count: PumpCount) -> Roster {
   claim result.is_lead_fair()
 
@@ -92,6 +100,11 @@ pub fn Roster.next_to_start(self, is_rested: [Bool; max_pumps]) -> Pump? {
   }
 
   claim if @lead is some(lead) and is_rested[lead] { result == lead }
+  claim if result is some(pump) {
+    every other in 0..max_pumps {
+      if other != pump and @is_available(other) and is_rested[other] { @starts_before(pump, other) }
+    }
+  }
 
   if @lead is some(lead) and is_rested[lead] { return lead }
   least_run(@records, @pump_count, among: is_rested)

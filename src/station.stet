@@ -60,6 +60,7 @@ pub type Station {
     }
   }
 
+  claim every method { motors.starts_in_turn(old @motors, @motors, @roster, @now) }
   claim every method {
     motors.stops_in_reverse_order(
       (old @motors).running,
