@@ -3,7 +3,9 @@ import server/scenarios {
   becomes_true, checkpoint, consistently, kill, move_clock, power_loss, run_command, send_sigterm,
   set_disk_fault, udp_connect_to, wait, write_bytes,
 }
-import ./site { FakePanels, Site, ask, report, restart, send_datagram, shows, three_pumps }
+import ./site {
+  FakePanels, Site, ask, four_pumps, report, restart, two_pumps, send_datagram, shows, three_pumps,
+}
 
 with scenarios, Site = FakePanels {}
 
@@ -214,6 +216,75 @@ test "a restart stops the pumps for an off-time, and then their cycle goes on" {
     expect becomes_true(3s, () => Site.running() == [1])
     report(3, 400)
     expect shows("pump 2 lead")
+  })
+}
+
+// Runs a cycle after which pumps 1, 2 and 3 have 9, 6 and 3 seconds, and pump 3 leads.
+fn run_uneven_cycle() {
+  wait(12s)
+  for i, level in [1000, 1500, 2000] {
+    report(i, level)
+    wait(3s)
+  }
+
+  report(3, 400)
+  expect shows("pump 1 lag resting 0:00:09\npump 2 lag resting 0:00:06\n")
+  expect shows("pump 3 lead resting 0:00:03\n")
+}
+
+test "a lead whose panel is left out hands over, and has its hours when it's back" {
+  with_station(() => {
+    run_uneven_cycle()
+    ending = each(Ending.all)
+    end_controller(ending)
+    restart(two_pumps)
+    expect shows("pump 1 lag resting 0:00:09\npump 2 lead resting 0:00:06\nalarm no-level\n")
+    expect ask("out 3") == "error no such pump\n"
+
+    end_controller(ending)
+    restart(three_pumps)
+    expect shows("pump 2 lead resting 0:00:06\npump 3 lag resting 0:00:03\n")
+  })
+}
+
+test "a pump that's added has no hours, rests first, and leads after the next cycle" {
+  with_station(() => {
+    run_uneven_cycle()
+    expect ask("out 1") == "ok\n"
+    end_controller(each(Ending.all))
+    restart(four_pumps)
+    expect shows("pump 1 out resting 0:00:09\npump 2 lag resting 0:00:06\n")
+    expect shows("pump 3 lead resting 0:00:03\npump 4 lag resting 0:00:00\n")
+
+    report(4, 1500)
+    expect consistently(9s, () => Site.running().is_empty())
+    expect becomes_true(3s, () => Site.running() == [3, 4])
+    report(5, 400)
+    expect shows("pump 4 lead")
+  })
+}
+
+test "a cycle that called for three pumps goes on with two, if a panel is left out" {
+  with_station(() => {
+    wait(12s)
+    report(1, 2000)
+    expect shows("called-for 3\n")
+    restart(two_pumps)
+    wait(12s)
+    expect shows("called-for 0\n") and Site.running().is_empty()
+    report(2, 1200)
+    expect shows("called-for 2\n") and Site.running() == [1, 2]
+  })
+}
+
+test "a station whose pumps are all out gives the lead to one that's added" {
+  with_station(() => {
+    for pump in 1..=3 { expect ask("out {pump}") == "ok\n" }
+
+    expect not shows("lead")
+    restart(four_pumps)
+    report(1, 3000)
+    expect becomes_true(12s, () => Site.running() == [4]) and shows("pump 4 lead running")
   })
 }
 

@@ -1,14 +1,16 @@
-// What surrounds the controller in a scene: its options, a sensor, an operator and three panels.
+// What surrounds the controller in a scene: its options, a sensor, an operator and the panels.
 import net
 import tasks
 import server/scenarios { close, start, udp_connect_to, write_bytes }
 
-pub const three_pumps = """
+pub const two_pumps = """
   --sensors 127.0.0.1:7000 --console 8090 --data data --high-alarm 2500 --min-off 10s
   --panel 127.0.0.1:9001 --start 1000 --stop 400
   --panel 127.0.0.1:9002 --start 1500 --stop 700
-  --panel 127.0.0.1:9003 --start 2000 --stop 1100
   """
+
+pub const three_pumps: Text = "{two_pumps} --panel 127.0.0.1:9003 --start 2000 --stop 1100"
+pub const four_pumps: Text = "{three_pumps} --panel 127.0.0.1:9004 --start 2200 --stop 1200"
 
 pub fn run(main: concurrent fn() -> u8, scene: fn()) {
   scenarios.run(main, settings: three_pumps.words().list(), beside: run_panels, () => {
@@ -28,9 +30,9 @@ pub fn report(sequence: Int, level: Int) { send_datagram("LEVEL {sequence} {leve
 pub fn ask(line: Str) -> Text { write_bytes("operator", "{line}\n", 2s).bytes().utf8_lossy() }
 
 // Starts the controller again, with a new connection to its console.
-pub fn restart() {
+pub fn restart(options: Str = three_pumps) {
   close("operator")
-  start([])
+  start(options.words().map(word => "{word}"))
 }
 
 pub fn shows(text: Str) -> Bool { ask("status").contains(text) }
@@ -127,7 +129,7 @@ pub fn FakePanels.told_to_run(self) -> List<Int> {
 
 pub fn FakePanels.most_pumps_allowed(self) -> Int { @pump_limit }
 
-fn run_panels() { _ = tasks.map([1, 2, 3], number => run_panel(number)) }
+fn run_panels() { _ = tasks.map([1, 2, 3, 4], number => run_panel(number)) }
 
 fn run_panel(number: Int) {
   port = net.Port.of(9000 + number) else panic("that's a port")

@@ -81,6 +81,9 @@ pub fn Station.new(settings: Settings, memory: Memory, now: MonotonicTime) -> St
   // **Rule 7.**
   claim if memory.roster.pump_count == settings.set_points.stages.size { result.memory() == memory }
 
+  claim result.settings == settings and result.level is none
+  claim result.roster.pump_count == settings.set_points.stages.size
+
   // **Rule 1.** Every pump has a whole off-time ahead of it.
   claim result.motors.running.is_empty()
   claim every pump in 0..max_pumps { result.motors.stopped_at[pump] is none }
@@ -99,6 +102,25 @@ pub fn Station.new(settings: Settings, memory: Memory, now: MonotonicTime) -> St
 
 pub fn Station.memory(self) -> Memory {
   Memory { roster: @roster, last_sequence: @last_sequence, demand: @demand }
+}
+
+// **Rule 7,** from any state, and even if the restart changes the set points or the number of
+// pumps. Writing the memory to the disk and reading it back are only tested.
+pub proof fn restart_keeps_hours_and_roles(
+  before: Station,
+  settings: Settings,
+  now: MonotonicTime,
+) {
+  spec after = Station.new(settings, before.memory(), now)
+  claim after.roster.records == before.roster.records
+  claim after.last_sequence == before.last_sequence and after.demand == before.demand
+
+  // **Rule 3.** The lead only passes if its panel was left out, or there was no lead.
+  claim if before.roster.lead is some(lead) and lead < settings.set_points.stages.size {
+    after.roster.lead == lead
+  } else {
+    after.roster.is_lead_fair()
+  }
 }
 
 // How many pumps should be running.
