@@ -13,7 +13,7 @@ import ./controller { Controller, Requests }
 import ./panels { Panels }
 import ./sensors
 import ./set_points { Level, SetPoints, Stage }
-import ./station { Settings }
+import ./station { Settings, Station }
 import ./storage { Saves, Storage }
 
 const program_name: Literal = "alternator"
@@ -38,7 +38,24 @@ data Options {
 
 Options is cli.Cli
 
+spec fn follows_options(chosen: Settings, options: Options) -> Bool {
+  chosen.min_off == options.min_off
+    and chosen.sensor_timeout == options.sensor_timeout
+    and chosen.set_points.high_alarm == options.high_alarm
+    and chosen.set_points.stages.size == options.panel.size
+    and every i, stage in chosen.set_points.stages {
+      stage.start == options.start[i] and stage.stop == options.stop[i]
+    }
+}
+
+// The station runs on the settings that were given on the command line.
+claim before Station.new(chosen, _, _) {
+  any cli.read<Options>(_, _, _, _, _) returned options { follows_options(chosen, options) }
+}
+
 fn station_settings(options: Options) -> Settings {
+  claim if succeeds { follows_options(result, options) }
+
   stages = List.filled_by(options.panel.size, i => Stage {
     start: options.start[i],
     stop: options.stop[i],

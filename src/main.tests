@@ -127,6 +127,30 @@ test "sensors that begin to count again raise an alarm, until an operator resets
   })
 }
 
+test "a level stands for 30 seconds, or for as long as --sensor-timeout says" {
+  (option, timeout) = each(("", 30s), ("--sensor-timeout 4s", 4s), ("--sensor-timeout 45s", 45s))
+  site.run(main, "{three_pumps} {option}", () => {
+    wait(12s)
+    report(1, 1000)
+    wait(timeout - 200ms)
+    expect Site.running() == [1]
+    wait(1200ms)
+    expect Site.running().is_empty() and shows("alarm no-level\n")
+  })
+}
+
+test "a pump rests for as long as --min-off says" {
+  min_off = each(2s, 25s)
+  site.run(main, three_pumps.replace("--min-off 10s", "--min-off {min_off}"), () => {
+    wait(min_off + 1s)
+    report(1, 2000)
+    report(2, 400)
+    report(3, 2000)
+    wait(min_off + 1s)
+    expect Site.running() == [1, 2, 3] and min_off <= Site.shortest_rest() <= min_off + 1s
+  })
+}
+
 test "a line that isn't a command closes the connection" {
   with_station(() => {
     reply = write_bytes("stranger", "hello\nstatus\n", 1s)

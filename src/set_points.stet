@@ -28,6 +28,10 @@ pub table Invalid      | message: LogLine {
 }
 
 pub fn SetPoints.new(take stages: List<Stage>, high_alarm: Level) -> SetPoints fails Invalid {
+  claim if succeeds {
+    result.stages == old stages and result.high_alarm == high_alarm
+  }
+
   if not (2 <= stages.size <= max_pumps) { fail :stage_count }
   if stages.any(stage => stage.stop >= stage.start) { fail :stop_not_below_start }
   if stages.any(stage => stage.start > high_alarm) { fail :low_alarm }
