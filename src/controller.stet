@@ -95,14 +95,45 @@ fn Controller.save(edit self) {
 
 // The stops go first, so that a pump's replacement doesn't start while it's still running.
 fn Controller.send_commands(edit self) {
+  // **Rules 1, 4 and 6.** A panel is only told what the station has decided, and the stops go
+  // first.
+  claim before Panels.send(_, pump, order) {
+    (order is :start) == (old @station).motors.running.has(pump)
+  }
+
+  claim before Panels.send(_, _, order) { order is :start or not Panels.send(order: :start) called }
+
+  // **Rules 4, 5 and 6.** No panel is left out.
+  claim every pump in 0..@station.roster.pump_count { Panels.send(pump: pump) called }
+
+  // **Rule 1.** An off-time begins only once the stop has left, by the clock as it's read after
+  // that.
+  claim before Station.note_stop_sent(_, pump, time) {
+    last Panels.send(_, pump, :stop) returned true
+      and after Panels.send returned _ { Clock.monotonic returned time }
+  }
+
+  // **Rule 5.** It does begin then.
+  claim every Panels.send(_, pump, order) returned has_left {
+    if has_left and order is :stop { @station.motors.stopped_at[pump] is not none }
+  }
+
   running = @station.motors.running
   for pump in 0..@station.roster.pump_count {
+    invariant every done in 0..pump { running.has(done) or Panels.send(pump: done) called }
+
     if not running.has(pump) and @panels.send(pump, :stop) {
       @station.note_stop_sent(pump, Clock.monotonic())
     }
   }
 
-  for pump in running { _ = @panels.send(pump, :start) }
+  for i, pump in running {
+    invariant every other in 0..@station.roster.pump_count {
+      running[i..].has(other) or Panels.send(pump: other) called
+    }
+
+    _ = @panels.send(pump, :start)
+  }
 }
 
 fn log_alarms(before: Station, after: Station) {

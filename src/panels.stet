@@ -36,6 +36,8 @@ pub fn Panels.connect(addresses: [settings.Peer]) -> Panels {
 
 // Returns whether the command left this machine.
 pub fn Panels.send(edit self, pump: Pump, order: Order) -> Bool {
+  claim result == Udp.write returned :sent
+
   @count += 1
   command = "{order.word} {roster.number(pump)} {@session} {@count}\n"
   tasks.limit_waits(send_limit, () => {

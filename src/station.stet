@@ -225,5 +225,11 @@ pub fn Station.note_stop_sent(edit self, pump: Pump, now: MonotonicTime) {
       or (other == pump and @motors.stopped_at[other] == now)
   }
 
+  // **Rule 5.** It does begin, unless the pump is running.
+  claim @motors.running.has(pump) or @motors.stopped_at[pump] is not none
+
+  claim @motors.running == (old @motors).running
+  claim identical(self, Station { ..old self, motors: @motors })
+
   @motors.note_stop_sent(pump, now)
 }

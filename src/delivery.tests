@@ -1,0 +1,86 @@
+// Runs the real main where a command can't be sent or a save is slow, and watches the panels.
+import net
+import server/scenarios { becomes_true, consistently, set_disk_fault, wait }
+import ./main
+import ./site { FakePanels, Site, ask, report, shows }
+
+// The controller's way out to the network, which a test can break for some of its commands.
+shared port Link = Outage { fail_next, take_failure }
+
+data Outage { prefix: Text = "", answer: Udp.write = :sent, count: Int = 0 }
+
+fn Outage.fail_next(edit self, count: Int, prefix: Str, answer: Udp.write) {
+  self = Outage { prefix, answer, count }
+}
+
+fn Outage.take_failure(edit self, datagram: [u8]) -> Udp.write? {
+  if @count == 0 or not datagram.starts_with(@prefix) { return none }
+  @count -= 1
+  @answer
+}
+
+data BreakableUdp {}
+
+BreakableUdp is Udp {
+  forward listen, connect, send, receive, receive_now, reply, reply_all, close
+  forward connect_public, write_all, send_public
+
+  fn write(self, socket: net.Socket, bytes: [u8]) -> Udp.write {
+    Link.take_failure(bytes) else Udp.write(socket, bytes)
+  }
+}
+
+with scenarios, Site = FakePanels {}, Link = Outage {}, Udp = BreakableUdp {}
+
+test "a stop that can't be sent begins no off-time" {
+  site.run(main.main, () => {
+    wait(12s)
+    report(1, 2000)
+    Link.fail_next(1000, "STOP 1", each(:refused, :closed, :malformed))
+    report(2, 400)
+    wait(5s)
+    expect Site.running() == [1]
+
+    Link.fail_next(0, "", :sent)
+    report(3, 3000)
+    wait(12s)
+    expect Site.running() == [1, 2, 3] and Site.shortest_rest() >= 10s
+    expect Site.changes().count(change => change == "STOP 1") == 1
+  })
+}
+
+test "a command goes out at once, even if an earlier one has bounced" {
+  site.run(main.main, () => {
+    wait(12300ms)
+    Link.fail_next(1, "START 1", :refused)
+    report(1, 1000)
+    expect Site.running() == [1]
+  })
+}
+
+test "a panel that can't be reached doesn't hold up the others" {
+  site.run(main.main, () => {
+    wait(12s)
+    report(1, 1000)
+    Link.fail_next(1000, "STOP 1", :closed)
+    expect ask("out 1") == "ok\n"
+    expect Site.running() == [1, 2] and shows("pump 1 out resting")
+  })
+}
+
+test "a slow save doesn't shorten the off-time that a panel sees" {
+  site.run(main.main, () => {
+    wait(12s)
+    report(1, 2000)
+    wait(1100ms)
+    set_disk_fault(:slow(each(300ms, 20s)))
+    report(2, 400)
+    expect becomes_true(2s, () => Site.running().is_empty())
+    set_disk_fault(:ok)
+
+    // Reports come often, so that the pumps start as soon as the controller lets them.
+    for sequence in 3..120 { report(sequence, 3000) }
+
+    expect Site.running() == [1, 2, 3] and Site.shortest_rest() >= 10s
+  })
+}
