@@ -45,6 +45,9 @@ fn send_ticks() {
 }
 
 fn Controller.answer(edit self, request: Request) -> Status {
+  // **Rule 7.** A caller is only told that its event was saved if it was.
+  claim if request is :handle(_) and result.is_saved { @saved == result.station.memory() }
+
   match request {
     :handle(event) => @handle(event)
     :status => {}
@@ -54,6 +57,20 @@ fn Controller.answer(edit self, request: Request) -> Status {
 }
 
 fn Controller.handle(edit self, event: Event) {
+  // **Rule 7.** A change is saved before the panels are told, unless saving has failed.
+  claim before Controller.send_commands(controller) {
+    controller.saved is none or controller.saved == controller.station.memory()
+  }
+
+  claim if old @saved is not none and @saved is none { storage.save failed _ }
+
+  // **Rules 4, 5 and 6.** The panels are told of every change, and again at every tick.
+  claim before Station.handle(_, handled, _) { handled == event and not Panels.send called }
+  claim Station.handle.calls.size == 1
+  claim if event is :tick or @station.motors.running != (old @station).motors.running {
+    Controller.send_commands called
+  }
+
   before = @station
   @station.handle(event, Clock.monotonic())
 
@@ -79,6 +96,10 @@ fn Controller.shut_down(edit self) {
 
 // A failure only raises an alarm, since the well keeps filling whether or not the disk works.
 fn Controller.save(edit self) {
+  // **Rule 7.** Memory only counts as saved once the storage has said so.
+  claim @saved is none or @saved == @station.memory()
+  claim @saved is none or @saved == old @saved or storage.save(@station.memory()) returned _
+
   memory = @station.memory()
   if @saved == memory { return }
   storage.save(memory) catch e {

@@ -1,6 +1,6 @@
 // Runs the real main where a command can't be sent or a save is slow, and watches the panels.
 import net
-import server/scenarios { becomes_true, consistently, set_disk_fault, wait }
+import server/scenarios { becomes_true, power_loss, start, set_disk_fault, wait }
 import ./main
 import ./site { FakePanels, Site, ask, report, shows }
 
@@ -65,6 +65,24 @@ test "a panel that can't be reached doesn't hold up the others" {
     Link.fail_next(1000, "STOP 1", :closed)
     expect ask("out 1") == "ok\n"
     expect Site.running() == [1, 2] and shows("pump 1 out resting")
+  })
+}
+
+test "a change is on the disk by the time that a panel hears of it" {
+  site.run(main.main, () => {
+    wait(12300ms)
+    set_disk_fault(:slow(400ms))
+    report(1, 1000)
+    expect Site.running().is_empty()
+    for _ in 0..40 {
+      if Site.running().is_empty() { wait(10ms) }
+    }
+
+    expect Site.running() == [1]
+    power_loss()
+    set_disk_fault(:ok)
+    start([])
+    expect shows("sequence 1\n")
   })
 }
 
