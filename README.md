@@ -56,4 +56,4 @@ These are about the station's decisions, for every event in every state:
 That the station's clock never goes back is checked at every event.
 
 ## Layout
-In src/, `station` has the rules, built on `set_points`, `roster` and `motors`, and none of them waits. `controller` is the task that owns the station. `sensors` and `console` send it requests, and it calls `storage` and `panels`. NOTES.md has the open questions and the finer rules.
+In src/, `station` has the rules, built on `set_points`, `roster` and `motors`, and none of them waits. `controller` is the task that owns the station. `sensors` and `console` send it requests, and it calls `panels` and `storage`, which has a thread of its own. NOTES.md has the open questions and the finer rules.

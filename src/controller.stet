@@ -13,7 +13,7 @@ type Request = handle(Event) | status
 
 pub data Status { station: Station, is_saved: Bool }
 
-pub shared port Requests = mailbox.Mailbox<Request, Status>
+pub locked port Requests = mailbox.Mailbox<Request, Status>
 
 // Returns once the controller has acted on the event. Like `status`, it fails at a shutdown.
 pub fn submit(event: Event) -> Status { mailbox.call(Requests, :handle(event)) }

@@ -7,14 +7,13 @@ import system
 import tasks
 import server/listener
 import server/mailbox
-import server/state_machine
 import ./console
 import ./controller { Controller, Requests }
 import ./panels { Panels }
 import ./sensors
 import ./set_points { Level, SetPoints, Stage }
 import ./station { Settings, Station }
-import ./storage { Saves, Storage }
+import ./storage { Storage }
 
 const program_name: Literal = "alternator"
 
@@ -82,17 +81,16 @@ fn serve_console(port: net.Port) -> Bool {
 }
 
 fn run_station(options: Options, chosen: Settings) {
-  socket = net.listen_udp(options.sensors.host, options.sensors.port)
+  // Loading comes first, since it waits until no other controller is using the data.
   var owner = Controller.load(chosen, Panels.connect(options.panel))
-  with Requests = mailbox.new() {
-    (_, was_told_to_stop, _) = tasks.race(
-      () => owner.run(),
-      () => serve_console(options.console),
-      () => sensors.receive_reports(socket),
-    )
-    if not was_told_to_stop {
-      fail error.other("the console or the sensors' socket failed")
-    }
+  socket = net.listen_udp(options.sensors.host, options.sensors.port)
+  (_, was_told_to_stop, _) = tasks.race(
+    () => owner.run(),
+    () => serve_console(options.console),
+    () => sensors.receive_reports(socket),
+  )
+  if not was_told_to_stop {
+    fail error.other("the console or the sensors' socket failed")
   }
 }
 
@@ -102,7 +100,7 @@ fn main() {
   system.private_file_modes()
   options = cli.read<Options>(program_name)
   chosen = station_settings(options)
-  with Storage = state_machine.new(), Saves = mailbox.new() {
+  with Storage = mailbox.new(), Requests = mailbox.new() {
     storage.run(options.data.path(), () => run_station(options, chosen))
   }
 }

@@ -1,7 +1,7 @@
 // These tests run the real main on a simulated network, disk and clock.
 import server/scenarios {
-  becomes_true, checkpoint, consistently, kill, move_clock, power_loss, run_command, send_sigterm,
-  set_disk_fault, udp_connect_to, wait, write_bytes,
+  becomes_true, checkpoint, close, consistently, kill, move_clock, power_loss, run_command,
+  send_sigterm, set_disk_fault, start_build, udp_connect_to, udp_listen_at, wait, write_bytes,
 }
 import ./site {
   FakePanels, Site, ask, four_pumps, report, restart, two_pumps, send_datagram, shows, three_pumps,
@@ -174,6 +174,30 @@ test "options that make no sense are refused" {
     expect refusal("--stop 400", "--stop 1000").contains("below its --start")
     expect refusal("--min-off 10s", "--min-off 0s").contains("above 0")
     expect refusal("10s", "10s --sensor-timeout 0s").contains("above 0")
+  })
+}
+
+test "a second controller on the same data gives up, and sends no commands" {
+  with_station(() => {
+    wait(12s)
+    report(1, 1000)
+    expect run_command(three_pumps.replace("\n", " ")).exit_code == 3
+    expect Site.changes() == ["START 1"]
+  })
+}
+
+test "a controller that can't listen leaves its data fit for the next build" {
+  with_station(() => {
+    expect ask("out 1") == "ok\n"
+    kill()
+    udp_listen_at("squatter", 7000)
+    result = run_command(three_pumps.replace("\n", " "))
+    expect result.exit_code == 1 and not result.stderr.contains("snapshot")
+
+    close("squatter")
+    close("operator")
+    start_build(1, [])
+    expect shows("pump 1 out")
   })
 }
 

@@ -1,5 +1,6 @@
 // Keeps the station's memory on disk. Each command is the whole of it, which is small, so a save
 // that fails is made good by the next one.
+import cores
 import error
 import tasks
 import server/mailbox
@@ -13,41 +14,71 @@ type Query = everything
 data Done {}
 data NoRefusal {}  // The engine wants a type for refusals, but a save is never refused.
 
-pub shared port Storage = state_machine.Machine<Memory, Memory, Query, Done, NoRefusal, Memory>
+shared port Engine = state_machine.Machine<Memory, Memory, Query, Done, NoRefusal, Memory>
 
-// Nothing can interrupt a wait for the engine's write, so another task does that waiting. It
-// replies with the failure, if there was one.
-pub shared port Saves = mailbox.Mailbox<Memory, error.Error?>
+type Request = load | save(Memory)
+type Reply = holds(Memory) | failed(error.Error)
+
+// A write to a disk that has hung blocks its whole thread, and nothing can interrupt a wait for the
+// engine. So the engine has a thread of its own, and this is the only way to reach it.
+pub locked port Storage = mailbox.Mailbox<Request, Reply>
 
 // Runs `work`, during which `load` and `save` use this folder.
 pub fn run(folder: Path, work: concurrent fn() fails error.Error) {
-  state_machine.run(
-    Storage,
-    folder,
-    () => Memory {},
-    execute: (edit saved, memory) => {
-      saved = memory
-      Done {}
-    },
-    look_up: (saved, _) => saved,
-    serve: () => tasks.cancel_when(work, () => mailbox.serve(Saves, memory => write(memory))),
-  )
+  cores.each(2, core => {
+    // If `work` fails, that cancels the engine, which still has its last snapshot to take.
+    if core == 1 { return as_cleanup(() => run_engine(folder)) }
+    work() catch e {
+      Storage.close()
+      fail e
+    }
+
+    Storage.close()
+  })
 }
 
-fn write(memory: Memory) -> error.Error? {
-  _ = state_machine.execute(Storage, memory) catch e {
+fn run_engine(folder: Path) {
+  with Engine = state_machine.new() {
+    state_machine.run(
+      Engine,
+      folder,
+      () => Memory {},
+      execute: (edit saved, memory) => {
+        saved = memory
+        Done {}
+      },
+      look_up: (saved, _) => saved,
+      serve: () => mailbox.serve(Storage, request => answer(request)),
+    )
+  }
+}
+
+fn answer(request: Request) -> Reply {
+  match request {
+    :load => :holds(state_machine.look_up(Engine, :everything) catch e { return :failed(e) })
+    :save(memory) => write(memory)
+  }
+}
+
+fn write(memory: Memory) -> Reply {
+  _ = state_machine.execute(Engine, memory) catch e {
     match e {
-      error.Error(failure) => return failure
+      error.Error(failure) => return :failed(failure)
       NoRefusal(_) => panic("a save is never refused")
     }
   }
 
-  none
+  :holds(memory)
 }
 
-pub fn load() -> Memory { state_machine.look_up(Storage, :everything) }
+fn ask(request: Request) -> Memory {
+  match mailbox.call(Storage, request) {
+    :holds(memory) => memory
+    :failed(e) => fail e
+  }
+}
+
+pub fn load() -> Memory { ask(:load) }
 
 // If this fails, the memory may still be saved.
-pub fn save(memory: Memory) {
-  if tasks.limit_waits(save_limit, () => mailbox.call(Saves, memory)) is some(e) { fail e }
-}
+pub fn save(memory: Memory) { _ = tasks.limit_waits(save_limit, () => ask(:save(memory))) }

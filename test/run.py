@@ -122,4 +122,5 @@ def main():
         controller.kill()
 
 
-main()
+if __name__ == "__main__":
+    main()
