@@ -27,6 +27,9 @@ pub type Controller {
 }
 
 pub fn Controller.load(settings: Settings, take panels: Panels) -> Controller {
+  // **Rule 7.**
+  claim before Station.new(_, memory, _) { storage.load returned memory }
+
   saved = storage.load()
   Controller { station: Station.new(settings, saved, Clock.monotonic()), panels, saved }
 }
@@ -57,6 +60,9 @@ fn Controller.answer(edit self, request: Request) -> Status {
 }
 
 fn Controller.handle(edit self, event: Event) {
+  // **Rule 1.** Off-times are measured on the steady clock.
+  claim before Station.handle(_, _, now) { Clock.monotonic returned now }
+
   // **Rule 7.** A change is saved before the panels are told, unless saving has failed.
   claim before Controller.send_commands(controller) {
     controller.saved is none or controller.saved == controller.station.memory()
@@ -83,6 +89,10 @@ fn Controller.handle(edit self, event: Event) {
 }
 
 fn Controller.shut_down(edit self) {
+  // **Rule 4.** Every pump is told to stop.
+  claim before Panels.send(_, _, order) { order is :stop }
+  claim Controller.send_commands called
+
   @station.handle(:shut_down, Clock.monotonic())
 
   // There will be no more ticks to repeat them.

@@ -9,6 +9,7 @@ import server/listener
 import server/mailbox
 import ./console
 import ./controller { Controller, Requests }
+import ./motors { Motors }
 import ./panels { Panels }
 import ./sensors
 import ./set_points { Level, SetPoints, Stage }
@@ -51,6 +52,17 @@ spec fn follows_options(chosen: Settings, options: Options) -> Bool {
 claim before Station.new(chosen, _, _) {
   any cli.read<Options>(_, _, _, _, _) returned options { follows_options(chosen, options) }
 }
+
+// There's no way around the claims on these functions, to command a pump or begin an off-time.
+claim never uses Udp.write except [Panels.send]
+claim never uses Panels.send except [Controller.send_commands]
+claim never uses Station.note_stop_sent except [Controller.send_commands]
+claim never uses Motors.note_stop_sent except [Station.note_stop_sent]
+claim never uses Controller.send_commands except [Controller.handle, Controller.shut_down]
+claim never uses Station.handle except [Controller.handle, Controller.shut_down]
+claim never uses Station.new except [Controller.load]
+claim never uses Udp.send
+claim never uses Udp.reply
 
 fn station_settings(options: Options) -> Settings {
   claim if succeeds { follows_options(result, options) }

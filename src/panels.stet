@@ -37,6 +37,11 @@ pub fn Panels.connect(addresses: [settings.Peer]) -> Panels {
 // Returns whether the command left this machine.
 pub fn Panels.send(edit self, pump: Pump, order: Order) -> Bool {
   claim result == Udp.write returned :sent
+  claim @count == old @count + 1 and @session == old @session
+  claim before Udp.write(_, datagram) {
+    spec word = if order is :start { "START" } else { "STOP" }
+    datagram == "{word} {pump + 1} {old @session} {old @count + 1}\n".bytes
+  }
 
   @count += 1
   command = "{order.word} {roster.number(pump)} {@session} {@count}\n"

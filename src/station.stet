@@ -52,6 +52,10 @@ pub type Station {
   // **Rule 6.**
   claim every pump in @motors.running { @roster.is_available(pump) }
 
+  // Nor does one that has no panel.
+  claim every pump in @motors.running { pump < @settings.set_points.stages.size }
+  claim @roster.pump_count == @settings.set_points.stages.size
+
   // **Rule 1.**
   claim every method {
     every pump in @motors.running {
@@ -82,7 +86,6 @@ pub fn Station.new(settings: Settings, memory: Memory, now: MonotonicTime) -> St
   claim if memory.roster.pump_count == settings.set_points.stages.size { result.memory() == memory }
 
   claim result.settings == settings and result.level is none
-  claim result.roster.pump_count == settings.set_points.stages.size
 
   // **Rule 1.** Every pump has a whole off-time ahead of it.
   claim result.motors.running.is_empty()
@@ -147,6 +150,8 @@ pub fn Station.handle(edit self, event: Event, now: MonotonicTime) {
   claim if event is :tick | :set_out_for_service(_, _) | :shut_down {
     @last_sequence == old @last_sequence
   }
+
+  claim if event is :reset_sequence { @last_sequence is none }
 
   // **Rule 4.** Only a report changes what's called for, and it does so by the set points.
   claim if event is :report(sent) and not is_stale {
