@@ -30,6 +30,10 @@ test "stages can share a stop point" {
   expect demands([(400, 1000), (400, 1500)], [1500, 401, 400]) == [2, 2, 0]
 }
 
+test "a stage can start at the high alarm" {
+  expect demands([(400, 1000), (700, 2500)], [2499, 2500]) == [1, 2]
+}
+
 test "set points that make no sense are refused" {
   expect demands([(400, 1000)], []) fails :stage_count
   expect demands([(400, 1000), (1500, 1500)], []) fails :stop_not_below_start

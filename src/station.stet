@@ -166,11 +166,11 @@ pub fn Station.handle(edit self, event: Event, now: MonotonicTime) {
     @level == (if is_lost { none } else { old @level }) and @reported_at == old @reported_at
   }
 
-  // **Rule 3.** The lead passes at the end of every cycle, and otherwise only for service.
+  // **Rule 3.** The lead passes at the end of every cycle, and otherwise only if it's taken out.
   claim if old @demand > 0 and @demand == 0 {
     @roster.is_lead_fair()
-  } else {
-    event is :set_out_for_service(_, _) or @roster.lead == (old @roster).lead
+  } else if (old @roster).lead is some(lead) and @roster.is_available(lead) {
+    @roster.lead == lead
   }
 
   // A pump's hours grow by just the time that it has been running.

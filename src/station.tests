@@ -65,6 +65,14 @@ test "the high alarm doesn't cut an off-time short" {
   expect station.motors.running == [2, 0, 1]
 }
 
+test "the high alarm begins at its level" {
+  var station = rested_station()
+  for level in [2499, 2500, 2499] {
+    _ = station.see(level)
+    expect station.is_at_high_alarm() == (level == 2500)
+  }
+}
+
 test "a repeated or late report changes nothing" {
   var station = rested_station()
   station.after(1s, :report(Report { sequence: 7, level: 1000 }))
@@ -85,6 +93,13 @@ test "a lead that's taken out for service hands over at once" {
   station.after(1s, :set_out_for_service(0, true))
   expect station.roster.lead == 1 and station.motors.running == [1]
   expect station.see(2500) == [1, 2]
+}
+
+test "the lead keeps its role when a lag is taken out, or it's put back though it wasn't out" {
+  var station = rested_station()
+  _ = station.see(1000)
+  station.after(1s, each(:set_out_for_service(2, true), :set_out_for_service(0, false)))
+  expect station.roster.lead == 0 and station.motors.running == [0]
 }
 
 test "taking out a running pump stops no other, and the rest still stop in reverse order" {
