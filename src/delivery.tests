@@ -1,6 +1,7 @@
 // Runs the real main where a command can't be sent or a save is slow, and watches the panels.
 import net
-import server/scenarios { becomes_true, power_loss, start, set_disk_fault, wait }
+import sim
+import server/scenarios { becomes_true, power_loss, send_sigterm, start, set_disk_fault, wait }
 import ./main
 import ./site { FakePanels, Site, ask, report, shows }
 
@@ -26,7 +27,9 @@ BreakableUdp is Udp {
   forward connect_public, write_all, send_public
 
   fn write(self, socket: net.Socket, bytes: [u8]) -> Udp.write {
-    Link.take_failure(bytes) else Udp.write(socket, bytes)
+    answer = Link.take_failure(bytes) else return Udp.write(socket, bytes)
+    if answer is :timed_out { Sim.delay(10_000) }
+    answer
   }
 }
 
@@ -65,6 +68,26 @@ test "a panel that can't be reached doesn't hold up the others" {
     Link.fail_next(1000, "STOP 1", :closed)
     expect ask("out 1") == "ok\n"
     expect Site.running() == [1, 2] and shows("pump 1 out resting")
+  })
+}
+
+test "a socket that's backed up holds up the other pumps for only a tenth of a second" {
+  site.run(main.main, () => {
+    wait(12300ms)
+    Link.fail_next(1, "STOP 3", :timed_out)
+    report(1, 1000)
+    wait(50ms)
+    expect Site.running() == [1]
+  })
+}
+
+test "a shutdown stops a pump even if its first two stops are lost" {
+  site.run(main.main, () => {
+    wait(12300ms)
+    report(1, 1000)
+    Link.fail_next(2, "STOP 1", :sent)
+    send_sigterm()
+    expect Site.changes() == ["START 1", "STOP 1"]
   })
 }
 

@@ -1,7 +1,8 @@
 // These tests run the real main on a simulated network, disk and clock.
 import server/scenarios {
-  becomes_true, checkpoint, close, consistently, kill, move_clock, power_loss, run_command,
-  send_sigterm, set_disk_fault, start_build, udp_connect_to, udp_listen_at, wait, write_bytes,
+  becomes_true, checkpoint, close, consistently, kill, move_clock, power_loss, read_file,
+  run_command, send_sigterm, set_disk_fault, start_build, udp_connect_to, udp_listen_at, wait,
+  write_bytes, write_file,
 }
 import ./site {
   FakePanels, Site, ask, four_pumps, report, restart, two_pumps, send_datagram, shows, three_pumps,
@@ -356,6 +357,63 @@ test "pumping goes on while the disk fails, and the hours are saved once it's ba
     power_loss()
     restart()
     expect ask("status") == before.replace("ready", "resting")
+  })
+}
+
+test "once the disk is known to be slow, reports don't wait for it" {
+  with_station(() => {
+    wait(12300ms)
+    set_disk_fault(:slow(20s))
+    report(1, 1000)
+    wait(450ms)
+    expect Site.running() == [1]
+
+    // At half a second each, these would take ten seconds.
+    for sequence in 2..22 { report(sequence, 1000) }
+
+    report(22, 400)
+    wait(500ms)
+    expect Site.running().is_empty()
+  })
+}
+
+test "an operator is told whether each command was saved" {
+  with_station(() => {
+    report(7, 0)
+    command = each("out 2", "reset-sequence")
+    set_disk_fault(:slow(1s))
+    expect ask(command) == "error done but not saved\n"
+    set_disk_fault(:ok)
+    wait(3s)
+    expect ask(command) == "ok\n"
+
+    power_loss()
+    restart()
+    expect shows(if command == "out 2" { "pump 2 out" } else { "sequence none\n" })
+  })
+}
+
+test "a shutdown saves the hours since the last tick" {
+  with_station(() => {
+    wait(12500ms)
+    report(1, 1000)
+    wait(5100ms)
+    expect shows("pump 1 lead running 0:00:04\n")
+    send_sigterm()
+    restart()
+    expect shows("pump 1 lead resting 0:00:05\n")
+  })
+}
+
+test "data that's damaged is refused, and isn't replaced" {
+  with_station(() => {
+    send_sigterm()
+    files = ["data/state_machine.0", "data/state_machine.1"]
+    junk = "junk\n".repeat(100)
+    for file in files { write_file(file, junk) }
+
+    expect run_command(three_pumps.replace("\n", " ")).exit_code == 4
+    expect files.all(file => read_file(file) == junk)
   })
 }
 

@@ -78,7 +78,12 @@ fn ask(request: Request) -> Memory {
   }
 }
 
-pub fn load() -> Memory { ask(:load) }
+pub fn load() -> Memory {
+  // **Rule 7.** Memory that can't be loaded is never replaced by a new station's.
+  claim if succeeds { ask(:load) returned result }
+
+  ask(:load)
+}
 
 // If this fails, the memory may still be saved.
 pub fn save(memory: Memory) { _ = tasks.limit_waits(save_limit, () => ask(:save(memory))) }
