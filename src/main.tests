@@ -160,6 +160,47 @@ test "a line that isn't a command closes the connection" {
   })
 }
 
+test "a datagram or a console line can have 256 bytes, and no more" {
+  with_station(() => {
+    send_datagram("LEVEL 1 10".pad_end(256))
+    send_datagram("LEVEL 2 20".pad_end(257))
+    expect ask("status".pad_end(256)).starts_with("level 10\nsequence 1\n")
+    expect ask("status".pad_end(257)) == "error line too long\n"
+  })
+}
+
+test "the console takes 64 operators, and turns the next away" {
+  with_station(() => {
+    for i in 0..64 {
+      expect write_bytes("{i}", "status\n", 1s).bytes().ends_with("ok\n")
+    }
+
+    expect ask("status") == "error too many connections\n"
+    close("0")
+    wait(1s)
+    expect shows("ok\n")
+  })
+}
+
+test "the console closes a connection that's idle for ten minutes" {
+  with_station(() => {
+    expect shows("ok\n")
+    wait(595s)
+    expect not write_bytes("operator", [], 1s).is_closed()
+    wait(10s)
+    expect write_bytes("operator", [], 1s).is_closed()
+  })
+}
+
+test "the high alarm is logged once, as it begins" {
+  with_station(() => {
+    since = checkpoint()
+    for i, level in [2400, 2500, 2600] { report(i, level) }
+
+    expect since.log_lines().count(line => line.contains("alarm: high level")) == 1
+  })
+}
+
 // Starts the program with one of its usual options changed, and returns why it refused.
 fn refusal(usual: Str, changed: Str) -> Text {
   result = run_command(three_pumps.replace("\n", " ").replace(usual, changed))
