@@ -69,6 +69,7 @@ fn Controller.handle(edit self, event: Event) {
   }
 
   claim if old @saved is not none and @saved is none { storage.save failed _ }
+  claim if event is not :report(_) { Controller.save called }
 
   // **Rules 4, 5 and 6.** The panels are told of every change, and again at every tick.
   claim before Station.handle(_, handled, _) { handled == event and not Panels.send called }

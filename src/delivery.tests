@@ -1,6 +1,6 @@
 // Runs the real main where a command can't be sent or a save is slow, and watches the panels.
 import net
-import sim
+import tasks
 import server/scenarios { becomes_true, power_loss, send_sigterm, start, set_disk_fault, wait }
 import ./main
 import ./site { FakePanels, Site, ask, report, shows }
@@ -28,7 +28,7 @@ BreakableUdp is Udp {
 
   fn write(self, socket: net.Socket, bytes: [u8]) -> Udp.write {
     answer = Link.take_failure(bytes) else return Udp.write(socket, bytes)
-    if answer is :timed_out { Sim.delay(10_000) }
+    if answer is :timed_out { _ = tasks.sleep(10s) }
     answer
   }
 }
