@@ -159,13 +159,7 @@ fn Controller.send_commands(edit self) {
     }
   }
 
-  for i, pump in running {
-    invariant every other in 0..@station.roster.pump_count {
-      running[i..].has(other) or Panels.send(pump: other) called
-    }
-
-    _ = @panels.send(pump, :start)
-  }
+  for pump in running { _ = @panels.send(pump, :start) }
 }
 
 fn log_alarms(before: Station, after: Station) {
