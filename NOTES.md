@@ -4,6 +4,7 @@
 - **Do the sensors share one run of sequence numbers?** SPEC.md speaks of several sensors but of one "last one accepted", so the controller keeps one number for the whole station. Sensors have to count together, as by sending the time in milliseconds. One whose own count is behind the others' is never heard.
 - **Should pumps stop when the sensors fall silent?** Then no level calls for them, so they stop and the console shows an alarm. That keeps them from running dry, but the well can overflow unless the panels have a float switch of their own.
 - **Can the panels confirm a stop?** SPEC.md gives them no replies, so a pump's off-time counts from when its stop was sent. Commands are repeated, but a panel that misses some rests for that much less.
+- **Should a pump's replacement start if its stop can't be sent?** It does, so that one dead link doesn't leave the well to fill. The first pump is no longer told to run, but until a stop gets through or its panel times out, one more pump may be running than the level calls for.
 
 ## Rules that must always hold
 1. No pump is told to start within its minimum off-time since its last stop, even at the high-alarm level, and even if the controller restarts in between.
@@ -22,9 +23,11 @@
 - The next lag to start is the rested one with the fewest hours, and a tie goes to the lowest number.
 - A lead that's taken out hands over at once. A pump that's put back waits for the end of a cycle, unless there's no lead.
 - A pump that's called for starts within about a second of the end of its off-time, without a new report.
+- A stop that can't be sent is tried again at every tick, and the pump's off-time doesn't begin until it has gone.
 - `reset-sequence` forgets the last number accepted, which is the only way past rule 2.
 - A shutdown stops every pump, and so does a start. No pump then runs for one off-time, even at the high alarm, since it may have only just stopped.
 - Hours count the time that a pump was told to run while the controller was up. A crash loses about a second of them. Changing the date affects neither hours nor off-times.
 - A change is saved before the panels are told, except that a shutdown sends its stops before it saves the last second of hours. If the disk fails, hangs or takes over half a second, pumping goes on under the `not-saved` alarm, and a crash then loses what changed since the last save. A slow disk can delay each command by that half second. An operator's command still takes effect, and is answered with `error done but not saved`.
-- A pump whose `--panel` is left out keeps its hours, in case it comes back. Only the highest numbers can be left out, since panels are numbered in order.
+- A pump whose `--panel` is left out keeps its hours, in case it comes back. If it was the lead, it hands over at once. A pump that's added is like one that's put back. Only the highest numbers can be left out, since panels are numbered in order.
+- The controller won't start on data that another is using (exit code 3) or that's damaged (4), and leaves it as it is.
 - A datagram that isn't a report, or is over 256 bytes, is ignored. A console line that isn't a command, or is over 256 bytes, closes its connection. The console takes 64 connections, and closes one that's idle for ten minutes.

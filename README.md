@@ -44,16 +44,26 @@ Nothing is authenticated, so keep sensors and panels on a network of their own. 
 These are about the station's decisions, for every event in every state:
 - A pump starts only after a whole off-time since its stop was noted as sent, whatever the level. A controller that has just started waits out a whole off-time for every pump.
 - A report whose sequence number is no greater than the last one accepted changes nothing, and any other is accepted.
-- A new lead is an available pump with the fewest hours, and the lowest number of those. One is chosen at the end of every cycle. A pump's hours grow by just the time that it runs.
+- A new lead is an available pump with the fewest hours, and the lowest number of those. One is chosen at the end of every cycle, and in between the lead only passes if it's taken out. A pump's hours grow by just the time that it runs.
 - No more pumps run than the level calls for, and none while it's unknown. Fewer run only if no other pump is available and rested.
-- A pump that's out for service doesn't run. Apart from that, the last pump to start is the first to stop.
+- Of the pumps that can start, the lead goes first, and then the one with the fewest hours and the lowest number.
+- A pump that's out for service doesn't run, and taking it out stops no other. Of the rest, the last to start is the first to stop.
+- A station that's rebuilt from what it saves has the same hours, pumps out for service and sequence number, even with more or fewer pumps. It has the same lead too, unless that pump's panel was left out or there was no lead, and then one is chosen as above.
+
+These are about the controller, which acts on those decisions:
+- The station gets the set points, the off-time and the sensor timeout that were read from the options, and what the storage loaded.
+- At every change and every tick, it tries to send each pump a command, and the stops go first. That's `START` if the station runs the pump and otherwise `STOP`, written as under Protocols. As it shuts down, it sends only stops.
+- An off-time begins when, and only when, the system has taken the stop for sending, at a time that's read from the clock after that. No other code sends a command or begins an off-time.
+- Before the panels are told of a change, the storage has confirmed that it's saved, unless saving has failed or the controller is shutting down.
 
 ## What's only tested
-- That the panels are sent those decisions, and that a stop is noted only after it's sent. Simulations of crashes, disk faults, lost commands and races check off-times and pump counts at every step.
-- That hours, roles and the sequence number survive a restart, and that pumping goes on while the disk fails.
-- Which lag starts next, the console, and the reading of reports and options.
+The proofs stop at the sockets, the disk and the passing of time. So these are only tested:
+- That reports and operators' commands reach the station, that it ticks every second, that a signal shuts it down, and that each command goes to the right address. Simulations of crashes, disk faults, lost commands and races check off-times and pump counts at the panels, at every step.
+- That what the storage confirms is on the disk, and reads back after a crash or a power cut.
+- That pumping goes on while the disk fails, is slow or hangs. The script for a disk that hangs needs `strace`, and is skipped without it.
+- The console, the alarms, and the reading of reports and options.
 
-That the station's clock never goes back is checked at every event.
+That the station's clock never goes back is checked at every event. Nothing checks that a command reaches its panel, or that the panel obeys it.
 
 ## Layout
 In src/, `station` has the rules, built on `set_points`, `roster` and `motors`, and none of them waits. `controller` is the task that owns the station. `sensors` and `console` send it requests, and it calls `panels` and `storage`, which has a thread of its own. NOTES.md has the open questions and the finer rules.
