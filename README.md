@@ -53,7 +53,7 @@ These are about the station's decisions, for every event in every state:
 These are about the controller, which acts on those decisions:
 - The station gets the set points, the off-time and the sensor timeout that were read from the options, and what the storage loaded.
 - At every change and every tick, it tries to send each pump a command, and the stops go first. That's `START` if the station runs the pump and otherwise `STOP`, written as under Protocols. As it shuts down, it sends only stops.
-- An off-time begins when, and only when, the system has taken the stop for sending, at a time that's read from the clock after that. No other code sends a command or begins an off-time.
+- An off-time begins when, and only when, the system has taken the stop for sending, at a time that's read from the clock after that. No other code begins an off-time, or sends anything through `Udp`.
 - Before the panels are told of a change, the storage has confirmed that it's saved, unless saving has failed or the controller is shutting down.
 
 ## What's only tested
