@@ -1,0 +1,88 @@
+#!/usr/bin/env python3
+"""Breaks the built controller's disk in ways that a scene can't, and checks that it pumps on.
+
+A scene's slow disk only delays syncs, and its reads never fail. A write that hangs blocks its whole
+thread.
+"""
+import os
+import shutil
+import socket
+import subprocess
+import sys
+import tempfile
+import threading
+import time
+
+from run import HOST, PORT, ask, play_panels, report, running, saved_state, start, wait_until
+
+# This is longer than `wait_until` waits, so it lasts until strace ends.
+HANG = "delay_enter=100s"
+
+# Each case says what happens to some system calls.
+CASES = [
+    [f"pwrite64:{HANG}"],
+    ["pwrite64:error=EIO", "pread64,preadv2:error=EIO"],
+]
+
+
+def skip(reason):
+    with open(os.environ["SKIP_FILE"], "w") as file:
+        file.write(reason)
+    sys.exit()
+
+
+def check_pumping(controller, faults):
+    command = ["strace", "-f", "-o", os.devnull, "-p", str(controller.pid)]
+    command += [f"--inject={fault}" for fault in faults]
+    tracer = subprocess.Popen(command, stderr=subprocess.PIPE)
+    try:
+        if b"attached" not in tracer.stderr.readline():
+            skip("strace can't attach to a process here")
+        report(1, 2000)
+        wait_until(lambda: running == {1, 2})
+        assert "alarm not-saved" in ask("status")
+        assert ask("out 1") == "error done but not saved\n"
+        wait_until(lambda: running == {2, 3})
+
+        # This gives the storage time to give up.
+        time.sleep(3)
+        assert running == {2, 3}
+        report(2, 0)
+        wait_until(lambda: not running)
+    finally:
+        tracer.kill()
+        tracer.wait()
+
+
+def check_case(faults):
+    os.chdir(tempfile.mkdtemp(dir="."))
+    controller = start(PORT + 1)
+    try:
+        wait_until(lambda: ask("status").count(" ready ") == 4)
+        check_pumping(controller, faults)
+
+        # Once the disk is back, what happened meanwhile is saved.
+        state = saved_state()
+        assert state[0] == ["sequence", "2"] and state[1][:3] == ["pump", "1", "out"], state
+        controller.kill()
+        controller.wait()
+        controller = start(PORT + 1)
+        assert saved_state() == state
+    finally:
+        controller.kill()
+        controller.wait()
+        os.chdir("..")
+
+
+def main():
+    if not shutil.which("strace"):
+        skip("strace isn't installed")
+    panels = socket.socket(type=socket.SOCK_DGRAM)
+    panels.bind((HOST, PORT + 1))
+    threading.Thread(target=play_panels, args=(panels,), daemon=True).start()
+    for faults in CASES:
+        print(faults, flush=True)
+        check_case(faults)
+
+
+main()
