@@ -38,6 +38,9 @@ pub fn run(folder: Path, work: concurrent fn() fails error.Error) {
 }
 
 fn run_engine(folder: Path) {
+  // **Rule 5.** A failure on this thread would cancel the controller, and so stop the pumps.
+  claim succeeds
+
   with Engine = state_machine.new() {
     state_machine.run(
       Engine,
