@@ -10,6 +10,9 @@ import ./station { Memory }
 // The pumps wait for a save, so one that takes longer than this counts as failed.
 const save_limit = 500ms
 
+// How long an engine that has given up is left before it's started again.
+const retry_interval = 5s
+
 type Query = everything
 data Done {}
 data NoRefusal {}  // The engine wants a type for refusals, but a save is never refused.
@@ -27,7 +30,7 @@ pub locked port Storage = mailbox.Mailbox<Request, Reply>
 pub fn run(folder: Path, work: concurrent fn() fails error.Error) {
   cores.each(2, core => {
     // If `work` fails, that cancels the engine, which still has its last snapshot to take.
-    if core == 1 { return as_cleanup(() => run_engine(folder)) }
+    if core == 1 { return as_cleanup(() => keep_engine_running(folder)) }
     work() catch e {
       Storage.close()
       fail e
@@ -37,10 +40,24 @@ pub fn run(folder: Path, work: concurrent fn() fails error.Error) {
   })
 }
 
-fn run_engine(folder: Path) {
+// Runs until the mailbox is closed. While the engine is down, each request gets its failure.
+fn keep_engine_running(folder: Path) {
   // **Rule 5.** A failure on this thread would cancel the controller, and so stop the pumps.
   claim succeeds
 
+  var logged = ""
+  loop {
+    failure = run_engine(folder) else return
+    if logged != "{failure}" { Log.line("the storage is down: {failure}") }
+    logged = "{failure}"
+
+    pause = tasks.within(retry_interval, () => answer_requests(_ => :failed(failure)))
+    if pause is :whole(_) or tasks.is_canceled() { return }
+  }
+}
+
+// Returns why the engine gave up, or none once the mailbox is closed.
+fn run_engine(folder: Path) -> error.Error? {
   with Engine = state_machine.new() {
     state_machine.run(
       Engine,
@@ -51,8 +68,19 @@ fn run_engine(folder: Path) {
         Done {}
       },
       look_up: (saved, _) => saved,
-      serve: () => mailbox.serve(Storage, request => answer(request)),
-    )
+      serve: () => answer_requests(request => answer(request)),
+    ) catch e {
+      return e
+    }
+  }
+
+  none
+}
+
+// Unlike `mailbox.serve`, this leaves the mailbox open when it's canceled.
+fn answer_requests(reply_to: fn(Request) -> Reply) {
+  while mailbox.receive(Storage) is some((ticket, request)) {
+    Storage.reply(ticket, reply_to(request))
   }
 }
 
