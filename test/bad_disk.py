@@ -2,8 +2,9 @@
 """Breaks the built controller's disk in ways that a scene can't, and checks that it pumps on.
 
 A scene's slow disk only delays syncs, and its reads never fail. A write that hangs blocks its whole
-thread.
+thread. The log goes to a file on the same disk.
 """
+import glob
 import os
 import shutil
 import socket
@@ -13,14 +14,17 @@ import tempfile
 import threading
 import time
 
-from run import HOST, PORT, ask, play_panels, report, running, saved_state, start, wait_until
+from run import (
+    HOST, PORT, ask, play_panels, report, running, saved_state, sensor, start, wait_until,
+)
 
 # This is longer than `wait_until` waits, so it lasts until strace ends.
 HANG = "delay_enter=100s"
 
-# Each case says what happens to some system calls.
+# Each case says what happens to some system calls on the data and the log.
 CASES = [
     [f"pwrite64:{HANG}"],
+    [f"pwrite64,write,writev:{HANG}"],
     ["pwrite64:error=EIO", "pread64,preadv2:error=EIO"],
 ]
 
@@ -34,10 +38,12 @@ def skip(reason):
 def check_pumping(controller, faults):
     command = ["strace", "-f", "-o", os.devnull, "-p", str(controller.pid)]
     command += [f"--inject={fault}" for fault in faults]
+    command += [f"--trace-path={os.path.abspath(path)}" for path in ["log", *glob.glob("data/*")]]
     tracer = subprocess.Popen(command, stderr=subprocess.PIPE)
     try:
         if b"attached" not in tracer.stderr.readline():
             skip("strace can't attach to a process here")
+        sensor.sendto(b"x" * 65507, (HOST, PORT))  # Stet's runtime may want to log this.
         report(1, 2000)
         wait_until(lambda: running == {1, 2})
         assert "alarm not-saved" in ask("status")
@@ -56,12 +62,13 @@ def check_pumping(controller, faults):
 
 def check_case(faults):
     os.chdir(tempfile.mkdtemp(dir="."))
-    controller = start(PORT + 1)
+    controller = start(PORT + 1, log=open("log", "w"))
     try:
         wait_until(lambda: ask("status").count(" ready ") == 4)
         check_pumping(controller, faults)
 
-        # Once the disk is back, what happened meanwhile is saved.
+        # Once the disk is back, what happened meanwhile is saved and logged.
+        wait_until(lambda: "pump 1 is out for service" in open("log").read())
         state = saved_state()
         assert state[0] == ["sequence", "2"] and state[1][:3] == ["pump", "1", "out"], state
         controller.kill()

@@ -23,13 +23,13 @@ def play_panels(panels):
             running.symmetric_difference_update({int(pump)})
 
 
-def start(panel_port):
+def start(panel_port, log=None):
     command = [os.environ["PROGRAM"], "--sensors", f"{HOST}:{PORT}", "--console", str(PORT)]
     command += ["--data", "data", "--high-alarm", "5000", "--min-off", f"{MIN_OFF}s"]
     for stage in range(1, 5):
         command += ["--panel", f"{HOST}:{panel_port}"]
         command += ["--start", str(stage * 1000), "--stop", str(stage * 100)]
-    controller = subprocess.Popen(command, stdout=subprocess.PIPE)
+    controller = subprocess.Popen(command, stdout=subprocess.PIPE, stderr=log)
     assert controller.stdout.readline().startswith(b"console on")
     return controller
 
