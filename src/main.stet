@@ -7,6 +7,7 @@ import system
 import tasks
 import server/listener
 import server/mailbox
+import server/server_cores { ServerCores }
 import ./console
 import ./controller { Controller, Requests }
 import ./motors { Motors }
@@ -92,7 +93,10 @@ fn serve_console(port: net.Port) -> Bool {
   has_listened and listener.is_stopping()
 }
 
-fn run_station(options: Options, chosen: Settings) {
+// **Rule 5.** A call that reaches a disk can block this whole thread, and the pumps with it. The
+// log and the output may be files too, so this list has none of `files`, `Log` and `Console`.
+fn run_station(options: Options, chosen: Settings)
+    uses network, tasks, Clock, Random, Signal, Requests, Storage, listener.serve, ServerCores {
   // Loading comes first, since it waits until no other controller is using the data.
   var owner = Controller.load(chosen, Panels.connect(options.panel))
   socket = net.listen_udp(options.sensors.host, options.sensors.port)
