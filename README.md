@@ -60,10 +60,10 @@ These are about the controller, which acts on those decisions:
 The proofs stop at the sockets, the disk and the passing of time. So these are only tested:
 - That reports and operators' commands reach the station, that it ticks every second, that a signal shuts it down, and that each command goes to the right address. Simulations of crashes, disk faults, lost commands and races check off-times and pump counts at the panels, at every step.
 - That what the storage confirms is on the disk, and reads back after a crash or a power cut.
-- That pumping goes on while the disk fails, is slow or hangs. The script for a disk that hangs needs `strace`, and is skipped without it.
+- That pumping goes on while the disk fails, is slow or hangs, even if the log is on it. The script for a disk that hangs or can't be read needs `strace`, and is skipped without it.
 - The console, the alarms, and the reading of reports and options.
 
 That the station's clock never goes back is checked at every event. Nothing checks that a command reaches its panel, or that the panel obeys it.
 
 ## Layout
-In src/, `station` has the rules, built on `set_points`, `roster` and `motors`, and none of them waits. `controller` is the task that owns the station. `sensors` and `console` send it requests, and it calls `panels` and `storage`, which has a thread of its own. NOTES.md has the open questions and the finer rules.
+In src/, `station` has the rules, built on `set_points`, `roster` and `motors`, and none of them waits. `controller` is the task that owns the station. `sensors` and `console` send it requests, and it calls `panels`. `storage` and `output`, which writes the log, each have a thread of their own. NOTES.md has the open questions and the finer rules.

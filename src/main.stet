@@ -1,5 +1,6 @@
 // The controller of a sewage lift station. README.md describes its options and protocols.
 import cli
+import cores
 import error
 import net
 import settings
@@ -11,6 +12,7 @@ import server/server_cores { ServerCores }
 import ./console
 import ./controller { Controller, Requests }
 import ./motors { Motors }
+import ./output { Output, QueuedLog }
 import ./panels { Panels }
 import ./sensors
 import ./set_points { Level, SetPoints, Stage }
@@ -86,7 +88,7 @@ fn serve_console(port: net.Port) -> Bool {
     "127.0.0.1",
     port,
     console.options,
-    number => Console.line("console on 127.0.0.1:{number}"),
+    number => output.print("console on 127.0.0.1:{number}"),
     connection => console.handle_connection(edit connection),
     console.send_goodbye,
   )
@@ -96,18 +98,38 @@ fn serve_console(port: net.Port) -> Bool {
 // **Rule 5.** A call that reaches a disk can block this whole thread, and the pumps with it. The
 // log and the output may be files too, so this list has none of `files`, `Log` and `Console`.
 fn run_station(options: Options, chosen: Settings)
-    uses network, tasks, Clock, Random, Signal, Requests, Storage, listener.serve, ServerCores {
-  // Loading comes first, since it waits until no other controller is using the data.
-  var owner = Controller.load(chosen, Panels.connect(options.panel))
-  socket = net.listen_udp(options.sensors.host, options.sensors.port)
-  (_, was_told_to_stop, _) = tasks.race(
-    () => owner.run(),
-    () => serve_console(options.console),
-    () => sensors.receive_reports(socket),
-  )
-  if not was_told_to_stop {
-    fail error.other("the console or the sensors' socket failed")
+    uses network, tasks, Clock, Random, Signal, Log.implement, Output, Requests, Storage,
+      listener.serve, ServerCores {
+  with Log = QueuedLog {} {
+    // Loading comes first, since it waits until no other controller is using the data.
+    var owner = Controller.load(chosen, Panels.connect(options.panel))
+    socket = net.listen_udp(options.sensors.host, options.sensors.port)
+    (_, was_told_to_stop, _) = tasks.race(
+      () => owner.run(),
+      () => serve_console(options.console),
+      () => sensors.receive_reports(socket),
+    )
+    if not was_told_to_stop {
+      fail error.other("the console or the sensors' socket failed")
+    }
   }
+}
+
+fn run_thread(thread: Int, options: Options, chosen: Settings) {
+  // If the station fails, that cancels the other two, which still have their last writes to make.
+  if thread == 1 { return as_cleanup(() => storage.serve(options.data.path())) }
+  if thread == 2 { return as_cleanup(output.write_lines) }
+  run_station(options, chosen) catch e {
+    end_other_threads()
+    fail e
+  }
+
+  end_other_threads()
+}
+
+fn end_other_threads() {
+  Storage.close()
+  output.close()
 }
 
 // The exit code is 2 for a bad option, 3 if the data is in use, 4 if it's damaged, and 1 for any
@@ -116,7 +138,7 @@ fn main() {
   system.private_file_modes()
   options = cli.read<Options>(program_name)
   chosen = station_settings(options)
-  with Storage = mailbox.new(), Requests = mailbox.new() {
-    storage.run(options.data.path(), () => run_station(options, chosen))
+  with Storage = mailbox.new(), Requests = mailbox.new(), Output = output.new() {
+    cores.each(3, thread => run_thread(thread, options, chosen))
   }
 }

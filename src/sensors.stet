@@ -3,9 +3,13 @@ import net
 import ./controller
 import ./station { Report }
 
-const max_datagram_size = 256
+const max_report_size = 256
+
+// No datagram is larger. If Stet had to drop one, it would write to the log from this thread.
+const max_datagram_size = 65_535
 
 fn parse_report(datagram: [u8]) -> Report? {
+  if datagram.size > max_report_size { return none }
   ["LEVEL", sequence, level] = (try datagram.utf8()).words().list()[..] else return none
   Report { sequence: try sequence.to_u64(), level: try level.to_int() }
 }

@@ -1,6 +1,5 @@
 // Keeps the station's memory on disk. Each command is the whole of it, which is small, so a save
 // that fails is made good by the next one.
-import cores
 import error
 import tasks
 import server/mailbox
@@ -26,22 +25,8 @@ type Reply = holds(Memory) | failed(error.Error)
 // engine. So the engine has a thread of its own, and this is the only way to reach it.
 pub locked port Storage = mailbox.Mailbox<Request, Reply>
 
-// Runs `work`, during which `load` and `save` use this folder.
-pub fn run(folder: Path, work: concurrent fn() fails error.Error) {
-  cores.each(2, core => {
-    // If `work` fails, that cancels the engine, which still has its last snapshot to take.
-    if core == 1 { return as_cleanup(() => keep_engine_running(folder)) }
-    work() catch e {
-      Storage.close()
-      fail e
-    }
-
-    Storage.close()
-  })
-}
-
 // Runs until the mailbox is closed. While the engine is down, each request gets its failure.
-fn keep_engine_running(folder: Path) {
+pub fn serve(folder: Path) {
   // **Rule 5.** A failure on this thread would cancel the controller, and so stop the pumps.
   claim succeeds
 
