@@ -125,3 +125,21 @@ test "a slow save doesn't shorten the off-time that a panel sees" {
     expect Site.running() == [1, 2, 3] and Site.shortest_rest() >= 10s
   })
 }
+
+test "reports don't pile up behind a disk that's slow, but within its limit" {
+  site.run(main.main, () => {
+    wait(12s)
+    set_disk_fault(:slow(450ms))
+
+    // Four sensors each report every two seconds.
+    for sequence in 0..80 {
+      report(sequence, 1000)
+      wait(400ms)
+    }
+
+    expect Site.running() == [1]
+    report(80, 400)
+    wait(1s)
+    expect Site.running().is_empty()
+  })
+}
