@@ -1,7 +1,9 @@
 // Runs the real main where a command can't be sent or a save is slow, and watches the panels.
 import net
 import tasks
-import server/scenarios { becomes_true, power_loss, send_sigterm, start, set_disk_fault, wait }
+import server/scenarios {
+  becomes_true, power_loss, send_sigterm, start, set_disk_fault, wait, write_bytes,
+}
 import ./main
 import ./site { FakePanels, Site, ask, report, shows }
 
@@ -141,5 +143,26 @@ test "reports don't pile up behind a disk that's slow, but within its limit" {
     report(80, 400)
     wait(1s)
     expect Site.running().is_empty()
+  })
+}
+
+test "however slow the disk and however many callers, a command is at most a second late" {
+  delay = each(150ms, 490ms, 20s)
+  (reports, operators) = each((1, 0), (53, 0), (1, 1), (2, 40), (37, 40))
+  site.run(main.main, () => {
+    wait(12s)
+    report(0, 1000)
+    set_disk_fault(:slow(delay))
+    for i in 0..operators { _ = write_bytes("operator {i}", "in 3\n".repeat(40), 10ms) }
+
+    for sequence in 1..=reports { report(sequence, 1000) }
+
+    // Each report takes a tenth of a second.
+    report(100, 400)
+    wait(900ms)
+    expect Site.running().is_empty()
+    report(101, 1000)
+    wait(900ms)
+    expect Site.running() == [2]
   })
 }
