@@ -27,7 +27,7 @@
 - `reset-sequence` forgets the last number accepted, which is the only way past rule 2.
 - A shutdown stops every pump, and so does a start. No pump then runs for one off-time, even at the high alarm, since it may have only just stopped.
 - Hours count the time that a pump was told to run while the controller was up. A crash loses about a second of them. Changing the date affects neither hours nor off-times.
-- A change is saved before the panels are told, except that a shutdown sends its stops before it saves the last second of hours. If the disk fails, hangs or takes over half a second, pumping goes on under the `not-saved` alarm, and a crash then loses what changed since the last save. A slow disk can delay each command by that half second. An operator's command still takes effect, and is answered with `error done but not saved`. Saving goes on by itself once the disk is back.
+- A change is saved before the panels are told, except that a shutdown sends its stops before it saves the last second of hours. If the disk fails, hangs or takes over half a second, pumping goes on under the `not-saved` alarm, and a crash then loses what changed since the last save. Reports and operators' commands that are waiting share one save, so a slow disk delays a command by a second at most, unless over 256 reports are waiting. An operator's command still takes effect, and is answered with `error done but not saved`. Saving goes on by itself once the disk is back.
 - Pumping never waits for the log. Up to 1,000 lines wait to be written, and more are dropped.
 - A pump whose `--panel` is left out keeps its hours, in case it comes back. If it was the lead, it hands over at once. A pump that's added is like one that's put back. Only the highest numbers can be left out, since panels are numbered in order.
 - The controller won't start on data that another is using (exit code 3) or that's damaged (4), and leaves it as it is.

@@ -1,4 +1,4 @@
-// The task that owns the station. It takes reports, operators' requests and ticks one at a time.
+// The task that owns the station. It takes reports, operators' requests and ticks in order.
 import tasks
 import server/mailbox
 import ./panels { Panels }
@@ -8,6 +8,9 @@ import ./storage
 const tick_interval = 1s
 const final_stop_count = 3
 const final_stop_interval = 100ms
+
+// This is more than the sensors, the console and the ticks can have waiting.
+const max_batch_size = 1000
 
 type Request = handle(Event) | status
 
@@ -36,7 +39,12 @@ pub fn Controller.load(settings: Settings, take panels: Panels) -> Controller {
 
 // Runs until it's canceled, and then stops the pumps.
 pub fn Controller.run(edit self) {
-  tasks.cancel_when(() => mailbox.serve(Requests, request => @answer(request)), send_ticks)
+  tasks.cancel_when(
+    () => mailbox.serve_batches(Requests, max_batch_size, requests => {
+      List.filled(requests.size, @answer(requests))
+    }),
+    send_ticks,
+  )
   as_cleanup(() => @shut_down())
 }
 
@@ -47,19 +55,19 @@ fn send_ticks() {
   }
 }
 
-fn Controller.answer(edit self, request: Request) -> Status {
+// All the requests that were waiting share one save, so that none pile up behind a slow disk.
+fn Controller.answer(edit self, requests: [Request]) -> Status {
   // **Rule 7.** A caller is only told that its event was saved if it was.
-  claim if request is :handle(_) and result.is_saved { @saved == result.station.memory() }
-
-  match request {
-    :handle(event) => @handle(event)
-    :status => {}
+  claim if requests.any(request => request is :handle(_)) and result.is_saved {
+    @saved == result.station.memory()
   }
 
+  events = requests.filter_map(request => if request is :handle(event) { event } else { none })
+  if not events.is_empty() { @handle(events) }
   Status { station: @station, is_saved: @saved is not none }
 }
 
-fn Controller.handle(edit self, event: Event) {
+fn Controller.handle(edit self, events: [Event]) {
   // **Rule 1.** Off-times are measured on the steady clock.
   claim before Station.handle(_, _, now) { Clock.monotonic returned now }
 
@@ -69,24 +77,33 @@ fn Controller.handle(edit self, event: Event) {
   }
 
   claim if old @saved is not none and @saved is none { storage.save failed _ }
-  claim if event is not :report(_) { Controller.save called }
+  claim if events.any(event => event is not :report(_)) { Controller.save called }
+
+  // **Rules 4 and 5.** However many events there are, the pumps wait for the disk only once.
+  claim storage.save.calls.size <= 1
 
   // **Rules 4, 5 and 6.** The panels are told of every change, and again at every tick.
-  claim before Station.handle(_, handled, _) { handled == event and not Panels.send called }
-  claim Station.handle.calls.size == 1
-  claim if event is :tick or @station.motors.running != (old @station).motors.running {
+  claim before Station.handle(_, handled, _) {
+    handled == events[Station.handle.calls.size] and not Panels.send called
+  }
+
+  claim Station.handle.calls.size == events.size
+  claim if events.has(:tick) or @station.motors.running != (old @station).motors.running {
     Controller.send_commands called
   }
 
-  before = @station
-  @station.handle(event, Clock.monotonic())
+  motors_before = @station.motors
+  for event in events {
+    before = alarms(@station)
+    @station.handle(event, Clock.monotonic())
+    log_alarms(before, alarms(@station))
+  }
 
-  // While the disk is failing, reports don't wait for it, or they could pile up.
-  if @saved is not none or event is not :report(_) { @save() }
+  // While the disk is failing, reports don't wait for it.
+  if @saved is not none or events.any(event => event is not :report(_)) { @save() }
 
   // Datagrams get lost, so every tick repeats the commands.
-  if event is :tick or @station.motors.running != before.motors.running { @send_commands() }
-  log_alarms(before, @station)
+  if events.has(:tick) or @station.motors != motors_before { @send_commands() }
 }
 
 fn Controller.shut_down(edit self) {
@@ -162,10 +179,16 @@ fn Controller.send_commands(edit self) {
   for pump in running { _ = @panels.send(pump, :start) }
 }
 
-fn log_alarms(before: Station, after: Station) {
-  if before.level is not none and after.level is none {
+data Alarms { no_level: Bool, high_level: Bool }
+
+fn alarms(station: Station) -> Alarms {
+  Alarms { no_level: station.level is none, high_level: station.is_at_high_alarm() }
+}
+
+fn log_alarms(before: Alarms, after: Alarms) {
+  if after.no_level and not before.no_level {
     Log.line("alarm: the sensors have sent no new report, so the pumps are stopped")
   }
 
-  if after.is_at_high_alarm() and not before.is_at_high_alarm() { Log.line("alarm: high level") }
+  if after.high_level and not before.high_level { Log.line("alarm: high level") }
 }

@@ -78,3 +78,23 @@ test "sensors and operators that act at once are taken one at a time" {
     expect Site.running() == [3]
   })
 }
+
+test "reports that arrive together are each acted on, in order" {
+  site.run(main.main, () => {
+    wait(11s)
+    report(0, 1000)
+    wait(2s)
+
+    // Only the first ends pump 1's cycle, and only the third begins the next.
+    simulate(only: [], () => {
+      for i, level in [400, 900, 1000, 900] {
+        _ = write_bytes("sensor", "LEVEL {i + 1} {level}", 0s)
+      }
+
+      wait(2s)
+    })
+
+    expect shows("level 900\nsequence 4\ncalled-for 1\n") and shows("pump 2 lead running")
+    expect Site.changes() == ["START 1", "STOP 1", "START 2"]
+  })
+}
