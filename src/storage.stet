@@ -70,6 +70,11 @@ fn answer_requests(reply_to: fn(Request) -> Reply) {
 }
 
 fn answer(request: Request) -> Reply {
+  // **Rule 7.** A save is only confirmed once the engine has logged that memory.
+  claim if request is :save(memory) and result is :holds(_) {
+    state_machine.execute<Memory, Memory>(_, memory) returned _
+  }
+
   match request {
     :load => :holds(state_machine.look_up(Engine, :everything) catch e { return :failed(e) })
     :save(memory) => write(memory)
@@ -88,6 +93,11 @@ fn write(memory: Memory) -> Reply {
 }
 
 fn ask(request: Request) -> Memory {
+  // **Rule 7.** No failure of the storage's is taken for an answer.
+  claim if succeeds {
+    mailbox.call<Request, Reply>(_, request) returned :holds(result)
+  }
+
   match mailbox.call(Storage, request) {
     :holds(memory) => memory
     :failed(e) => fail e
@@ -102,4 +112,8 @@ pub fn load() -> Memory {
 }
 
 // If this fails, the memory may still be saved.
-pub fn save(memory: Memory) { _ = tasks.limit_waits(save_limit, () => ask(:save(memory))) }
+pub fn save(memory: Memory) {
+  claim if succeeds { ask(:save(memory)) returned _ }
+
+  _ = tasks.limit_waits(save_limit, () => ask(:save(memory)))
+}
