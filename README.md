@@ -8,7 +8,7 @@ The controller of a sewage lift station with two to four pumps in one wet well. 
       --panel 127.0.0.1:9001 --start 1000 --stop 400 \
       --panel 127.0.0.1:9002 --start 1500 --stop 700
 
-Give `--panel`, `--start` and `--stop` once for each pump. The panels are those of pumps 1, 2 and so on. The levels, in millimeters, belong to the roles: the lead's first, then each lag's. `--help` lists the options. Before you upgrade it, stop it with SIGTERM, since a new build won't load what a crash of the old one left.
+Give `--panel`, `--start` and `--stop` once for each pump. The panels are those of pumps 1, 2 and so on. The levels, in millimeters, belong to the roles: the lead's first, then each lag's. `--help` lists the options. Before you upgrade it, stop it with SIGTERM, since a new build won't load what a crash of the old one left. If it has crashed, start the new one once with `DATA_NEW_RULES=1`.
 
 Every start of the controller begins with one off-time. So wait six seconds, and then, in another bash:
 
@@ -41,7 +41,7 @@ Nothing is authenticated, so keep sensors and panels on a network of their own. 
 | `reset-sequence` | Accepts the next report whatever its number, for when the sensors have begun to count again |
 
 ## What's proved
-These are about the station's decisions, for every event in every state:
+These are about the station's decisions, for every event in every state. Here a pump "runs" when the station has decided that it should:
 - A pump starts only after a whole off-time since its stop was noted as sent, whatever the level. A controller that has just started waits out a whole off-time for every pump.
 - A report whose sequence number is no greater than the last one accepted changes nothing, and any other is accepted.
 - A new lead is an available pump with the fewest hours, and the lowest number of those. One is chosen at the end of every cycle, and in between the lead only passes if it's taken out. A pump's hours grow by just the time that it runs.
@@ -54,13 +54,14 @@ These are about the controller, which acts on those decisions:
 - The station gets the set points, the off-time and the sensor timeout that were read from the options, and what the storage loaded.
 - At every change and every tick, it tries to send each pump a command, and the stops go first. That's `START` if the station runs the pump and otherwise `STOP`, written as under Protocols. As it shuts down, it sends only stops.
 - An off-time begins when, and only when, the system has taken the stop for sending, at a time that's read from the clock after that. No other code begins an off-time, or sends anything through `Udp`.
-- Before the panels are told of a change, the storage has confirmed that it's saved, unless saving has failed or the controller is shutting down.
+- Before the panels are told of a change, the storage has confirmed that it's saved, unless saving has failed or the controller is shutting down. Events that are handled together wait for one save at most.
+- A failure of the storage isn't taken for a save, and doesn't end the storage's thread. The code that runs the pumps uses no file, and leaves its log and output to another thread.
 
 ## What's only tested
 The proofs stop at the sockets, the disk and the passing of time. So these are only tested:
 - That reports and operators' commands reach the station, that it ticks every second, that a signal shuts it down, and that each command goes to the right address. Simulations of crashes, disk faults, lost commands and races check off-times and pump counts at the panels, at every step.
 - That what the storage confirms is on the disk, and reads back after a crash or a power cut.
-- That pumping goes on while the disk fails, is slow or hangs, even if the log is on it. The script for a disk that hangs or can't be read needs `strace`, and is skipped without it.
+- That pumping goes on, at most a second late, while the disk is slow, and that it goes on while the disk fails or hangs, even if the log is on it. The script for a disk that hangs or can't be read needs `strace`, and is skipped without it.
 - The console, the alarms, and the reading of reports and options.
 
 That the station's clock never goes back is checked at every event. Nothing checks that a command reaches its panel, or that the panel obeys it.
