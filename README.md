@@ -55,7 +55,7 @@ These are about the controller, which acts on those decisions:
 - At every change and every tick, it tries to send each pump a command, and the stops go first. That's `START` if the station runs the pump and otherwise `STOP`, written as under Protocols. As it shuts down, it sends only stops.
 - An off-time begins when, and only when, the system has taken the stop for sending, at a time that's read from the clock after that. No other code begins an off-time, or sends anything through `Udp`.
 - Before the panels are told of a change, the storage has confirmed that it's saved, unless saving has failed or the controller is shutting down. Events that are handled together wait for one save at most.
-- A failure of the storage isn't taken for a save, and doesn't end the storage's thread. The code that runs the pumps uses no file, and leaves its log and output to another thread.
+- A failure of the storage isn't taken for a save, and doesn't end the storage's thread. The code that runs the pumps uses no file, and leaves its own log lines and output to another thread.
 
 ## What's only tested
 The proofs stop at the sockets, the disk and the passing of time. So these are only tested:

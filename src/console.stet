@@ -3,6 +3,7 @@ import net
 import tasks
 import server/listener
 import ./controller { Status }
+import ./output
 import ./roster { Pump, Roster }
 import ./station { Station }
 
@@ -46,14 +47,14 @@ fn run_command(command: Command) -> Text {
     :set_out_for_service(number, is_out) => {
       pump = controller.status().station.roster.find(number) else return "error no such pump"
       status = controller.submit(:set_out_for_service(pump, is_out))
-      Log.line(
+      output.log(
         if is_out { "pump {number} is out for service" } else { "pump {number} is in service" }
       )
       confirm(status)
     }
     :reset_sequence => {
       status = controller.submit(:reset_sequence)
-      Log.line("the sequence number was reset")
+      output.log("the sequence number was reset")
       confirm(status)
     }
   }

@@ -1,6 +1,7 @@
 // The task that owns the station. It takes reports, operators' requests and ticks in order.
 import tasks
 import server/mailbox
+import ./output
 import ./panels { Panels }
 import ./station { Event, Memory, Settings, Station }
 import ./storage
@@ -132,7 +133,7 @@ fn Controller.save(edit self) {
   if @saved == memory { return }
   storage.save(memory) catch e {
     if @saved is not none and not tasks.is_canceled() {
-      Log.line("alarm: hours and roles aren't being saved: {e}")
+      output.log("alarm: hours and roles aren't being saved: {e}")
     }
 
     @saved = none
@@ -187,8 +188,8 @@ fn alarms(station: Station) -> Alarms {
 
 fn log_alarms(before: Alarms, after: Alarms) {
   if after.no_level and not before.no_level {
-    Log.line("alarm: the sensors have sent no new report, so the pumps are stopped")
+    output.log("alarm: the sensors have sent no new report, so the pumps are stopped")
   }
 
-  if after.high_level and not before.high_level { Log.line("alarm: high level") }
+  if after.high_level and not before.high_level { output.log("alarm: high level") }
 }

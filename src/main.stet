@@ -8,7 +8,6 @@ import system
 import tasks
 import server/listener
 import server/mailbox
-import server/server_cores { ServerCores }
 import ./console
 import ./controller { Controller, Requests }
 import ./motors { Motors }
@@ -84,34 +83,36 @@ fn station_settings(options: Options) -> Settings {
 
 // Returns true after a signal to stop, and false if it couldn't listen or was canceled.
 fn serve_console(port: net.Port) -> Bool {
-  has_listened = listener.serve(
-    "127.0.0.1",
-    port,
-    console.options,
-    number => output.print("console on 127.0.0.1:{number}"),
-    connection => console.handle_connection(edit connection),
-    console.send_goodbye,
-  )
-  has_listened and listener.is_stopping()
+  with Log = QueuedLog {} {
+    has_listened = listener.serve(
+      "127.0.0.1",
+      port,
+      console.options,
+      number => output.print("console on 127.0.0.1:{number}"),
+      connection => console.handle_connection(edit connection),
+      console.send_goodbye,
+    )
+    has_listened and listener.is_stopping()
+  }
 }
 
-// **Rule 5.** A call that reaches a disk can block this whole thread, and the pumps with it. The
-// log and the output may be files too, so this list has none of `files`, `Log` and `Console`.
-fn run_station(options: Options, chosen: Settings)
-    uses network, tasks, Clock, Random, Signal, Log.implement, Output, Requests, Storage,
-      listener.serve, ServerCores {
-  with Log = QueuedLog {} {
-    // Loading comes first, since it waits until no other controller is using the data.
-    var owner = Controller.load(chosen, Panels.connect(options.panel))
-    socket = net.listen_udp(options.sensors.host, options.sensors.port)
-    (_, was_told_to_stop, _) = tasks.race(
-      () => owner.run(),
-      () => serve_console(options.console),
-      () => sensors.receive_reports(socket),
-    )
-    if not was_told_to_stop {
-      fail error.other("the console or the sensors' socket failed")
-    }
+fn run_station(options: Options, chosen: Settings) {
+  // **Rule 5.** A call that reaches a disk can block this whole thread, and the pumps with it. The
+  // log and the output may be files too.
+  claim never uses files
+  claim never uses Console
+  claim never uses Log except [listener.serve]
+
+  // Loading comes first, since it waits until no other controller is using the data.
+  var owner = Controller.load(chosen, Panels.connect(options.panel))
+  socket = net.listen_udp(options.sensors.host, options.sensors.port)
+  (_, was_told_to_stop, _) = tasks.race(
+    () => owner.run(),
+    () => serve_console(options.console),
+    () => sensors.receive_reports(socket),
+  )
+  if not was_told_to_stop {
+    fail error.other("the console or the sensors' socket failed")
   }
 }
 

@@ -14,17 +14,20 @@ pub fn new() -> queue.Queue<Line> { queue.Queue<Line>.new(max_waiting) }
 
 fn waiting(take request: queue.Request<Line>) -> queue.Response<Line> { Output.handle(request) }
 
+pub fn log(line: LogLine) { _ = queue.try_put(waiting, :logged(line)) }
+
+pub fn print(line: LogLine) { _ = queue.try_put(waiting, :printed(line)) }
+
+// For a library that writes to the log itself.
 pub data QueuedLog {}
 
 pub QueuedLog is Log {
-  fn line(self, line: LogLine) { _ = queue.try_put(waiting, :logged(line)) }
+  fn line(self, line: LogLine) { log(line) }
 
-  fn record(self, record: LogRecord) { @line(record.text()) }
+  fn record(self, record: LogRecord) { log(record.text()) }
 
   fn is_enabled(self, _level: LogLevel) -> Bool { true }
 }
-
-pub fn print(line: LogLine) { _ = queue.try_put(waiting, :printed(line)) }
 
 // Returns once `close` has been called and every line is written.
 pub fn write_lines() {

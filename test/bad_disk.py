@@ -15,7 +15,7 @@ import threading
 import time
 
 from run import (
-    HOST, PORT, ask, play_panels, report, running, saved_state, sensor, start, wait_until,
+    HOST, PORT, ask, connect, play_panels, report, running, saved_state, sensor, start, wait_until,
 )
 
 # This is longer than `wait_until` waits, so it lasts until strace ends.
@@ -43,7 +43,14 @@ def check_pumping(controller, faults):
     try:
         if b"attached" not in tracer.stderr.readline():
             skip("strace can't attach to a process here")
-        sensor.sendto(b"x" * 65507, (HOST, PORT))  # Stet's runtime may want to log this.
+
+        # Stet's runtime and its listener have things of their own to log.
+        sensor.sendto(b"x" * 65507, (HOST, PORT))
+        crowd = [connect() for _ in range(70)]
+        time.sleep(1)
+        for connection in crowd:
+            connection.close()
+
         report(1, 2000)
         wait_until(lambda: running == {1, 2})
         assert "alarm not-saved" in ask("status")
