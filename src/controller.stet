@@ -1,17 +1,20 @@
 // The task that owns the station. It takes reports, operators' requests and ticks in order.
+import queue
 import tasks
 import server/mailbox
 import ./output
 import ./panels { Panels }
-import ./station { Event, Memory, Settings, Station }
+import ./station { Event, Memory, Report, Settings, Station }
 import ./storage
 
 const tick_interval = 1s
 const final_stop_count = 3
 const final_stop_interval = 100ms
 
-// This is more than the sensors, the console and the ticks can have waiting.
-const max_batch_size = 1000
+const max_waiting_reports = 256
+
+// This is more than the console and the controller's own tasks can have waiting.
+const max_batch_size = 100
 
 type Request = handle(Event) | status
 
@@ -23,6 +26,19 @@ pub locked port Requests = mailbox.Mailbox<Request, Status>
 pub fn submit(event: Event) -> Status { mailbox.call(Requests, :handle(event)) }
 
 pub fn status() -> Status { mailbox.call(Requests, :status, is_read_only: true) }
+
+// Reports have a queue of their own, since the sensors' task can't wait for each to be saved. The
+// next would grow old in the socket meanwhile.
+pub locked port Reports = queue.Queue<Report> { handle }
+
+pub fn new_report_queue() -> queue.Queue<Report> { queue.Queue<Report>.new(max_waiting_reports) }
+
+fn waiting_reports(take request: queue.Request<Report>) -> queue.Response<Report> {
+  Reports.handle(request)
+}
+
+// Only waits if the queue is full. Returns false if it's canceled.
+pub fn queue_report(report: Report) -> Bool { queue.put(waiting_reports, report) }
 
 pub type Controller {
   station: Station,
@@ -44,7 +60,7 @@ pub fn Controller.run(edit self) {
     () => mailbox.serve_batches(Requests, max_batch_size, requests => {
       List.filled(requests.size, @answer(requests))
     }),
-    send_ticks,
+    () => { _ = tasks.race(send_ticks, announce_reports) },
   )
   as_cleanup(() => @shut_down())
 }
@@ -56,14 +72,23 @@ fn send_ticks() {
   }
 }
 
-// All the requests that were waiting share one save, so that none pile up behind a slow disk.
+// Any request makes the controller take the reports that are waiting.
+fn announce_reports() {
+  while queue.wait_for_item(waiting_reports) {
+    _ = status() catch _ { return }
+  }
+}
+
+// All the reports and requests that were waiting share one save, so that none pile up behind a slow
+// disk.
 fn Controller.answer(edit self, requests: [Request]) -> Status {
   // **Rule 7.** A caller is only told that its event was saved if it was.
   claim if requests.any(request => request is :handle(_)) and result.is_saved {
     @saved == result.station.memory()
   }
 
-  events = requests.filter_map(request => if request is :handle(event) { event } else { none })
+  events = queue.drain(waiting_reports).map(report => Event.report(report))
+    + requests.filter_map(request => if request is :handle(event) { event } else { none })
   if not events.is_empty() { @handle(events) }
   Status { station: @station, is_saved: @saved is not none }
 }

@@ -9,7 +9,7 @@ import tasks
 import server/listener
 import server/mailbox
 import ./console
-import ./controller { Controller, Requests }
+import ./controller { Controller, Reports, Requests }
 import ./motors { Motors }
 import ./output { Output, QueuedLog }
 import ./panels { Panels }
@@ -139,7 +139,10 @@ fn main() {
   system.private_file_modes()
   options = cli.read<Options>(program_name)
   chosen = station_settings(options)
-  with Storage = mailbox.new(), Requests = mailbox.new(), Output = output.new() {
+  with Storage = mailbox.new(),
+      Requests = mailbox.new(),
+      Reports = controller.new_report_queue(),
+      Output = output.new() {
     cores.each(3, thread => run_thread(thread, options, chosen))
   }
 }

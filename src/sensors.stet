@@ -1,11 +1,9 @@
 // Receives level reports. Each is one datagram, such as `LEVEL 1041 1250`, and gets no reply.
 import net
-import tasks
 import ./controller
 import ./station { Report }
 
 const max_report_size = 256
-const max_waiting_reports = 256
 
 // No datagram is larger. If Stet had to drop one, it would write to the log from this thread.
 const max_datagram_size = 65_535
@@ -16,25 +14,18 @@ fn parse_report(datagram: [u8]) -> Report? {
   Report { sequence: try sequence.to_u64(), level: try level.to_int() }
 }
 
-// Runs until it's canceled or the socket fails. A report doesn't wait for the ones before it to be
-// saved, or it would grow old in the socket.
+// Runs until it's canceled or the socket fails. It ignores a datagram that isn't a report.
 pub fn receive_reports(socket: net.Socket) {
-  tasks.workers(max_tasks: max_waiting_reports, next: () => next_report(socket), work: report => {
-    _ = controller.submit(:report(report)) catch _ { return }
-  })
-}
-
-// It ignores a datagram that isn't a report.
-fn next_report(socket: net.Socket) -> tasks.Next<Report> {
   loop {
     var datagram = List<u8>()
     match Udp.receive(socket, edit datagram, max_datagram_size) {
       :ok(_, _) => {}
       :refused | :timed_out => continue
-      :closed | :canceled | :malformed => return :done
+      :closed | :canceled | :malformed => return
     }
 
-    if parse_report(datagram) is some(report) { return :ok(report) }
+    report = parse_report(datagram) else continue
+    if not controller.queue_report(report) { return }
   }
 }
 
