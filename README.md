@@ -59,7 +59,7 @@ These are about the controller, which acts on those decisions:
 
 ## What's only tested
 The proofs stop at the sockets, the disk and the passing of time. So these are only tested:
-- That reports and operators' commands reach the station, that it ticks every second, that a signal shuts it down, and that each command goes to the right address. Simulations of crashes, disk faults, lost commands and races check off-times and pump counts at the panels, at every step.
+- That reports and operators' commands reach the station, that it ticks every second, that a signal shuts it down, and that each command goes to the right address. Simulations of crashes, disk faults, lost commands and races check pump counts at the panels, and off-times from when each stop was sent, at every step.
 - That what the storage confirms is on the disk, and reads back after a crash or a power cut.
 - That pumping goes on, at most a second late, while the disk is slow, and that it goes on while the disk fails or hangs, even if the log is on it. The script for a disk that hangs or can't be read needs `strace`, and is skipped without it.
 - The console, the alarms, and the reading of reports and options.

@@ -1,10 +1,27 @@
 // Runs the real main under crashes, disk faults and races, and watches what the panels are told.
+import net
 import tasks
 import server/scenarios { becomes_true, power_loss, udp_connect_to, wait, write_bytes }
 import ./main
 import ./site { FakePanels, Site, ask, report, shows }
 
-with scenarios, Site = FakePanels {}
+data WatchedUdp {}
+
+WatchedUdp is Udp {
+  forward listen, connect, send, receive, receive_now, reply, reply_all, close
+  forward connect_public, write_all, send_public
+
+  fn write(self, socket: net.Socket, bytes: [u8]) -> Udp.write {
+    answer = Udp.write(socket, bytes)
+    if answer is :sent and bytes.starts_with("ST") {
+      Site.note_sent(bytes.utf8_lossy(), Clock.monotonic())
+    }
+
+    answer
+  }
+}
+
+with scenarios, Site = FakePanels {}, Udp = WatchedUdp {}
 
 fn rules_hold() -> Bool {
   Site.shortest_rest() >= 10s and Site.told_to_run().size <= Site.most_pumps_allowed()
@@ -45,6 +62,10 @@ test "a start that was sent before a crash, and arrives after it, is ignored" {
   empty_and_flood_the_well(
     replay: "late(datagram, 16), disk_full(write, 1), crash(after_full_disk, 1)"
   )
+}
+
+test "a pump whose stop is lost rests from when that stop was sent" {
+  empty_and_flood_the_well(replay: "lost(datagram, 9), lost_request(Udp.write, 8)")
 }
 
 test "whatever fails, what an operator was told is still true after a power cut" {

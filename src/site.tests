@@ -41,6 +41,7 @@ pub fn shows(text: Str) -> Bool { ask("status").contains(text) }
 
 pub shared port Site = FakePanels {
   receive,
+  note_sent,
   set_deaf,
   running,
   changes,
@@ -67,6 +68,7 @@ pub data FakePanels {
   log: List<Text> = [],
   is_deaf: Bool = false,
   rests: List<Duration> = [],
+  stop_sent_at: Map<Text, MonotonicTime> = Map(),
   newest_round: Round? = none,
   pump_limit: Int = 0,
   heard_since_limit: Set<Int> = Set(),
@@ -94,9 +96,17 @@ pub fn FakePanels.receive(edit self, number: Int, command: Str, now: MonotonicTi
   @heard_since_limit.add(number)
   if panel.is_running == (word == "START") { return }
   panel.is_running = not panel.is_running
-  if not panel.is_running { panel.stopped_at = now }
+  if not panel.is_running { panel.stopped_at = @stop_sent_at.get(pump) else now }
   if panel.is_running and panel.stopped_at is some(time) { @rests.push(now - time) }
   @log.push("{word} {number}")
+}
+
+// If a test calls this, a rest counts from when its first stop was sent. The controller can't tell
+// that the network lost or delayed that stop.
+pub fn FakePanels.note_sent(edit self, command: Str, now: MonotonicTime) {
+  [word, pump, ..] = command.words().list()[..] else panic("a command has four words")
+  if word == "START" { _ = @stop_sent_at.swap_remove(pump) }
+  if word == "STOP" and not @stop_sent_at.has(pump) { @stop_sent_at[pump] = now }
 }
 
 pub fn FakePanels.set_deaf(edit self, is_deaf: Bool) { @is_deaf = is_deaf }
