@@ -1,13 +1,8 @@
 # Notes
 
 ## Open questions
-- **Do the sensors share one run of sequence numbers?** SPEC.md speaks of several sensors but of one "last one accepted", so the controller keeps one number for the whole station. Sensors have to count together, as by sending the time in milliseconds. One whose own count is behind the others' is never heard. One stray report with a huge number shuts them all out, even across a restart, until an operator sends `reset-sequence`.
-- **Should pumps stop when the sensors fall silent?** Then no level calls for them, so they stop and the console shows an alarm. That keeps them from running dry, but the well can overflow unless the panels have a float switch of their own.
-- **Can the panels confirm a stop?** SPEC.md gives them no replies, so a pump's off-time counts from when its stop was sent. Commands are repeated, but a panel that misses some rests for that much less. One that stops its pump because the commands ceased is told to start as soon as they resume, with no off-time. Only the panel can prevent that.
-- **Should a pump's replacement start if its stop can't be sent?** It does, so that one dead link doesn't leave the well to fill. The first pump is no longer told to run, but until a stop gets through or its panel times out, one more pump may be running than the level calls for.
 - **Should a panel that can't be reached raise an alarm, or count as unavailable?** It does neither, so the console shows what each pump is told and not what it does. A lead whose panel is dead shows as `running` and gains hours, and nothing pumps until the level reaches a lag's start point. `out` answers `ok` even if the stop couldn't be sent, so it's no proof that a pump is safe to work on.
-- **Should the controller start without one of its panels, or on a disk that's failing?** It exits with 1 if a panel's name can't be looked up or has no route, or if the disk gives errors as the data is loaded. No pump then runs. It could pump with the other panels, or without its data, but then a mistyped name would go unnoticed, or it could start a pump that's out for service.
-- **Should starts and stops be spaced out?** Pumps that change together are told at the same moment, so after a restart at a high level, they all start at once. Stops that go together are sent by pump number, and not in reverse order.
+- **Should the controller start without one of its panels?** It exits with 1 if a panel's name can't be looked up or has no route. No pump then runs.
 
 ## Rules that must always hold
 1. No pump is told to start within its minimum off-time since its last stop, even at the high-alarm level, and even if the controller restarts in between.
@@ -27,12 +22,17 @@
 - A lead that's taken out hands over at once. A pump that's put back waits for the end of a cycle, unless there's no lead.
 - A pump that's called for starts within about a second of the end of its off-time, without a new report.
 - A stop that can't be sent is tried again at every tick, and the pump's off-time doesn't begin until it has gone.
-- `reset-sequence` forgets the last number accepted, which is the only way past rule 2.
+- An off-time counts from the sending of the stop, so a panel that misses some commands rests for that much less. A panel that stops its pump by itself has to keep the off-time itself.
+- A replacement starts even if the stop before it can't be sent. Until a stop gets through or that panel times out, one more pump may be running than the level calls for.
+- Pumps that change together aren't spaced out, so after a restart at a high level, they all start at once.
+- The sensors share one run of sequence numbers, so one whose count is behind the others' is never heard. A wild number shuts them all out, even across a restart. The cure is `reset-sequence`, which forgets the last number accepted, and is the only way past rule 2.
+- Pumps stop when the sensors fall silent, so the well can then overflow unless the panels have a float switch of their own.
 - SIGTERM and SIGINT shut the controller down, though it only exits once a hung disk answers. SIGHUP ends it as a crash does.
 - A shutdown stops every pump, and so does a start. No pump then runs for one off-time, even at the high alarm, since it may have only just stopped.
 - Hours count the time that a pump was told to run while the controller was up. A crash loses about a second of them. Changing the date affects neither hours nor off-times.
 - A change is saved before the panels are told, except that a shutdown sends its stops before it saves the last second of hours. If the disk fails, hangs or takes over half a second, pumping goes on under the `not-saved` alarm, and a crash then loses what changed since the last save. Reports and operators' commands that are waiting share one save, so a slow disk delays a command by a second at most, unless over 256 reports are waiting. An operator's command still takes effect, and is answered with `error done but not saved`. Saving goes on by itself once the disk is back, unless the data was removed or overwritten meanwhile.
 - Pumping never waits for the log. Up to 1,000 lines wait to be written, and more are dropped.
 - A pump whose `--panel` is left out keeps its hours, in case it comes back. If it was the lead, it hands over at once. A pump that's added is like one that's put back. Only the highest numbers can be left out, since panels are numbered in order.
+- The controller doesn't start on a disk that can't be read (exit code 1).
 - The controller won't start on data that another is using (exit code 3) or that's damaged (4), and leaves it as it is. But after a crash, data whose end was cut off loads as it was at that point, with a line in the log.
 - A datagram that isn't a report, or is over 256 bytes, is ignored. A console line that isn't a command, or is over 256 bytes, closes its connection. The console takes 64 connections, and closes one that's idle for ten minutes.
