@@ -1,7 +1,7 @@
 // Runs the real main, stops several pumps at once, and watches the panels.
-import server/scenarios { wait }
+import server/scenarios { kill, power_loss, send_sigterm, wait }
 import ./main
-import ./site { FakePanels, Site, report }
+import ./site { FakePanels, Site, ask, report, restart }
 
 with scenarios, Site = FakePanels {}
 
@@ -11,5 +11,44 @@ test "one low report stops three pumps in reverse order" {
     for i, level in [1200, 1600, 2100, 300] { report(i, level) }
 
     expect Site.changes() == ["START 1", "START 2", "START 3", "STOP 3", "STOP 2", "STOP 1"]
+  })
+}
+
+type Reason = lags_not_needed | well_is_down | silent_sensors | shutdown | crash | power_cut
+
+fn stop_pumps(reason: Reason) {
+  match reason {
+    :lags_not_needed => report(2, 700)
+    :well_is_down => report(2, 400)
+    :silent_sensors => wait(32s)
+    :shutdown => send_sigterm()
+
+    // The pumps run on until the next controller stops them.
+    :crash => {
+      kill()
+      restart()
+    }
+    :power_cut => {
+      power_loss()
+      restart()
+    }
+  }
+
+  wait(100ms)
+}
+
+test "whatever order pumps start in, and whyever they stop, the last to start is told first" {
+  order = each([1, 2, 3], [1, 3, 2], [2, 1, 3], [2, 3, 1], [3, 1, 2], [3, 2, 1])
+  reason = each(Reason.all)
+  site.run(main.main, () => {
+    wait(11s)
+    for pump in order { expect ask("out {pump}") == "ok\n" }
+
+    report(1, 2000)
+    for pump in order { expect ask("in {pump}") == "ok\n" }
+
+    stop_pumps(reason)
+    stopped = order[if reason is :lags_not_needed { 1 } else { 0 }..].reversed()
+    expect Site.changes() == order.map(pump => "START {pump}") + stopped.map(pump => "STOP {pump}")
   })
 }
