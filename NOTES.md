@@ -12,6 +12,9 @@
 5. The well isn't left to fill while a pump that it calls for is available and rested.
 6. A pump that's out for service is never told to run.
 7. Hours and roles survive a restart of the controller.
+8. Trouble with one panel never keeps another pump from being told to start or stop.
+9. `out` never answers `ok` if that pump's stop couldn't be sent.
+10. Pumps that stop together are told in the reverse of the order in which they started.
 
 ## Other rules
 - A stage comes on when the level is at or above its start point, and goes off at or below its stop point. Between them it stays as it was, even across a restart or a gap in the reports.
@@ -28,6 +31,7 @@
 - The sensors share one run of sequence numbers, so one whose count is behind the others' is never heard. A wild number shuts them all out, even across a restart. The cure is `reset-sequence`, which forgets the last number accepted, and is the only way past rule 2.
 - Pumps stop when the sensors fall silent, so the well can then overflow unless the panels have a float switch of their own.
 - SIGTERM and SIGINT shut the controller down, though it only exits once a hung disk answers. SIGHUP ends it as a crash does.
+- The order in which the pumps started is saved, so that the stops which follow a crash are in reverse order too.
 - A shutdown stops every pump, and so does a start. No pump then runs for one off-time, even at the high alarm, since it may have only just stopped.
 - Hours count the time that a pump was told to run while the controller was up. A crash loses about a second of them. Changing the date affects neither hours nor off-times.
 - A change is saved before the panels are told, except that a shutdown sends its stops before it saves the last second of hours. If the disk fails, hangs or takes over half a second, pumping goes on under the `not-saved` alarm, and a crash then loses what changed since the last save. Reports and operators' commands that are waiting share one save, so a slow disk delays a command by a second at most, unless over 256 reports are waiting. An operator's command still takes effect, and is answered with `error done but not saved`. Saving goes on by itself once the disk is back, unless the data was removed or overwritten meanwhile.

@@ -48,11 +48,12 @@ These are about the station's decisions, for every event in every state. Here a 
 - No more pumps run than the level calls for, and none while it's unknown. Fewer run only if no other pump is available and rested.
 - Of the pumps that can start, the lead goes first, and then the one with the fewest hours and the lowest number.
 - A pump that's out for service doesn't run, and taking it out stops no other. Of the rest, the last to start is the first to stop.
-- A station that's rebuilt from what it saves has the same hours, pumps out for service and sequence number, even with more or fewer pumps. It has the same lead too, unless that pump's panel was left out or there was no lead, and then one is chosen as above.
+- A station that's rebuilt from what it saves has the same hours, pumps out for service, sequence number and order of stops, even with more or fewer pumps. It has the same lead too, unless that pump's panel was left out or there was no lead, and then one is chosen as above.
 
 These are about the controller, which acts on those decisions:
 - The station gets the set points, the off-time and the sensor timeout that were read from the options, and what the storage loaded.
 - At every change and every tick, it tries to send each pump a command, and the stops go first. That's `START` if the station runs the pump and otherwise `STOP`, written as under Protocols. As it shuts down, it sends only stops.
+- The stops of pumps that were running are tried in the reverse of the order in which they started.
 - An off-time begins when, and only when, the system has taken the stop for sending, at a time that's read from the clock after that. No other code begins an off-time, or sends anything through `Udp`.
 - Before the panels are told of a change, the storage has confirmed that it's saved, unless saving has failed or the controller is shutting down. Events that are handled together wait for one save at most.
 - A failure of the storage isn't taken for a save, and doesn't end the storage's thread. The code that runs the pumps uses no file, and leaves its own log lines and output to another thread.

@@ -2,8 +2,10 @@
 import queue
 import tasks
 import server/mailbox
+import ./motors
 import ./output
 import ./panels { Panels }
+import ./roster { max_pumps }
 import ./station { Event, Memory, Report, Settings, Station }
 import ./storage
 
@@ -118,8 +120,16 @@ fn Controller.handle(edit self, events: [Event]) {
     Controller.send_commands called
   }
 
+  // **Rule 10.** That holds even if the pumps were stopped by different events.
+  claim before Controller.send_commands(controller) {
+    motors.reverses(controller.station.motors.stop_order, (old @station).motors.running)
+  }
+
   motors_before = @station.motors
   for event in events {
+    invariant motors.reverses(@station.motors.stop_order, motors_before.running)
+    invariant every pump in motors_before.running { @station.motors.stopped_at[pump] is none }
+
     before = alarms(@station)
     @station.handle(event, Clock.monotonic())
     log_alarms(before, alarms(@station))
@@ -136,6 +146,11 @@ fn Controller.shut_down(edit self) {
   // **Rule 4.** Every pump is told to stop.
   claim before Panels.send(_, _, order) { order is :stop }
   claim Controller.send_commands called
+
+  // **Rule 10.**
+  claim before Controller.send_commands(controller) {
+    motors.reverses(controller.station.motors.stop_order, (old @station).motors.running)
+  }
 
   @station.handle(:shut_down, Clock.monotonic())
 
@@ -178,6 +193,15 @@ fn Controller.send_commands(edit self) {
 
   claim before Panels.send(_, _, order) { order is :start or not Panels.send(order: :start) called }
 
+  // **Rule 10.** No pump is told to stop after one that started before it.
+  claim before Panels.send(_, pump, order) {
+    order is :start or every other in 0..max_pumps {
+      if motors.is_ahead((old @station).motors.stop_order, pump, other) {
+        not Panels.send(pump: other) called
+      }
+    }
+  }
+
   // **Rules 4, 5 and 6.** No panel is left out.
   claim every pump in 0..@station.roster.pump_count { Panels.send(pump: pump) called }
 
@@ -194,12 +218,15 @@ fn Controller.send_commands(edit self) {
   }
 
   running = @station.motors.running
-  for pump in 0..@station.roster.pump_count {
-    invariant every done in 0..pump { running.has(done) or Panels.send(pump: done) called }
-
-    if not running.has(pump) and @panels.send(pump, :stop) {
-      @station.note_stop_sent(pump, Clock.monotonic())
+  stop_order = @station.motors.stop_order
+  for i, pump in stop_order {
+    invariant every done in 0..@station.roster.pump_count {
+      Panels.send(pump: done) called
+        == (motors.place(stop_order, done) < i and not running.has(done))
     }
+
+    if pump >= @station.roster.pump_count or running.has(pump) { continue }
+    if @panels.send(pump, :stop) { @station.note_stop_sent(pump, Clock.monotonic()) }
   }
 
   for pump in running { _ = @panels.send(pump, :start) }

@@ -4,11 +4,49 @@ must not panic
 import ./roster { Pump, Roster, max_pumps }
 import ./set_points { Demand }
 
+// Every pump, with the last to start first.
+pub type StopOrder = [Pump; max_pumps] where every pump in 0..max_pumps { it.has(pump) }
+
+pub const by_number: StopOrder = [0, 1, 2, 3]
+
+pub spec fn place(order: StopOrder, pump: Pump) -> Int {
+  if order[0] == pump { 0 } else if order[1] == pump { 1 } else if order[2] == pump { 2 } else { 3 }
+}
+
+pub spec fn is_ahead(order: StopOrder, pump: Pump, other: Pump) -> Bool {
+  place(order, pump) < place(order, other)
+}
+
+// Each of `started` is told to stop ahead of those that started before it.
+pub spec fn reverses(order: StopOrder, started: [Pump]) -> Bool {
+  every i, pump in started {
+    every j in 0..i { is_ahead(order, pump, started[j]) }
+  }
+}
+
+fn move_to_front(order: StopOrder, pump: Pump) -> StopOrder {
+  claim every other in 0..max_pumps {
+    spec was = place(order, other)
+    place(result, other)
+      == if other == pump { 0 } else if is_ahead(order, other, pump) { was + 1 } else { was }
+  }
+
+  var moved: [Pump; max_pumps] = order
+  for i in reverse 1..max_pumps {
+    if moved[i] == pump { moved.swap(i - 1, i) }
+  }
+
+  moved
+}
+
 pub type Motors {
   pub readonly min_off: Duration,
 
   // In the order that they started.
   pub readonly running: List<Pump> = [],
+
+  // A pump keeps its place here once it's no longer running, since its stop has yet to be sent.
+  pub readonly stop_order: StopOrder,
 
   // When each pump's panel was told to stop. It's none while the pump runs, and until its stop has
   // been sent. Nothing is known about the time before the controller started, so at first every
@@ -18,10 +56,13 @@ pub type Motors {
   claim every pump in @running { @stopped_at[pump] is none }
   claim every pump in @running { @running.count(other => other == pump) == 1 }
 
-pub fn Motors.new(min_off: Duration) -> Motors {
+  // **Rule 10.**
+  claim reverses(@stop_order, @running)
+
+pub fn Motors.new(min_off: Duration, stop_order: StopOrder = by_number) -> Motors {
   claim result.running.is_empty() and every pump in 0..max_pumps { result.stopped_at[pump] is none }
 
-  Motors { min_off }
+  Motors { min_off, stop_order }
 }
 
 pub fn Motors.is_rested(self, pump: Pump, now: MonotonicTime) -> Bool {
@@ -44,6 +85,17 @@ pub spec fn stops_in_reverse_order(
 ) -> Bool {
   available = before.filter(pump => roster.is_available(pump))
   every i in 0..min(wanted, available.size) { i < after.size and after[i] == available[i] }
+}
+
+// Only a start changes the order in which pumps are told to stop, and only for that pump.
+pub spec fn keeps_stop_order(before: Motors, after: Motors) -> Bool {
+  every pump in 0..max_pumps {
+    every other in 0..max_pumps {
+      (after.running.has(other) and not before.running.has(other))
+        or not is_ahead(before.stop_order, pump, other)
+        or is_ahead(after.stop_order, pump, other)
+    }
+  }
 }
 
 // Each pump that starts goes ahead of those that start after it, and of any that could have started
@@ -84,6 +136,7 @@ pub fn Motors.follow(edit self, wanted: Demand, roster: Roster, now: MonotonicTi
 
   claim starts_in_turn(old self, self, roster, now)
   claim stops_in_reverse_order(old @running, @running, wanted, roster)
+  claim keeps_stop_order(old self, self)
 
   @running.retain(pump => roster.is_available(pump))
   @running.truncate(wanted)
@@ -93,12 +146,13 @@ pub fn Motors.follow(edit self, wanted: Demand, roster: Roster, now: MonotonicTi
     pump = roster.next_to_start(is_rested) else return
     @stopped_at[pump] = none
     @running.push(pump)
+    @stop_order = move_to_front(@stop_order, pump)
   }
 }
 
 // Begins a pump's off-time, unless the stop that was sent only repeats an earlier one.
 pub fn Motors.note_stop_sent(edit self, pump: Pump, now: MonotonicTime) {
-  claim @running == old @running and @min_off == old @min_off
+  claim @running == old @running and @min_off == old @min_off and @stop_order == old @stop_order
   claim every other in 0..max_pumps {
     spec was = (old @stopped_at)[other]
     spec is_new_stop = other == pump and was is none and not @running.has(pump)

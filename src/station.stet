@@ -1,6 +1,6 @@
 // The whole state of a station, and what each event does to it. Nothing here waits or uses a port.
 import bytes { Bytes }
-import ./motors { Motors }
+import ./motors { Motors, StopOrder }
 import ./roster { Pump, Roster, max_pumps }
 import ./set_points { Demand, Level, SetPoints }
 
@@ -18,10 +18,12 @@ pub type Event =
 
 // What outlasts a restart. The level and the off-times don't, since anything may have happened
 // while the controller was down. The demand does, so that a cycle goes on where it left off.
+// So does the order of stops, since a crash leaves the pumps for the next controller to stop.
 pub data Memory {
   roster: Roster = Roster.new(max_pumps),
   last_sequence: u64? = none,
   demand: Demand = 0,
+  stop_order: StopOrder = motors.by_number,
 }
 
 pub Memory is Bytes { is_saved = true }
@@ -74,6 +76,9 @@ pub type Station {
     )
   }
 
+  // **Rule 10.**
+  claim every method { motors.keeps_stop_order(old @motors, @motors) }
+
   claim every method { @settings == old @settings }
 
   // **Rule 3.**
@@ -96,7 +101,7 @@ pub fn Station.new(settings: Settings, memory: Memory, now: MonotonicTime) -> St
   Station {
     settings,
     roster,
-    motors: Motors.new(settings.min_off),
+    motors: Motors.new(settings.min_off, memory.stop_order),
     now,
     last_sequence: memory.last_sequence,
     demand: memory.demand,
@@ -104,7 +109,12 @@ pub fn Station.new(settings: Settings, memory: Memory, now: MonotonicTime) -> St
 }
 
 pub fn Station.memory(self) -> Memory {
-  Memory { roster: @roster, last_sequence: @last_sequence, demand: @demand }
+  Memory {
+    roster: @roster,
+    last_sequence: @last_sequence,
+    demand: @demand,
+    stop_order: @motors.stop_order,
+  }
 }
 
 // **Rule 7,** from any state, and even if the restart changes the set points or the number of
@@ -117,6 +127,9 @@ pub proof fn restart_keeps_hours_and_roles(
   spec after = Station.new(settings, before.memory(), now)
   claim after.roster.records == before.roster.records
   claim after.last_sequence == before.last_sequence and after.demand == before.demand
+
+  // **Rule 10.**
+  claim motors.reverses(after.motors.stop_order, before.motors.running)
 
   // **Rule 3.** The lead only passes if its panel was left out, or there was no lead.
   claim if before.roster.lead is some(lead) and lead < settings.set_points.stages.size {
