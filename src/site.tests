@@ -1,7 +1,9 @@
 // What surrounds the controller in a scene: its options, a sensor, an operator and the panels.
 import net
 import tasks
-import server/scenarios { close, start, udp_connect_to, write_bytes }
+import server/scenarios {
+  HostProcess, close, send_sigterm, start, start_command, udp_connect_to, write_bytes,
+}
 
 pub const two_pumps = """
   --sensors 127.0.0.1:7000 --console 8090 --data data --high-alarm 2500 --min-off 10s
@@ -33,6 +35,12 @@ pub fn ask(line: Str) -> Text { write_bytes("operator", "{line}\n", 2s).bytes().
 pub fn restart(options: Str = three_pumps) {
   close("operator")
   start(options.words().map(word => "{word}"))
+}
+
+// Starts the controller again, as a process that a test can send signals to.
+pub fn restart_in_terminal(options: Str = three_pumps) -> HostProcess {
+  send_sigterm()
+  start_command(options.replace("\n", " "), has_terminal: true)
 }
 
 pub fn shows(text: Str) -> Bool { ask("status").contains(text) }

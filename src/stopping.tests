@@ -52,3 +52,15 @@ test "whatever order pumps start in, and whyever they stop, the last to start is
     expect Site.changes() == order.map(pump => "START {pump}") + stopped.map(pump => "STOP {pump}")
   })
 }
+
+test "closing the terminal stops the pumps" {
+  site.run(main.main, () => {
+    controller = site.restart_in_terminal()
+    wait(12s)
+    report(1, 1600)
+    controller.signal(:hup)
+    wait(1s)
+    expect Site.changes() == ["START 1", "START 2", "STOP 2", "STOP 1"]
+    expect controller.exit_code() == 0
+  })
+}
