@@ -1,7 +1,8 @@
 // Runs the real main, stops several pumps at once, and watches the panels.
-import server/scenarios { kill, power_loss, send_sigterm, wait }
+import unix
+import server/scenarios { kill, power_loss, send_sigterm, set_disk_fault, wait, write_bytes }
 import ./main
-import ./site { FakePanels, Site, ask, report, restart }
+import ./site { FakePanels, Site, ask, report, restart, shows }
 
 with scenarios, Site = FakePanels {}
 
@@ -62,5 +63,33 @@ test "closing the terminal stops the pumps" {
     wait(1s)
     expect Site.changes() == ["START 1", "START 2", "STOP 2", "STOP 1"]
     expect controller.exit_code() == 0
+  })
+}
+
+test "every signal to end answers the operators, stops the pumps and saves the hours" {
+  signal: unix.SignalKind = each(:term, :int, :hup)
+  (times, disk_delay) = each((1, 0s), (3, 0s), (1, 300ms))
+  site.run(main.main, () => {
+    controller = site.restart_in_terminal()
+    wait(12500ms)
+    report(1, 1600)
+    wait(5s)
+    if disk_delay > 0s { set_disk_fault(:slow(disk_delay)) }
+    early = write_bytes("operator", "out 3\n", 10ms).bytes().utf8_lossy()
+    for _ in 0..times {
+      controller.signal(signal)
+      wait(50ms)
+    }
+
+    expect early + write_bytes("operator", [], 1s).bytes().utf8_lossy() == "ok\n"
+    wait(1s)
+    expect Site.changes() == ["START 1", "START 2", "STOP 2", "STOP 1"]
+
+    // The storage syncs several times as it closes.
+    expect controller.wait_for_exit(10s) == 0
+    set_disk_fault(:ok)
+
+    restart()
+    expect shows("pump 1 lead resting 0:00:05\npump 2 lag resting 0:00:05\npump 3 out")
   })
 }
