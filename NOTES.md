@@ -30,7 +30,7 @@
 - Pumps that change together aren't spaced out, so after a restart at a high level, they all start at once.
 - The sensors share one run of sequence numbers, so one whose count is behind the others' is never heard. A wild number shuts them all out, even across a restart. The cure is `reset-sequence`, which forgets the last number accepted, and is the only way past rule 2.
 - Pumps stop when the sensors fall silent, so the well can then overflow unless the panels have a float switch of their own.
-- SIGTERM and SIGINT shut the controller down, though it only exits once a hung disk answers. SIGHUP ends it as a crash does.
+- SIGTERM, SIGINT and SIGHUP shut the controller down, though it only exits once a hung disk answers. Under `nohup`, SIGHUP is ignored.
 - The order in which the pumps started is saved, so that the stops which follow a crash are in reverse order too.
 - A shutdown stops every pump, and so does a start. No pump then runs for one off-time, even at the high alarm, since it may have only just stopped.
 - Hours count the time that a pump was told to run while the controller was up. A crash loses about a second of them. Changing the date affects neither hours nor off-times.

@@ -4,6 +4,7 @@ import cores
 import error
 import net
 import settings
+import sockets
 import system
 import tasks
 import server/listener
@@ -81,6 +82,16 @@ fn station_settings(options: Options) -> Settings {
   Settings { set_points, min_off: options.min_off, sensor_timeout: options.sensor_timeout }
 }
 
+// The listener shuts down when it's told of SIGTERM, so this tells it of SIGHUP in the same way.
+data TermOrHangUp { hang_ups: read sockets.SignalQueue }
+
+TermOrHangUp is net.Signal {
+  fn wait_for_term(self) -> Signal.wait_for_term {
+    (term, hang_up) = tasks.race(() => Signal.wait_for_term(), () => @hang_ups.next())
+    if hang_up is none { term } else { :stop }
+  }
+}
+
 // Returns true after a signal to stop, and false if it couldn't listen or was canceled.
 fn serve_console(port: net.Port) -> Bool {
   with Log = QueuedLog {} {
@@ -143,6 +154,10 @@ fn main() {
       Requests = mailbox.new(),
       Reports = controller.new_report_queue(),
       Output = output.new() {
-    cores.each(3, thread => run_thread(thread, options, chosen))
+    sockets.receive_signals([:hup], hang_ups => {
+      with Signal = TermOrHangUp { hang_ups } {
+        cores.each(3, thread => run_thread(thread, options, chosen))
+      }
+    })
   }
 }
