@@ -51,6 +51,8 @@ pub shared port Site = FakePanels {
   receive,
   note_sent,
   set_deaf,
+  set_listening,
+  is_listening,
   running,
   changes,
   shortest_rest,
@@ -75,6 +77,7 @@ pub data FakePanels {
   by_number: Map<Int, Panel> = Map(),
   log: List<Text> = [],
   is_deaf: Bool = false,
+  not_listening: Set<Int> = Set(),
   rests: List<Duration> = [],
   stop_sent_at: Map<Text, MonotonicTime> = Map(),
   newest_round: Round? = none,
@@ -119,6 +122,16 @@ pub fn FakePanels.note_sent(edit self, command: Str, now: MonotonicTime) {
 
 pub fn FakePanels.set_deaf(edit self, is_deaf: Bool) { @is_deaf = is_deaf }
 
+const listening_changed = tasks.Notify.new()
+
+// Commands bounce from a panel that isn't listening, where a deaf one only loses them.
+pub fn FakePanels.set_listening(edit self, number: Int, is_listening: Bool) {
+  if is_listening { _ = @not_listening.swap_remove(number) } else { _ = @not_listening.add(number) }
+  listening_changed.wake_all()
+}
+
+pub fn FakePanels.is_listening(self, number: Int) -> Bool { not @not_listening.has(number) }
+
 pub fn FakePanels.running(self) -> List<Int> {
   @by_number.keys().filter(number => @by_number.get(number)?.is_running == true).sorted()
 }
@@ -150,6 +163,17 @@ pub fn FakePanels.most_pumps_allowed(self) -> Int { @pump_limit }
 fn run_panels() { _ = tasks.map([1, 2, 3, 4], number => run_panel(number)) }
 
 fn run_panel(number: Int) {
+  while listening_changed.wait_until(() => Site.is_listening(number)) and not tasks.is_canceled() {
+    tasks.cancel_when(
+      () => take_commands(number),
+      () => {
+        _ = listening_changed.wait_until(() => not Site.is_listening(number))
+      },
+    )
+  }
+}
+
+fn take_commands(number: Int) {
   port = net.Port.of(9000 + number) else panic("that's a port")
   :ok(socket) = Udp.listen("127.0.0.1", port) else panic("the port is free")
   loop {
