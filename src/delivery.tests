@@ -1,39 +1,10 @@
 // Runs the real main where a command can't be sent or a save is slow, and watches the panels.
-import net
-import tasks
 import server/scenarios {
   becomes_true, power_loss, send_sigterm, start, set_disk_fault, wait, write_bytes,
 }
+import ./link { BreakableUdp, Link, Outage }
 import ./main
 import ./site { FakePanels, Site, ask, report, shows }
-
-// The controller's way out to the network, which a test can break for some of its commands.
-shared port Link = Outage { fail_next, take_failure }
-
-data Outage { prefix: Text = "", answer: Udp.write = :sent, count: Int = 0 }
-
-fn Outage.fail_next(edit self, count: Int, prefix: Str, answer: Udp.write) {
-  self = Outage { prefix, answer, count }
-}
-
-fn Outage.take_failure(edit self, datagram: [u8]) -> Udp.write? {
-  if @count == 0 or not datagram.starts_with(@prefix) { return none }
-  @count -= 1
-  @answer
-}
-
-data BreakableUdp {}
-
-BreakableUdp is Udp {
-  forward listen, connect, send, receive, receive_now, reply, reply_all, close
-  forward connect_public, write_all, send_public
-
-  fn write(self, socket: net.Socket, bytes: [u8]) -> Udp.write {
-    answer = Link.take_failure(bytes) else return Udp.write(socket, bytes)
-    if answer is :timed_out { _ = tasks.sleep(10s) }
-    answer
-  }
-}
 
 with scenarios, Site = FakePanels {}, Link = Outage {}, Udp = BreakableUdp {}
 

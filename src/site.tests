@@ -45,6 +45,10 @@ pub fn restart_in_terminal(options: Str = three_pumps) -> HostProcess {
 
 pub fn shows(text: Str) -> Bool { ask("status").contains(text) }
 
+pub fn alarms() -> List<Text> {
+  ask("status").lines().filter_map(line => "{try line.strip_prefix("alarm ")}")
+}
+
 // ## The panels, which act as README.md says that they should
 
 pub shared port Site = FakePanels {

@@ -1,0 +1,50 @@
+// The controller's way out to the network, which a test can break for some of its commands.
+import net
+import tasks
+
+pub shared port Link = Outage { fail_next, take_failure, delay_bounces, bounce_delay }
+
+pub data Outage {
+  prefix: Text = "",
+  answer: Udp.write = :sent,
+  count: Int = 0,
+  round_trip: Duration = 0s,
+}
+
+pub fn Outage.fail_next(edit self, count: Int, prefix: Str, answer: Udp.write) {
+  self = Outage { ..self, prefix, answer, count }
+}
+
+pub fn Outage.take_failure(edit self, datagram: [u8]) -> Udp.write? {
+  if @count == 0 or not datagram.starts_with(@prefix) { return none }
+  @count -= 1
+  @answer
+}
+
+// On the simulated network, as within one machine, a datagram bounces the moment that it's sent.
+pub fn Outage.delay_bounces(edit self, time: Duration) { @round_trip = time }
+
+pub fn Outage.bounce_delay(self) -> Duration { @round_trip }
+
+pub data BreakableUdp {}
+
+pub BreakableUdp is Udp {
+  forward listen, connect, send, reply, reply_all, close
+  forward connect_public, write_all, send_public
+
+  fn write(self, socket: net.Socket, bytes: [u8]) -> Udp.write {
+    answer = Link.take_failure(bytes) else return Udp.write(socket, bytes)
+    if answer is :timed_out { _ = tasks.sleep(10s) }
+    answer
+  }
+
+  fn receive(self, socket: net.Socket, edit into: List<u8>, max_bytes: Int) -> Udp.receive {
+    answer = Udp.receive(socket, edit into, max_bytes)
+    if answer is :refused { _ = tasks.sleep(Link.bounce_delay()) }
+    answer
+  }
+
+  fn receive_now(self, socket: net.Socket, edit into: List<u8>, max_bytes: Int) -> Udp.receive_now {
+    if Link.bounce_delay() > 0s { :empty } else { Udp.receive_now(socket, edit into, max_bytes) }
+  }
+}
