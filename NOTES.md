@@ -1,7 +1,6 @@
 # Notes
 
 ## Open questions
-- **Should a panel that can't be reached raise an alarm, or count as unavailable?** It does neither, so the console shows what each pump is told and not what it does. A lead whose panel is dead shows as `running` and gains hours, and nothing pumps until the level reaches a lag's start point. `out` answers `ok` even if the stop couldn't be sent, so it's no proof that a pump is safe to work on.
 - **Should the controller start without one of its panels?** It exits with 1 if a panel's name can't be looked up or has no route. No pump then runs.
 
 ## Rules that must always hold
@@ -24,7 +23,9 @@
 - The next lag to start is the rested one with the fewest hours, and a tie goes to the lowest number.
 - A lead that's taken out hands over at once. A pump that's put back waits for the end of a cycle, unless there's no lead.
 - A pump that's called for starts within about a second of the end of its off-time, without a new report.
-- A stop that can't be sent is tried again at every tick, and the pump's off-time doesn't begin until it has gone.
+- A stop that can't be sent is tried again at every tick, and the pump's off-time doesn't begin until it has gone. One that's sent and then bounces does begin it.
+- `out` always tries a stop, even if the pump was stopped or out already. It doesn't wait for a bounce, so it can answer `ok` for a panel on another machine that died within the last second.
+- The log's lines on an unreachable panel can come up to a second after the change.
 - An off-time counts from the sending of the stop, so a panel that misses some commands rests for that much less. A panel that stops its pump by itself has to keep the off-time itself.
 - A replacement starts even if the stop before it can't be sent. Until a stop gets through or that panel times out, one more pump may be running than the level calls for.
 - Pumps that change together aren't spaced out, so after a restart at a high level, they all start at once.

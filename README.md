@@ -35,10 +35,14 @@ Nothing is authenticated, so keep sensors and panels on a network of their own. 
 
 | Command | What it does |
 |-|-|
-| `status` | Shows the level, each pump's role (`lead`, `lag` or `out`), state (`running`, `resting` or `ready`) and hours, and any `alarm` (`high-level`, `no-level` or `not-saved`) |
+| `status` | Shows the level, each pump's role (`lead`, `lag` or `out`), state (`running`, `resting` or `ready`) and hours, and any `alarm` (`high-level`, `no-level`, `not-saved`, and then `no-panel 1` and so on, in pump order) |
 | `out 2` | Takes pump 2 out for service, and stops it |
 | `in 2` | Puts it back |
 | `reset-sequence` | Accepts the next report whatever its number, for when the sensors have begun to count again |
+
+A panel is *unreachable* from when a command to it can't be sent or bounces, until five seconds pass with neither. `status` then shows `alarm no-panel` and its pump's number, even if that pump is out, and the log has a line as that begins and another as it ends. The alarm changes no role, command or hours. `out` still takes effect, but answers `error done but panel unreachable`, or `error done but not saved and panel unreachable`.
+
+**Commands that vanish silently raise no alarm, so `ok` never makes a pump safe to work on.**
 
 ## What's proved
 These are about the station's decisions, for every event in every state. Here a pump "runs" when the station has decided that it should:

@@ -42,6 +42,15 @@ pub fn handle_connection(edit connection: listener.Connection) {
 }
 
 fn run_command(command: Command) -> Text {
+  // **Rule 9.**
+  claim if succeeds and command is :set_out_for_service(number, true) and result == "ok" {
+    any controller.submit(event) returned status {
+      event is :set_out_for_service(pump, true)
+        and pump == number - 1
+        and not status.is_unsent[pump]
+    }
+  }
+
   match command {
     :status => "{describe_status(controller.status())}ok"
     :set_out_for_service(number, is_out) => {
@@ -50,18 +59,22 @@ fn run_command(command: Command) -> Text {
       output.log(
         if is_out { "pump {number} is out for service" } else { "pump {number} is in service" }
       )
-      confirm(status)
+      is_unreachable = status.is_unsent[pump] or status.unreachable.has(pump)
+      confirmation(status.is_saved, is_out and is_unreachable)
     }
     :reset_sequence => {
       status = controller.submit(:reset_sequence)
       output.log("the sequence number was reset")
-      confirm(status)
+      confirmation(status.is_saved, false)
     }
   }
 }
 
-fn confirm(status: Status) -> Text {
-  if status.is_saved { "ok" } else { "error done but not saved" }
+table confirmation(is_saved: Bool, is_stop_in_doubt: Bool) -> Str {
+  true  | false => "ok"
+  false | false => "error done but not saved"
+  true  | true  => "error done but panel unreachable"
+  false | true  => "error done but not saved and panel unreachable"
 }
 
 pub fn send_goodbye(socket: net.Conn, reason: listener.EndReason) {
@@ -82,6 +95,8 @@ fn describe_status(status: Status) -> Text {
   if station.is_at_high_alarm() { lines.add("alarm high-level\n") }
   if station.level is none { lines.add("alarm no-level\n") }
   if not status.is_saved { lines.add("alarm not-saved\n") }
+  for pump in status.unreachable { lines.add("alarm no-panel {roster.number(pump)}\n") }
+
   lines
 }
 

@@ -5,7 +5,7 @@ import server/mailbox
 import ./motors
 import ./output
 import ./panels { Panels }
-import ./roster { max_pumps }
+import ./roster { Pump, max_pumps }
 import ./station { Event, Memory, Report, Settings, Station }
 import ./storage
 
@@ -20,7 +20,12 @@ const max_batch_size = 100
 
 type Request = handle(Event) | status
 
-pub data Status { station: Station, is_saved: Bool }
+pub data Status {
+  station: Station,
+  is_saved: Bool,
+  unreachable: List<Pump>,       // in order
+  is_unsent: [Bool; max_pumps],  // of each pump's latest command
+}
 
 pub locked port Requests = mailbox.Mailbox<Request, Status>
 
@@ -89,10 +94,22 @@ fn Controller.answer(edit self, requests: [Request]) -> Status {
     @saved == result.station.memory()
   }
 
+  // **Rule 9.** A caller who takes a pump out is told whether its command has just been sent.
+  claim every pump in 0..result.station.roster.pump_count {
+    if requests.has(:handle(:set_out_for_service(pump, true))) and not result.is_unsent[pump] {
+      Panels.send(pump: pump) returned true
+    }
+  }
+
   events = queue.drain(waiting_reports).map(report => Event.report(report))
     + requests.filter_map(request => if request is :handle(event) { event } else { none })
   if not events.is_empty() { @handle(events) }
-  Status { station: @station, is_saved: @saved is not none }
+  Status {
+    station: @station,
+    is_saved: @saved is not none,
+    unreachable: @panels.check_alarms(),
+    is_unsent: @panels.is_unsent,
+  }
 }
 
 fn Controller.handle(edit self, events: [Event]) {
@@ -120,6 +137,13 @@ fn Controller.handle(edit self, events: [Event]) {
     Controller.send_commands called
   }
 
+  // **Rule 9.**
+  claim if events.any(event => event is :set_out_for_service(_, true)) {
+    every pump in 0..@station.roster.pump_count {
+      @panels.is_unsent[pump] or Panels.send(pump: pump) returned true
+    }
+  }
+
   // **Rule 10.** That holds even if the pumps were stopped by different events.
   claim before Controller.send_commands(controller) {
     motors.reverses(controller.station.motors.stop_order, (old @station).motors.running)
@@ -138,8 +162,10 @@ fn Controller.handle(edit self, events: [Event]) {
   // While the disk is failing, reports don't wait for it.
   if @saved is not none or events.any(event => event is not :report(_)) { @save() }
 
-  // Datagrams get lost, so every tick repeats the commands.
-  if events.has(:tick) or @station.motors != motors_before { @send_commands() }
+  // Datagrams get lost, so every tick repeats the commands. So does taking a pump out, to find
+  // whether its stop can be sent.
+  is_repeat_due = events.any(event => event is :tick | :set_out_for_service(_, true))
+  if is_repeat_due or @station.motors != motors_before { @send_commands() }
 }
 
 fn Controller.shut_down(edit self) {
@@ -160,6 +186,7 @@ fn Controller.shut_down(edit self) {
     _ = tasks.sleep(final_stop_interval)
   }
 
+  _ = @panels.check_alarms()
   @save()
 }
 
@@ -202,8 +229,13 @@ fn Controller.send_commands(edit self) {
     }
   }
 
-  // **Rules 4, 5 and 6.** No panel is left out.
+  // **Rules 4, 5, 6 and 8.** No panel is left out.
   claim every pump in 0..@station.roster.pump_count { Panels.send(pump: pump) called }
+
+  // **Rule 9.**
+  claim every pump in 0..@station.roster.pump_count {
+    @panels.is_unsent[pump] or Panels.send(pump: pump) returned true
+  }
 
   // **Rule 1.** An off-time begins only once the stop has left, by the clock as it's read after
   // that.
@@ -225,11 +257,25 @@ fn Controller.send_commands(edit self) {
         == (motors.place(stop_order, done) < i and not running.has(done))
     }
 
+    invariant is_each_failure_known(@panels)
+
     if pump >= @station.roster.pump_count or running.has(pump) { continue }
     if @panels.send(pump, :stop) { @station.note_stop_sent(pump, Clock.monotonic()) }
   }
 
-  for pump in running { _ = @panels.send(pump, :start) }
+  for pump in running {
+    invariant is_each_failure_known(@panels)
+
+    _ = @panels.send(pump, :start)
+  }
+}
+
+spec fn is_each_failure_known(after: Panels) -> Bool {
+  every pump in 0..max_pumps {
+    not Panels.send(pump: pump) called
+      or after.is_unsent[pump]
+      or Panels.send(pump: pump) returned true
+  }
 }
 
 data Alarms { no_level: Bool, high_level: Bool }

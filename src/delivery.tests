@@ -39,7 +39,7 @@ test "a panel that can't be reached doesn't hold up the others" {
     wait(12s)
     report(1, 1000)
     Link.fail_next(1000, "STOP 1", :closed)
-    expect ask("out 1") == "ok\n"
+    expect ask("out 1") == "error done but panel unreachable\n"
     expect Site.running() == [1, 2] and shows("pump 1 out resting")
   })
 }

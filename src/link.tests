@@ -2,13 +2,21 @@
 import net
 import tasks
 
-pub shared port Link = Outage { fail_next, take_failure, delay_bounces, bounce_delay }
+pub shared port Link = Outage {
+  fail_next,
+  take_failure,
+  delay_bounces,
+  bounce_delay,
+  note_failure,
+  last_failure,
+}
 
 pub data Outage {
   prefix: Text = "",
   answer: Udp.write = :sent,
   count: Int = 0,
   round_trip: Duration = 0s,
+  failed_at: MonotonicTime = MonotonicTime.distant_past(),
 }
 
 pub fn Outage.fail_next(edit self, count: Int, prefix: Str, answer: Udp.write) {
@@ -26,6 +34,11 @@ pub fn Outage.delay_bounces(edit self, time: Duration) { @round_trip = time }
 
 pub fn Outage.bounce_delay(self) -> Duration { @round_trip }
 
+pub fn Outage.note_failure(edit self, now: MonotonicTime) { @failed_at = now }
+
+// When the controller was last told that a command had bounced, or couldn't be sent.
+pub fn Outage.last_failure(self) -> MonotonicTime { @failed_at }
+
 pub data BreakableUdp {}
 
 pub BreakableUdp is Udp {
@@ -35,16 +48,24 @@ pub BreakableUdp is Udp {
   fn write(self, socket: net.Socket, bytes: [u8]) -> Udp.write {
     answer = Link.take_failure(bytes) else return Udp.write(socket, bytes)
     if answer is :timed_out { _ = tasks.sleep(10s) }
+    if answer is not :sent { Link.note_failure(Clock.monotonic()) }
     answer
   }
 
   fn receive(self, socket: net.Socket, edit into: List<u8>, max_bytes: Int) -> Udp.receive {
     answer = Udp.receive(socket, edit into, max_bytes)
-    if answer is :refused { _ = tasks.sleep(Link.bounce_delay()) }
+    if answer is :refused {
+      _ = tasks.sleep(Link.bounce_delay())
+      Link.note_failure(Clock.monotonic())
+    }
+
     answer
   }
 
   fn receive_now(self, socket: net.Socket, edit into: List<u8>, max_bytes: Int) -> Udp.receive_now {
-    if Link.bounce_delay() > 0s { :empty } else { Udp.receive_now(socket, edit into, max_bytes) }
+    if Link.bounce_delay() > 0s { return :empty }
+    answer = Udp.receive_now(socket, edit into, max_bytes)
+    if answer is :refused { Link.note_failure(Clock.monotonic()) }
+    answer
   }
 }

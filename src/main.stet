@@ -11,6 +11,7 @@ import server/listener
 import server/mailbox
 import ./console
 import ./controller { Controller, Reports, Requests }
+import ./links { Links }
 import ./motors { Motors }
 import ./output { Output, QueuedLog }
 import ./panels { Panels }
@@ -115,12 +116,17 @@ fn run_station(options: Options, chosen: Settings) {
   claim never uses Log except [listener.serve]
 
   // Loading comes first, since it waits until no other controller is using the data.
-  var owner = Controller.load(chosen, Panels.connect(options.panel))
+  connected = Panels.connect(options.panel)
+  panel_sockets = connected.socket_ids()
+  var owner = Controller.load(chosen, connected)
   socket = net.listen_udp(options.sensors.host, options.sensors.port)
-  (_, was_told_to_stop, _) = tasks.race(
+  (_, was_told_to_stop, _, _) = tasks.race(
     () => owner.run(),
     () => serve_console(options.console),
     () => sensors.receive_reports(socket),
+    () => tasks.each_index(panel_sockets.size, pump => {
+      panels.watch_for_bounces(pump, panel_sockets[pump])
+    }),
   )
   if not was_told_to_stop {
     fail error.other("the console or the sensors' socket failed")
@@ -153,6 +159,7 @@ fn main() {
   with Storage = mailbox.new(),
       Requests = mailbox.new(),
       Reports = controller.new_report_queue(),
+      Links = links.new(),
       Output = output.new() {
     sockets.receive_signals([:hup], hang_ups => {
       with Signal = TermOrHangUp { hang_ups } {

@@ -1,12 +1,10 @@
 // Receives level reports. Each is one datagram, such as `LEVEL 1041 1250`, and gets no reply.
 import net
 import ./controller
+import ./panels { max_datagram_size }
 import ./station { Report }
 
 const max_report_size = 256
-
-// No datagram is larger. If Stet had to drop one, it would write to the log from this thread.
-const max_datagram_size = 65_535
 
 fn parse_report(datagram: [u8]) -> Report? {
   if datagram.size > max_report_size { return none }

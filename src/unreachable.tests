@@ -69,14 +69,12 @@ test "however a command fails, the alarm lasts until five seconds after the last
     wait(1s)
     expect alarms() == ["no-panel {pump}"]
     wait(7s)
-
-    // This report changes what runs, so it sends the last command that fails.
     report(2, 1500)
-    wait(50ms)
     mend(pump)
-    wait(4700ms)
+    wait(1s)
+    wait(Link.last_failure() + 4850ms - Clock.monotonic())
     expect alarms() == ["no-panel {pump}"]
-    wait(250ms)
+    wait(Link.last_failure() + 5010ms - Clock.monotonic())
     expect alarms().is_empty()
     expect since.log_lines() == [
       "alarm: the panel of pump {pump} is unreachable",
