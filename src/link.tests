@@ -9,7 +9,13 @@ pub shared port Link = Outage {
   bounce_delay,
   note_failure,
   last_failure,
+  set_lookup,
+  lookup,
 }
+
+// How an attempt to open a panel's socket ends, and how long that takes.
+pub data Lookup { end: LookupEnd = :found, time: Duration = 0s }
+pub type LookupEnd = found | refused(net.NotConnected) | denied | too_many
 
 pub data Outage {
   prefix: Text = "",
@@ -17,6 +23,7 @@ pub data Outage {
   count: Int = 0,
   round_trip: Duration = 0s,
   failed_at: MonotonicTime = MonotonicTime.distant_past(),
+  lookups: Map<Int, Lookup> = Map(),
 }
 
 pub fn Outage.fail_next(edit self, count: Int, prefix: Str, answer: Udp.write) {
@@ -39,11 +46,26 @@ pub fn Outage.note_failure(edit self, now: MonotonicTime) { @failed_at = now }
 // When the controller was last told that a command had bounced, or couldn't be sent.
 pub fn Outage.last_failure(self) -> MonotonicTime { @failed_at }
 
+pub fn Outage.set_lookup(edit self, pump: Int, lookup: Lookup) { @lookups[9000 + pump] = lookup }
+
+pub fn Outage.lookup(self, port: Int) -> Lookup { @lookups.get(port) else Lookup {} }
+
 pub data BreakableUdp {}
 
 pub BreakableUdp is Udp {
-  forward listen, connect, send, reply, reply_all, close
+  forward listen, send, reply, reply_all, close
   forward connect_public, write_all, send_public
+
+  fn connect(self, host: net.Host, port: net.Port) -> Udp.connect {
+    lookup = Link.lookup(Int(port))
+    if lookup.time > 0s and tasks.sleep(lookup.time) is not :woke { return :timed_out }
+    match lookup.end {
+      :found => Udp.connect(host, port)
+      :refused(reason) => :refused(reason)
+      :denied => :denied
+      :too_many => :too_many
+    }
+  }
 
   fn write(self, socket: net.Socket, bytes: [u8]) -> Udp.write {
     answer = Link.take_failure(bytes) else return Udp.write(socket, bytes)
