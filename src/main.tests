@@ -214,6 +214,10 @@ test "options that make no sense are refused" {
     expect refusal("--stop 1100", "--stop 1100{two_more}").contains("two to four pumps")
     expect refusal(" --stop 1100", "").contains("once for each pump")
     expect refusal("--stop 400", "--stop 1000").contains("below its --start")
+    for address in ["panel1", ":9001", "panel..1:9001", "127.0.0.1:0"] {
+      expect refusal("127.0.0.1:9001", address).contains("HOST:PORT")
+    }
+
     expect refusal("--min-off 10s", "--min-off 0s").contains("above 0")
     expect refusal("10s", "10s --sensor-timeout 0s").contains("above 0")
   })

@@ -59,6 +59,7 @@ pub shared port Site = FakePanels {
   is_listening,
   running,
   changes,
+  heard,
   shortest_rest,
   allow_pumps,
   most_pumps_allowed,
@@ -77,9 +78,12 @@ data Panel {
   stopped_at: MonotonicTime? = none,
 }
 
+pub data Heard { number: Int, word: Text, count: Int, at: MonotonicTime }
+
 pub data FakePanels {
   by_number: Map<Int, Panel> = Map(),
   log: List<Text> = [],
+  commands: List<Heard> = [],
   is_deaf: Bool = false,
   not_listening: Set<Int> = Set(),
   rests: List<Duration> = [],
@@ -94,6 +98,7 @@ pub fn FakePanels.receive(edit self, number: Int, command: Str, now: MonotonicTi
   [word, pump, session, digits] = command.words().list()[..] else panic("a command has four words")
   count = digits.to_int() else panic("a command ends with its count")
   expect pump == "{number}" and (word == "START" or word == "STOP")
+  @commands.push(Heard { number, word, count, at: now })
 
   edit panel = @by_number.get_or_insert(number, Panel {})
   if session == panel.session and count <= panel.count { return }
@@ -142,6 +147,11 @@ pub fn FakePanels.running(self) -> List<Int> {
 
 // The commands that started or stopped a pump.
 pub fn FakePanels.changes(self) -> List<Text> { @log }
+
+// Every command that has reached this panel.
+pub fn FakePanels.heard(self, number: Int) -> List<Heard> {
+  @commands.filter(command => command.number == number)
+}
 
 // The least time that any pump has been off between a stop and a start.
 pub fn FakePanels.shortest_rest(self) -> Duration { @rests.min() else forever }
