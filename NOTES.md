@@ -1,7 +1,7 @@
 # Notes
 
 ## Open questions
-- **Should the controller start without one of its panels?** It exits with 1 if a panel's name can't be looked up or has no route. No pump then runs.
+None.
 
 ## Rules that must always hold
 1. No pump is told to start within its minimum off-time since its last stop, even at the high-alarm level, and even if the controller restarts in between.
@@ -24,6 +24,8 @@
 - A lead that's taken out hands over at once. A pump that's put back waits for the end of a cycle, unless there's no lead.
 - A pump that's called for starts within about a second of the end of its off-time, without a new report.
 - A stop that can't be sent is tried again at every tick, and the pump's off-time doesn't begin until it has gone. One that's sent and then bounces does begin it.
+- A panel that can't be looked up or has no route is tried again two seconds after each failure. Once it's found, it's sent a stop at once, and its address is kept.
+- A first lookup that's still under way raises no alarm in the controller's first second, though `out` already answers that the panel is unreachable.
 - `out` always tries a stop, even if the pump was stopped or out already. It doesn't wait for a bounce, so it can answer `ok` for a panel on another machine that died within the last second.
 - The log's lines on an unreachable panel can come up to a second after the change.
 - An off-time counts from the sending of the stop, so a panel that misses some commands rests for that much less. A panel that stops its pump by itself has to keep the off-time itself.
@@ -32,7 +34,7 @@
 - The sensors share one run of sequence numbers, so one whose count is behind the others' is never heard. A wild number shuts them all out, even across a restart. The cure is `reset-sequence`, which forgets the last number accepted, and is the only way past rule 2.
 - Pumps stop when the sensors fall silent, so the well can then overflow unless the panels have a float switch of their own.
 - SIGTERM, SIGINT and SIGHUP shut the controller down, though it only exits once a hung disk answers. Under `nohup`, SIGHUP is ignored.
-- The order in which the pumps started is saved, so that the stops which follow a crash are in reverse order too.
+- The order in which the pumps started is saved, so that the stops which follow a crash are in reverse order too. But none waits for another panel's lookup, since rule 8 comes before rule 10.
 - A shutdown stops every pump, and so does a start. No pump then runs for one off-time, even at the high alarm, since it may have only just stopped.
 - Hours count the time that a pump was told to run while the controller was up. A crash loses about a second of them. Changing the date affects neither hours nor off-times.
 - A change is saved before the panels are told, except that a shutdown sends its stops before it saves the last second of hours. If the disk fails, hangs or takes over half a second, pumping goes on under the `not-saved` alarm, and a crash then loses what changed since the last save. Reports and operators' commands that are waiting share one save, so a slow disk delays a command by a second at most, unless over 256 reports are waiting. An operator's command still takes effect, and is answered with `error done but not saved`. Saving goes on by itself once the disk is back, unless the data was removed or overwritten meanwhile.

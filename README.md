@@ -42,6 +42,8 @@ Nothing is authenticated, so keep sensors and panels on a network of their own. 
 
 A panel is *unreachable* from when a command to it can't be sent or bounces, until five seconds pass with neither. `status` then shows `alarm no-panel` and its pump's number, even if that pump is out, and the log has a line as that begins and another as it ends. The alarm changes no role, command or hours. `out` still takes effect, but answers `error done but panel unreachable`, or `error done but not saved and panel unreachable`.
 
+The controller starts even if some or all of its panels can't be looked up or have no route. Those are unreachable, and it keeps trying them. Such a pump is `resting` until its first stop has been sent and a whole off-time has passed, so others run in its place.
+
 **Commands that vanish silently raise no alarm, so `ok` never makes a pump safe to work on.**
 
 ## What's proved

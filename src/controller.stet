@@ -32,6 +32,11 @@ pub locked port Requests = mailbox.Mailbox<Request, Status>
 // Returns once the controller has acted on the event. Like `status`, it fails at a shutdown.
 pub fn submit(event: Event) -> Status { mailbox.call(Requests, :handle(event)) }
 
+// Has the panels told now, and not at the next tick.
+pub fn repeat_commands() {
+  _ = submit(:tick) catch _ { return }
+}
+
 pub fn status() -> Status { mailbox.call(Requests, :status, is_read_only: true) }
 
 // Reports have a queue of their own, since the sensors' task can't wait for each to be saved. The
@@ -53,12 +58,16 @@ pub type Controller {
   saved: Memory?,  // what's on the disk, or none if the last save failed
 }
 
-pub fn Controller.load(settings: Settings, take panels: Panels) -> Controller {
+pub fn Controller.load(settings: Settings) -> Controller {
   // **Rule 7.**
   claim before Station.new(_, memory, _) { storage.load returned memory }
 
   saved = storage.load()
-  Controller { station: Station.new(settings, saved, Clock.monotonic()), panels, saved }
+  Controller {
+    station: Station.new(settings, saved, Clock.monotonic()),
+    panels: Panels.new(),
+    saved,
+  }
 }
 
 // Runs until it's canceled, and then stops the pumps.

@@ -115,18 +115,26 @@ fn run_station(options: Options, chosen: Settings) {
   claim never uses Console
   claim never uses Log except [listener.serve]
 
+  // The panels' sockets have to outlast the controller, for its last stops.
+  with Links = links.new() {
+    tasks.cancel_when(
+      () => control_pumps(options, chosen),
+      () => panels.keep_connected(options.panel, controller.repeat_commands),
+    )
+  }
+}
+
+fn control_pumps(options: Options, chosen: Settings) {
+  // **Rule 8.** Nothing here waits for a panel's lookup, or can fail with it.
+  claim never uses Udp.connect
+
   // Loading comes first, since it waits until no other controller is using the data.
-  connected = Panels.connect(options.panel)
-  panel_sockets = connected.socket_ids()
-  var owner = Controller.load(chosen, connected)
+  var owner = Controller.load(chosen)
   socket = net.listen_udp(options.sensors.host, options.sensors.port)
-  (_, was_told_to_stop, _, _) = tasks.race(
+  (_, was_told_to_stop, _) = tasks.race(
     () => owner.run(),
     () => serve_console(options.console),
     () => sensors.receive_reports(socket),
-    () => tasks.each_index(panel_sockets.size, pump => {
-      panels.watch_for_bounces(pump, panel_sockets[pump])
-    }),
   )
   if not was_told_to_stop {
     fail error.other("the console or the sensors' socket failed")
@@ -159,7 +167,6 @@ fn main() {
   with Storage = mailbox.new(),
       Requests = mailbox.new(),
       Reports = controller.new_report_queue(),
-      Links = links.new(),
       Output = output.new() {
     sockets.receive_signals([:hup], hang_ups => {
       with Signal = TermOrHangUp { hang_ups } {

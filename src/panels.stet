@@ -1,6 +1,5 @@
 // Sends commands to the pumps' panels. Each is one datagram, such as `START 2 5f0c81e7 1041`.
 import codec
-import error
 import net
 import settings
 import tasks
@@ -11,6 +10,11 @@ import ./roster { Pump, max_pumps }
 // A socket that's backed up mustn't hold up the other pumps.
 const send_limit = 100ms
 
+// A name takes a moment to look up. Without this, every start would raise an alarm.
+const first_lookup_time = 1s
+
+const lookup_retry_interval = 2s
+
 // No datagram is larger. If Stet had to drop one, it would write to the log from this thread.
 pub const max_datagram_size = 65_535
 
@@ -20,7 +24,7 @@ pub table Order | word: Str {
 }
 
 pub type Panels {
-  sockets: List<net.Socket>,
+  started_at: MonotonicTime,
 
   // Together these let a panel ignore a command that a later one overtook. The session is new at
   // each start, so the count doesn't have to be saved.
@@ -31,15 +35,8 @@ pub type Panels {
   alarmed: List<Pump> = [],  // those that the log last gave as unreachable
 }
 
-pub fn Panels.connect(addresses: [settings.Peer]) -> Panels {
-  var sockets = List<net.Socket>()
-  for i, address in addresses {
-    :ok(socket) = Udp.connect(address.host, address.port)
-      else fail error.other("there's no route to the panel of pump {i + 1}")
-    sockets.push(socket)
-  }
-
-  Panels { sockets, session: codec.hex(Random.bytes(4)) }
+pub fn Panels.new() -> Panels {
+  Panels { session: codec.hex(Random.bytes(4)), started_at: Clock.monotonic() }
 }
 
 // Returns whether the command left this machine.
@@ -57,7 +54,13 @@ pub fn Panels.send(edit self, pump: Pump, order: Order) -> Bool {
 
   @count += 1
   command = "{order.word} {roster.number(pump)} {@session} {@count}\n"
-  has_left = tasks.limit_waits(send_limit, () => write(pump, @sockets[pump], command))
+  @is_unsent[pump] = true
+  socket = Links.socket(pump) else {
+    if Clock.monotonic() - @started_at >= first_lookup_time { note_failure(pump) }
+    return false
+  }
+
+  has_left = tasks.limit_waits(send_limit, () => write(pump, socket, command))
   if not has_left { note_failure(pump) }
   @is_unsent[pump] = not has_left
   has_left
@@ -80,10 +83,28 @@ fn write(pump: Pump, socket: net.Socket, command: Str) -> Bool {
 
 fn note_failure(pump: Pump) { Links.note_failure(pump, Clock.monotonic()) }
 
-pub fn Panels.socket_ids(self) -> List<net.SocketId> { @sockets.map(socket => socket.id()) }
+// Keeps a socket open to each panel until it's canceled. Each has a task of its own, so that
+// nothing else waits for its lookup.
+pub fn keep_connected(addresses: [settings.Peer], on_connected: concurrent fn()) {
+  tasks.each_index(addresses.size, pump => keep_one_connected(pump, addresses[pump], on_connected))
+}
+
+fn keep_one_connected(pump: Pump, address: settings.Peer, on_connected: fn()) {
+  loop {
+    if Udp.connect(address.host, address.port) is :ok(socket) {
+      Links.set_socket(pump, socket.id())
+      on_connected()
+      watch_for_bounces(pump, socket)
+      Links.set_socket(pump, none)
+    }
+
+    note_failure(pump)
+    if tasks.sleep(lookup_retry_interval) is not :woke { return }
+  }
+}
 
 // Notes each bounce as it arrives, until it's canceled or the socket fails. Panels send no replies.
-pub fn watch_for_bounces(pump: Pump, socket: net.Socket) {
+fn watch_for_bounces(pump: Pump, socket: net.Socket) {
   loop {
     var ignored = List<u8>()
     match Udp.receive(socket, edit ignored, max_datagram_size) {
