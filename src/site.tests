@@ -78,7 +78,7 @@ data Panel {
   stopped_at: MonotonicTime? = none,
 }
 
-pub data Heard { number: Int, word: Text, count: Int, at: MonotonicTime }
+pub data Heard { number: Int, word: Text, session: Text, count: Int, at: MonotonicTime }
 
 pub data FakePanels {
   by_number: Map<Int, Panel> = Map(),
@@ -98,7 +98,7 @@ pub fn FakePanels.receive(edit self, number: Int, command: Str, now: MonotonicTi
   [word, pump, session, digits] = command.words().list()[..] else panic("a command has four words")
   count = digits.to_int() else panic("a command ends with its count")
   expect pump == "{number}" and (word == "START" or word == "STOP")
-  @commands.push(Heard { number, word, count, at: now })
+  @commands.push(Heard { number, word, session, count, at: now })
 
   edit panel = @by_number.get_or_insert(number, Panel {})
   if session == panel.session and count <= panel.count { return }
