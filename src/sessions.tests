@@ -1,11 +1,11 @@
 // Gives the simulated panels commands from a session that has ended.
 import server/scenarios { becomes_true, consistently, wait }
 import ./main
+import ./panels { Order }
 import ./site { FakePanels, Site, report, restart, shows }
 
-with scenarios, Site = FakePanels {}
-
-test "a very late stop from the session before stops a pump for one off-time" {
+test "a very late stop from the session before stops a pump for one off-time"
+    with scenarios, Site = FakePanels {} {
   site.run(main.main, () => {
     expect shows("ok\n")
     before = Site.heard(1)[0].session
@@ -19,4 +19,36 @@ test "a very late stop from the session before stops a pump for one off-time" {
     expect becomes_true(1600ms, () => Site.running() == [1])
     expect Site.shortest_rest() >= 10s
   })
+}
+
+type Count = Int where 1 <= it <= 2000
+type Delay = Int where 0 <= it <= 12
+data Straggler { order: Order, count: Count, after_seconds: Delay }
+
+test "whatever comes from the session before, a panel rests and then obeys the live one" (
+  stragglers: List<Straggler>,
+  is_called_for: Bool,
+) {
+  var panel = FakePanels {}, now = MonotonicTime.distant_past(), count = 1
+  live = if is_called_for { "START" } else { "STOP" }
+  panel.receive(1, "STOP 1 before 1", now)
+  panel.receive(1, "{live} 1 live 1", now)
+  for straggler in stragglers {
+    for _ in 0..straggler.after_seconds {
+      now += 1s
+      count += 1
+      panel.receive(1, "{live} 1 live {count}", now)
+    }
+
+    was_running = panel.running()
+    panel.receive(1, "{straggler.order.word} 1 before {straggler.count}", now)
+    expect panel.running() == if straggler.order is :stop { [] } else { was_running }
+  }
+
+  // A command that was overtaken is still ignored.
+  panel.receive(1, "START 1 live {count}", now + 10s)
+  expect is_called_for or panel.running().is_empty()
+
+  panel.receive(1, "START 1 live {count + 1}", now + 10s)
+  expect panel.running() == [1] and panel.shortest_rest() >= 10s
 }
