@@ -1,7 +1,7 @@
 # Notes
 
 ## Open questions
-None.
+- **How should a panel tell a late command from a new session?** Sessions are random, so a late `STOP` from one that the panel never heard, or from two sessions back, looks like a new session. The live one then counts as the session before, and the panel ignores its `START`s until the controller restarts, with no alarm. It could forget both sessions once the current one falls silent, but README.md doesn't ask that of it.
 
 ## Rules that must always hold
 1. No pump is told to start within its minimum off-time since its last stop, even at the high-alarm level, and even if the controller restarts in between.
@@ -28,7 +28,7 @@ None.
 - A first lookup that's still under way raises no alarm in the controller's first second, though `out` already answers that the panel is unreachable.
 - `out` always tries a stop, even if the pump was stopped or out already. It doesn't wait for a bounce, so it can answer `ok` for a panel on another machine that died within the last second.
 - The log's lines on an unreachable panel can come up to a second after the change.
-- An off-time counts from the sending of the stop, so a panel that misses some commands rests for that much less. A panel that stops its pump by itself has to keep the off-time itself.
+- An off-time counts from the sending of the stop, so a panel that misses some commands rests for that much less. A panel that stops its pump by itself, or on a late `STOP` from the session before, has to keep the off-time itself.
 - A replacement starts even if the stop before it can't be sent. Until a stop gets through or that panel times out, one more pump may be running than the level calls for.
 - Pumps that change together aren't spaced out, so after a restart at a high level, they all start at once.
 - The sensors share one run of sequence numbers, so one whose count is behind the others' is never heard. A wild number shuts them all out, even across a restart. The cure is `reset-sequence`, which forgets the last number accepted, and is the only way past rule 2.

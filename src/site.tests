@@ -76,11 +76,13 @@ data Panel {
   count: Int = 0,
   round: Round? = none,
   stopped_at: MonotonicTime? = none,
+  held_until: MonotonicTime = MonotonicTime.distant_past(),
 }
 
 pub data Heard { number: Int, word: Text, session: Text, count: Int, at: MonotonicTime }
 
 pub data FakePanels {
+  min_off: Duration = 10s,
   by_number: Map<Int, Panel> = Map(),
   log: List<Text> = [],
   commands: List<Heard> = [],
@@ -102,7 +104,16 @@ pub fn FakePanels.receive(edit self, number: Int, command: Str, now: MonotonicTi
 
   edit panel = @by_number.get_or_insert(number, Panel {})
   if session == panel.session and count <= panel.count { return }
-  if session == panel.previous_session and word == "START" { return }
+  if session == panel.previous_session {
+    // The controller doesn't know of this stop, so the panel keeps the off-time.
+    if word == "STOP" and panel.is_running {
+      panel = Panel { ..panel, is_running: false, stopped_at: now, held_until: now + @min_off }
+      @log.push("STOP {number}")
+    }
+
+    return
+  }
+
   if session != panel.session {
     panel.previous_session = replace(edit panel.session, session)
   }
@@ -114,7 +125,7 @@ pub fn FakePanels.receive(edit self, number: Int, command: Str, now: MonotonicTi
     @newest_round is some(newest) and newest.session == session and newest.number > round.number
   if not is_behind { @newest_round = round }
   @heard_since_limit.add(number)
-  if panel.is_running == (word == "START") { return }
+  if panel.is_running == (word == "START") or now < panel.held_until { return }
   panel.is_running = not panel.is_running
   if not panel.is_running { panel.stopped_at = @stop_sent_at.get(pump) else now }
   if panel.is_running and panel.stopped_at is some(time) { @rests.push(now - time) }
