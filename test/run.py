@@ -1,6 +1,8 @@
 #!/usr/bin/env python3
 """Runs the built controller with four pumps, on real sockets and a real disk."""
 import os
+import pty
+import signal
 import socket
 import subprocess
 import threading
@@ -23,12 +25,17 @@ def play_panels(panels):
             running.symmetric_difference_update({int(pump)})
 
 
-def start(panel_port, log=None):
+def command_line(addresses):
     command = [os.environ["PROGRAM"], "--sensors", f"{HOST}:{PORT}", "--console", str(PORT)]
     command += ["--data", "data", "--high-alarm", "5000", "--min-off", f"{MIN_OFF}s"]
-    for stage in range(1, 5):
-        command += ["--panel", f"{HOST}:{panel_port}"]
+    for stage, address in enumerate(addresses, start=1):
+        command += ["--panel", address]
         command += ["--start", str(stage * 1000), "--stop", str(stage * 100)]
+    return command
+
+
+def start(panel_port, log=None):
+    command = command_line([f"{HOST}:{panel_port}"] * 4)
     controller = subprocess.Popen(command, stdout=subprocess.PIPE, stderr=log)
     assert controller.stdout.readline().startswith(b"console on")
     return controller
@@ -87,6 +94,35 @@ def saved_state():
     return [words[:3] + words[4:] for words in lines if words[0] in ("pump", "sequence")]
 
 
+def check_lost_panels_and_hang_up():
+    """Pump 1's panel has no route, pump 2's dies, and then the controller's terminal is closed."""
+    dying = socket.socket(type=socket.SOCK_DGRAM)
+    dying.bind((HOST, PORT + 2))
+    addresses = ["255.255.255.255:9", f"{HOST}:{PORT + 2}"] + [f"{HOST}:{PORT + 1}"] * 2
+    signal.signal(signal.SIGHUP, signal.SIG_DFL)  # The controller would inherit a nohup.
+    terminal, device = pty.openpty()
+    controller = subprocess.Popen(
+        ["setsid", "--ctty", *command_line(addresses)], stdin=device, stdout=device, stderr=device
+    )
+    try:
+        while b"console on" not in os.read(terminal, 4096):
+            pass
+        assert ask("reset-sequence") == ask("out 2") == "ok\n"
+        dying.close()
+        assert ask("out 2") == ask("out 1") == "error done but panel unreachable\n"
+
+        changes.clear()
+        report(1, 4000)
+        wait_until(lambda: running == {3, 4})
+        assert ask("status").endswith("alarm no-panel 1\nalarm no-panel 2\nok\n")
+        os.close(terminal)
+        assert controller.wait(30) == 0
+        wait_until(lambda: not running)
+        assert changes[2:] == [change.replace("START", "STOP") for change in changes[1::-1]], changes
+    finally:
+        controller.kill()
+
+
 def main():
     # While it's connected elsewhere, this port bounces the commands, as a panel that's off would.
     panels = socket.socket(type=socket.SOCK_DGRAM)
@@ -120,6 +156,7 @@ def main():
         wait_until(lambda: not running)
     finally:
         controller.kill()
+    check_lost_panels_and_hang_up()
 
 
 if __name__ == "__main__":
