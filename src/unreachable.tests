@@ -1,5 +1,6 @@
 // Runs the real main with panels that can't be reached, and watches the console and the log.
-import server/scenarios { checkpoint, set_disk_fault, wait }
+import tasks
+import server/scenarios { checkpoint, set_disk_fault, wait, write_bytes }
 import ./link { BreakableUdp, Link, Outage }
 import ./main
 import ./site { FakePanels, Site, alarms, ask, report, shows }
@@ -120,5 +121,20 @@ test "commands that vanish silently raise no alarm" {
     report(1, 1000)
     Site.set_deaf(true)
     expect ask("out 1") == "ok\n" and alarms().is_empty() and Site.running() == [1]
+  })
+}
+
+test "operators who act at once are each told of their own pump's panel" {
+  site.run(main.main, () => {
+    wait(11s)
+    report(1, 1500)
+    Site.set_listening(1, false)
+    wait(1100ms)
+    replies = simulate(only: [], () => tasks.map([1, 2], pump => {
+      write_bytes("operator {pump}", "out {pump}\n", 1s).bytes().utf8_lossy()
+    }))
+
+    expect replies == ["error done but panel unreachable\n", "ok\n"]
+    expect Site.running() == [1, 3] and alarms() == ["no-panel 1"]
   })
 }
