@@ -8,7 +8,7 @@ The controller of a sewage lift station with two to four pumps in one wet well. 
       --panel 127.0.0.1:9001 --start 1000 --stop 400 \
       --panel 127.0.0.1:9002 --start 1500 --stop 700
 
-Give `--panel`, `--start` and `--stop` once for each pump. The panels are those of pumps 1, 2 and so on. The levels, in millimeters, belong to the roles: the lead's first, then each lag's. `--help` lists the options. Before you upgrade it, stop it with SIGTERM, since a new build won't load what a crash of the old one left. If it has crashed, start the new one once with `DATA_NEW_RULES=1`.
+Give `--panel`, `--start` and `--stop` once for each pump. The panels are those of pumps 1, 2 and so on. The levels, in millimeters, belong to the roles: the lead's first, then each lag's. `--help` lists the options. Before you upgrade it, stop it with SIGTERM, since a new build won't load what a crash of the old one left. If it has crashed, start the new one once with `DATA_NEW_RULES=1`. Keep a copy of the data if you may go back, since an older build may not load what a newer one has saved.
 
 Every start of the controller begins with one off-time. So wait six seconds, and then, in another bash:
 
@@ -61,19 +61,23 @@ These are about the station's decisions, for every event in every state. Here a 
 These are about the controller, which acts on those decisions:
 - The station gets the set points, the off-time and the sensor timeout that were read from the options, and what the storage loaded.
 - At every change and every tick, it tries to send each pump a command, and the stops go first. That's `START` if the station runs the pump and otherwise `STOP`, written as under Protocols. As it shuts down, it sends only stops.
-- The stops of pumps that were running are tried in the reverse of the order in which they started.
+- The stops of pumps that were running are tried in the reverse of the order in which they started. No panel is left out because another's command failed, and the code that runs the pumps looks up no names.
+- `out` only answers `ok` if the system has just taken a command to that pump's panel for sending. That's a stop, unless another operator put the pump back at the same moment.
 - An off-time begins when, and only when, the system has taken the stop for sending, at a time that's read from the clock after that. No other code begins an off-time, or sends anything through `Udp`.
 - Before the panels are told of a change, the storage has confirmed that it's saved, unless saving has failed or the controller is shutting down. Events that are handled together wait for one save at most.
 - A failure of the storage isn't taken for a save, and doesn't end the storage's thread. The code that runs the pumps uses no file, and leaves its own log lines and output to another thread.
 
 ## What's only tested
 The proofs stop at the sockets, the disk and the passing of time. So these are only tested:
-- That reports and operators' commands reach the station, that it ticks every second, that a signal shuts it down, and that each command goes to the right address. Simulations of crashes, disk faults, lost commands and races check pump counts at the panels, and off-times from when each stop was sent, at every step.
+- That reports and operators' commands reach the station, that it ticks every second, that SIGTERM, SIGINT or SIGHUP shuts it down, and that each command goes to the right address. Simulations of crashes, disk faults, lost commands and races check pump counts at the panels, and off-times from when each stop was sent, at every step.
 - That what the storage confirms is on the disk, and reads back after a crash or a power cut.
 - That pumping goes on, at most a second late, while the disk is slow, and that it goes on while the disk fails or hangs, even if the log is on it. The script for a disk that hangs or can't be read needs `strace`, and is skipped without it.
-- The console, the alarms, and the reading of reports and options.
+- That a missing panel is tried again, and that its lookup delays no other pump. A lookup runs in a task on the pumps' thread, and checks /etc/hosts and /etc/resolv.conf there, so it could hold them up if the system's own disk hung.
+- That bounces are noticed, and when a panel counts as unreachable.
+- That a panel which follows Protocols rests and then obeys the live session, after a late `STOP`. Only the simulated panels are tested.
+- The rest of the console, the alarms, and the reading of reports and options.
 
 That the station's clock never goes back is checked at every event. Nothing checks that a command reaches its panel, or that the panel obeys it.
 
 ## Layout
-In src/, `station` has the rules, built on `set_points`, `roster` and `motors`, and none of them waits. `controller` is the task that owns the station. `sensors` and `console` send it requests, and it calls `panels`. `storage` and `output`, which writes the log, each have a thread of their own. NOTES.md has the open questions and the finer rules.
+In src/, `station` has the rules, built on `set_points`, `roster` and `motors`, and none of them waits. `controller` is the task that owns the station. `sensors` and `console` send it requests, and it calls `panels`, which has a task for each panel to open its socket and watch for bounces. `links` holds what those tasks share with the controller. `storage` and `output`, which writes the log, each have a thread of their own. NOTES.md has the open questions and the finer rules.

@@ -160,6 +160,7 @@ fn Controller.handle(edit self, events: [Event]) {
 
   motors_before = @station.motors
   for event in events {
+    // A pump that has stopped can't start again until its stop is sent, so it keeps its place.
     invariant motors.reverses(@station.motors.stop_order, motors_before.running)
     invariant every pump in motors_before.running { @station.motors.stopped_at[pump] is none }
 
@@ -266,6 +267,7 @@ fn Controller.send_commands(edit self) {
         == (motors.place(stop_order, done) < i and not running.has(done))
     }
 
+    // Sending to one panel doesn't change what's known of another.
     invariant is_each_failure_known(@panels)
 
     if pump >= @station.roster.pump_count or running.has(pump) { continue }
