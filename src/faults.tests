@@ -65,7 +65,7 @@ test "a start that was sent before a crash, and arrives after it, is ignored" {
 }
 
 test "a pump whose stop is lost rests from when that stop was sent" {
-  empty_and_flood_the_well(replay: "lost(datagram, 9), lost_request(Udp.write, 8)")
+  empty_and_flood_the_well(replay: "lost(datagram, 10), lost_request(Udp.write, 9)")
 }
 
 test "whatever fails, what an operator was told is still true after a power cut" {
