@@ -1,27 +1,40 @@
 # Notes
 
 ## Open questions
-- **How should a panel tell a late command from a new session?** Sessions are random, so a late `STOP` from one that the panel never heard, or from two sessions back, looks like a new session. The live one then counts as the session before, and the panel ignores its `START`s until the controller restarts, with no alarm. It could forget both sessions once the current one falls silent, but README.md doesn't ask that of it.
+- **When a failed pump and others stop together, should it be told first?** "Failed ones stop before the others" decides which pumps stop. Those that stop at the same moment are still told in the reverse of the order in which they started, failed or not, since that's rule 10.
 
 ## Rules that must always hold
 1. No pump is told to start within its minimum off-time since its last stop, even at the high-alarm level, and even if the controller restarts in between.
 2. A report whose sequence number is no greater than the last one accepted changes nothing.
 3. A new lead is always an available pump with the fewest run hours, and a tie goes to the lowest pump number.
 4. No more pumps are told to run than the current level calls for.
-5. The well isn't left to fill while a pump that it calls for is available and rested.
+5. Fewer pumps are told to run than are called for only if each other one is out, tripped or resting.
 6. A pump that's out for service is never told to run.
-7. Hours and roles survive a restart of the controller.
+7. Hours, roles, failures and trips survive a restart of the controller.
 8. Trouble with one panel never keeps another pump from being told to start or stop.
 9. `out` never answers `ok` if that pump's stop couldn't be sent.
 10. Pumps that stop together are told in the reverse of the order in which they started.
+11. A tripped pump is never told to run until an operator clears it, even across a restart.
+12. No reply, failure or `clear` cuts an off-time short, or runs more pumps than are called for.
 
 ## Other rules
 - A stage comes on when the level is at or above its start point, and goes off at or below its stop point. Between them it stays as it was, even across a restart or a gap in the reports.
 - Start points have to rise, stop points can't fall, and the high alarm can't be below a start point.
 - A cycle ends when the level falls to the lead's stop point.
-- Available means not out for service, so a pump that's resting can be the lead. A rested lag then starts in its place, and isn't swapped for the lead later.
+- Available means not out for service, failed or tripped, so a pump that's resting can be the lead. A rested lag then starts in its place, and isn't swapped for the lead later.
 - The next lag to start is the rested one with the fewest hours, and a tie goes to the lowest number.
-- A lead that's taken out hands over at once. A pump that's put back waits for the end of a cycle, unless there's no lead.
+- A lead that's taken out, fails or trips hands over at once. A pump that's put back waits for the end of a cycle, unless there's no lead. So does one whose failure or trip has ended, unless it's still out.
+- Without `--confirm-time`, replies are ignored and no pump newly fails or trips. Saved failures and trips still stand, and then only `clear` ends them.
+- A reply is accepted only if it comes from that pump's panel, names the live session, and has a count above that panel's last accepted one, but not above the last command sent to it. Anything else changes nothing. A command counts as sent here even if the system reported an error for it, since it may still have left.
+- A reply answers a `START` of the run under way if its count is no less than that of the run's first `START`.
+- A pump that's told to run fails when the confirm time passes without a `RUNNING` that answers a `START` of this run. That's counted from its first `START`, even one that couldn't be sent, or from the arrival of the last such reply. It's noticed at the next tick, so a reply or a stop that comes first spares the pump.
+- `TRIPPED` trips a pump in any state, and replaces a failure. Like an operator's command, it waits for a save that's under way, so one more `START` may go out after it has arrived. One that arrives during a shutdown is saved too.
+- A failed pump runs, or runs on, only in a place that no available, rested pump can fill, and gives way once one can. Failed pumps start by fewest hours and then lowest number, and never replace one another.
+- When fewer pumps are called for, failed ones stop before the others. Among failed pumps, the last to start stops or gives way first.
+- A failure ends by itself at a `RUNNING` that answers a `START` of the run under way. A trip never does. `clear` ends either, and restarts the confirm time, and with neither it changes nothing. `out` and `in` clear nothing.
+- `alarm still-running` begins at a `RUNNING` that arrives a confirm time or more after the pump's off-time began, while it's told to stop. It ends at any other accepted reply, or when the pump is told to start. It isn't saved, and changes nothing else.
+- The log has a line as each `failed`, `tripped` or `still-running` alarm begins, and another as it ends. A restart doesn't repeat the first.
+- A panel that hears nothing from its current session for five seconds stops its pump and forgets both sessions. So a stray command from an unknown session idles a pump for about six seconds, or for the panel's own off-time.
 - A pump that's called for starts within about a second of the end of its off-time, without a new report.
 - A stop that can't be sent is tried again at every tick, and the pump's off-time doesn't begin until it has gone. One that's sent and then bounces does begin it.
 - A panel that can't be looked up or has no route is tried again two seconds after each failure. Once it's found, it's sent a stop at once, and its address is kept.
@@ -37,9 +50,9 @@
 - The order in which the pumps started is saved, so that the stops which follow a crash are in reverse order too. But none waits for another panel's lookup, since rule 8 comes before rule 10.
 - A shutdown stops every pump, and so does a start. No pump then runs for one off-time, even at the high alarm, since it may have only just stopped.
 - Hours count the time that a pump was told to run while the controller was up. A crash loses about a second of them. Changing the date affects neither hours nor off-times.
-- A change is saved before the panels are told, except that a shutdown sends its stops before it saves the last second of hours. If the disk fails, hangs or takes over half a second, pumping goes on under the `not-saved` alarm, and a crash then loses what changed since the last save. Reports and operators' commands that are waiting share one save, so a slow disk delays a command by a second at most, unless over 256 reports are waiting. An operator's command still takes effect, and is answered with `error done but not saved`. Saving goes on by itself once the disk is back, unless the data was removed or overwritten meanwhile.
+- A change is saved before the panels are told, except that a shutdown sends its stops before it saves the last second of hours. If the disk fails, hangs or takes over half a second, pumping goes on under the `not-saved` alarm, and a crash then loses what changed since the last save. Reports, replies and operators' commands that are waiting share one save, so a slow disk delays a command by a second at most, unless over 256 reports are waiting. An operator's command still takes effect, and is answered with `error done but not saved`. Saving goes on by itself once the disk is back, unless the data was removed or overwritten meanwhile.
 - Pumping never waits for the log. Up to 1,000 lines wait to be written, and more are dropped.
-- A pump whose `--panel` is left out keeps its hours, in case it comes back. If it was the lead, it hands over at once. A pump that's added is like one that's put back. Only the highest numbers can be left out, since panels are numbered in order.
+- A pump whose `--panel` is left out keeps its hours and any failure or trip, in case it comes back, but shows no alarm. If it was the lead, it hands over at once. A pump that's added is like one that's put back. Only the highest numbers can be left out, since panels are numbered in order.
 - The controller doesn't start on a disk that can't be read (exit code 1).
 - The controller won't start on data that another is using (exit code 3) or that's damaged (4), and leaves it as it is. But after a crash, data whose end was cut off loads as it was at that point, with a line in the log.
 - A datagram that isn't a report, or is over 256 bytes, is ignored. A console line that isn't a command, or is over 256 bytes, closes its connection. The console takes 64 connections, and closes one that's idle for ten minutes.
