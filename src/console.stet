@@ -97,6 +97,12 @@ fn describe_status(status: Status) -> Text {
   if not status.is_saved { lines.add("alarm not-saved\n") }
   for pump in status.unreachable { lines.add("alarm no-panel {roster.number(pump)}\n") }
 
+  for pump in 0..station.roster.pump_count {
+    if station.roster.fault(pump) is some(fault) {
+      lines.add("alarm {fault.name} {roster.number(pump)}\n")
+    }
+  }
+
   lines
 }
 
@@ -107,7 +113,8 @@ fn describe_pump(station: Station, pump: Pump) -> Text {
 }
 
 fn describe_role(pumps: Roster, pump: Pump) -> Str {
-  if not pumps.is_available(pump) { return "out" }
+  if pumps.records[pump].is_out_for_service { return "out" }
+  if pumps.fault(pump) is some(fault) { return fault.name }
   if pumps.lead == pump { "lead" } else { "lag" }
 }
 

@@ -1,4 +1,4 @@
-// The station's pumps, with their hours and roles.
+// The station's pumps, with their hours, roles and faults.
 must not panic
 
 import bytes { Bytes }
@@ -12,7 +12,12 @@ pub type Pump = Int where 0 <= it < max_pumps
 
 pub fn number(pump: Pump) -> Int { pump + 1 }
 
-pub data Record { run_time: Duration = 0s, is_out_for_service: Bool = false }
+// A failed pump wasn't heard to move water, and a tripped one's panel said that it had tripped.
+pub type Fault = failed | tripped
+
+pub data Record { run_time: Duration = 0s, is_out_for_service: Bool = false, fault: Fault? = none }
+
+fn Record.is_available(self) -> Bool { not @is_out_for_service and @fault is none }
 
 pub type Roster {
   pub readonly pump_count: PumpCount,
@@ -20,9 +25,9 @@ pub type Roster {
   pub readonly lead: Pump? = 0,
 }
   // The lead is an available pump, and there is one whenever any pump is available.
-  claim if @lead is some(lead) { lead < @pump_count and not @records[lead].is_out_for_service }
+  claim if @lead is some(lead) { lead < @pump_count and @records[lead].is_available() }
   claim if @lead is none {
-    every pump in 0..@pump_count { @records[pump].is_out_for_service }
+    every pump in 0..@pump_count { not @records[pump].is_available() }
   }
   claim every method {
     if @lead != old @lead { @is_lead_fair() }
@@ -34,7 +39,7 @@ pub Roster is Bytes
 pub spec fn Roster.is_lead_fair(self) -> Bool {
   lead = @lead else return true
   every other in 0..@pump_count {
-    @records[other].is_out_for_service
+    not @is_available(other)
       or @records[lead].run_time < @records[other].run_time
       or (@records[lead].run_time == @records[other].run_time and lead <= other)
   }
@@ -70,8 +75,13 @@ pub fn Roster.find(self, pump_number: Int) -> Pump? {
 }
 
 pub fn Roster.is_available(self, pump: Pump) -> Bool {
-  pump < @pump_count and not @records[pump].is_out_for_service
+  claim result
+    == (pump < @pump_count and not @records[pump].is_out_for_service and @fault(pump) is none)
+
+  pump < @pump_count and @records[pump].is_available()
 }
+
+pub fn Roster.fault(self, pump: Pump) -> Fault? { @records[pump].fault }
 
 pub fn Roster.add_run_time(edit self, running: [Pump], time: Duration) {
   for pump in 0..max_pumps {
@@ -89,6 +99,14 @@ pub fn Roster.pass_lead(edit self) {
 pub fn Roster.set_out_for_service(edit self, pump: Pump, is_out: Bool) {
   @records[pump].is_out_for_service = is_out
   if @lead is none or (is_out and @lead == pump) { @lead = least_run(@records, @pump_count) }
+}
+
+// The lead passes just as when a pump is taken out or put back.
+pub fn Roster.set_fault(edit self, pump: Pump, fault: Fault?) {
+  @records[pump].fault = fault
+  if @lead is none or (fault is not none and @lead == pump) {
+    @lead = least_run(@records, @pump_count)
+  }
 }
 
 // Returns the pump to start next, of those that are available and rested. That's the lead if it
@@ -118,7 +136,7 @@ fn least_run(
 ) -> Pump? {
   var best: Pump? = none
   for pump in 0..pump_count {
-    if records[pump].is_out_for_service or not among[pump] { continue }
+    if not records[pump].is_available() or not among[pump] { continue }
     if best is some(rival) and records[rival].run_time <= records[pump].run_time { continue }
     best = pump
   }

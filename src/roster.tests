@@ -61,3 +61,30 @@ test "a pump that's removed gives up the lead, and keeps its hours" {
   roster.set_pump_count(4)
   expect roster.lead == 1 and roster.records[..].map(record => record.run_time) == [3h, 2h, 1h, 0s]
 }
+
+test "a lead that fails or trips hands over, and is like one that's put back once that ends" {
+  var roster = roster_with([1, 3, 2])
+  roster.set_fault(0, each(Fault.all))
+  expect roster.lead == 2
+  roster.pass_lead()
+  expect roster.lead == 2
+  roster.set_fault(0, none)
+  expect roster.lead == 2
+  roster.pass_lead()
+  expect roster.lead == 0
+}
+
+test "a pump is only available again once it's both back in service and free of faults" {
+  var roster = roster_with([1, 2])
+  fault = each(Fault.all)
+  for pump in 0..2 {
+    roster.set_fault(pump, fault)
+    roster.set_out_for_service(pump, true)
+  }
+
+  roster.set_fault(0, none)
+  roster.set_out_for_service(1, false)
+  expect roster.lead is none and roster.fault(1) == fault
+  roster.set_fault(1, none)
+  expect roster.lead == 1
+}
