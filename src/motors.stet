@@ -83,8 +83,31 @@ pub spec fn stops_in_reverse_order(
   wanted: Int,
   roster: Roster,
 ) -> Bool {
-  available = before.filter(pump => roster.is_available(pump))
-  every i in 0..min(wanted, available.size) { i < after.size and after[i] == available[i] }
+  was = before.filter(pump => roster.is_available(pump))
+  now = after.filter(pump => roster.is_available(pump))
+  every i in 0..min(wanted, was.size) { i < now.size and now[i] == was[i] }
+}
+
+// A failed pump only runs if every available pump is running too, or has yet to rest.
+pub spec fn runs_failed_pumps_last(motors: Motors, roster: Roster, now: MonotonicTime) -> Bool {
+  every pump in motors.running {
+    roster.is_available(pump) or every other in 0..max_pumps {
+      not (roster.is_available(other) and motors.is_rested(other, now))
+    }
+  }
+}
+
+// No pump that may still run stops while a failed one starts. Nor does it stop while a failed one
+// runs on, unless it has failed too, and started later.
+pub spec fn stops_failed_pumps_first(before: Motors, after: Motors, roster: Roster) -> Bool {
+  every stopped in before.running {
+    after.running.has(stopped) or not roster.may_run(stopped) or every pump in after.running {
+      roster.is_available(pump)
+        or (before.running.has(pump)
+          and not roster.is_available(stopped)
+          and is_ahead(before.stop_order, stopped, pump))
+    }
+  }
 }
 
 // Only a start changes the order in which pumps are told to stop, and only for that pump.
@@ -108,14 +131,14 @@ pub spec fn starts_in_turn(
 ) -> Bool {
   every i, pump in after.running {
     before.running.has(pump) or every other in 0..max_pumps {
-      if roster.is_available(other) and before.is_rested(other, now) {
+      if roster.may_run(other) and before.is_rested(other, now) {
         after.running[..=i].has(other) or roster.starts_before(pump, other)
       }
     }
   }
 }
 
-// Stops and starts pumps, to run as near to `wanted` as their service and off-times allow.
+// Stops and starts pumps, to run as near to `wanted` as their service, trips and off-times allow.
 pub fn Motors.follow(edit self, wanted: Demand, roster: Roster, now: MonotonicTime) {
   // **Rule 1.** A pump starts only if it has been off for long enough, and that time isn't moved.
   claim every pump in @running {
@@ -128,26 +151,41 @@ pub fn Motors.follow(edit self, wanted: Demand, roster: Roster, now: MonotonicTi
 
   claim @min_off == old @min_off
 
-  // **Rules 4, 5 and 6.**
+  // **Rules 4, 5, 6 and 11.**
   claim @running.size <= wanted
   claim @running.size == wanted
-    or every pump in 0..max_pumps { not (roster.is_available(pump) and @is_rested(pump, now)) }
-  claim every pump in @running { roster.is_available(pump) }
+    or every pump in 0..max_pumps { not (roster.may_run(pump) and @is_rested(pump, now)) }
+  claim every pump in @running { roster.may_run(pump) }
+
+  claim runs_failed_pumps_last(self, roster, now)
+  claim stops_failed_pumps_first(old self, self, roster)
 
   claim starts_in_turn(old self, self, roster, now)
   claim stops_in_reverse_order(old @running, @running, wanted, roster)
   claim keeps_stop_order(old self, self)
 
-  @running.retain(pump => roster.is_available(pump))
-  @running.truncate(wanted)
+  @running.retain(pump => roster.may_run(pump))
+  while @running.size > wanted {
+    _ = @running.remove(find_last_failed(@running, roster) else @running.size - 1)
+  }
 
-  while @running.size < wanted {
+  loop {
     is_rested = [@is_rested(0, now), @is_rested(1, now), @is_rested(2, now), @is_rested(3, now)]
     pump = roster.next_to_start(is_rested) else return
+    if @running.size == wanted {
+      // A failed pump gives way, but only to an available one.
+      if not roster.is_available(pump) { return }
+      _ = @running.remove(find_last_failed(@running, roster) else return)
+    }
+
     @stopped_at[pump] = none
     @running.push(pump)
     @stop_order = move_to_front(@stop_order, pump)
   }
+}
+
+fn find_last_failed(running: [Pump], roster: Roster) -> Size? {
+  running.find_last_where(pump => roster.fault(pump) == :failed)
 }
 
 // Begins a pump's off-time, unless the stop that was sent only repeats an earlier one.

@@ -19,6 +19,8 @@ pub data Record { run_time: Duration = 0s, is_out_for_service: Bool = false, fau
 
 fn Record.is_available(self) -> Bool { not @is_out_for_service and @fault is none }
 
+fn Record.is_last_resort(self) -> Bool { not @is_out_for_service and @fault == :failed }
+
 pub type Roster {
   pub readonly pump_count: PumpCount,
   pub readonly records: [Record; max_pumps] = [Record {}; max_pumps],
@@ -45,8 +47,10 @@ pub spec fn Roster.is_lead_fair(self) -> Bool {
   }
 }
 
-// The lead starts before any lag, and lags start by fewest hours and then by lowest number.
+// The lead starts before any lag, and any lag before a failed pump. Lags start by fewest hours and
+// then by lowest number, and so do failed pumps.
 pub spec fn Roster.starts_before(self, pump: Pump, other: Pump) -> Bool {
+  if @is_available(pump) != @is_available(other) { return @is_available(pump) }
   if @lead == pump { return true }
   if @lead == other { return false }
   @records[pump].run_time < @records[other].run_time
@@ -81,6 +85,14 @@ pub fn Roster.is_available(self, pump: Pump) -> Bool {
   pump < @pump_count and @records[pump].is_available()
 }
 
+// Whether it's available, or at least a last resort.
+pub fn Roster.may_run(self, pump: Pump) -> Bool {
+  claim result
+    == (pump < @pump_count and not @records[pump].is_out_for_service and @fault(pump) != :tripped)
+
+  @is_available(pump) or (pump < @pump_count and @records[pump].is_last_resort())
+}
+
 pub fn Roster.fault(self, pump: Pump) -> Fault? { @records[pump].fault }
 
 pub fn Roster.add_run_time(edit self, running: [Pump], time: Duration) {
@@ -109,34 +121,38 @@ pub fn Roster.set_fault(edit self, pump: Pump, fault: Fault?) {
   }
 }
 
-// Returns the pump to start next, of those that are available and rested. That's the lead if it
-// can be, and otherwise the one with the fewest hours.
+// Returns the pump to start next, of those that may run and are rested. That's the lead if it can
+// be, and otherwise the available one with the fewest hours, or failing that, the failed one.
 pub fn Roster.next_to_start(self, is_rested: [Bool; max_pumps]) -> Pump? {
-  claim if result is some(pump) { @is_available(pump) and is_rested[pump] }
+  claim if result is some(pump) { @may_run(pump) and is_rested[pump] }
   claim if result is none {
-    every pump in 0..max_pumps { not (@is_available(pump) and is_rested[pump]) }
+    every pump in 0..max_pumps { not (@may_run(pump) and is_rested[pump]) }
   }
 
   claim if @lead is some(lead) and is_rested[lead] { result == lead }
   claim if result is some(pump) {
     every other in 0..max_pumps {
-      if other != pump and @is_available(other) and is_rested[other] { @starts_before(pump, other) }
+      if other != pump and @may_run(other) and is_rested[other] { @starts_before(pump, other) }
     }
   }
 
   if @lead is some(lead) and is_rested[lead] { return lead }
   least_run(@records, @pump_count, among: is_rested)
+    else least_run(@records, @pump_count, among: is_rested, fault: :failed)
 }
 
-// Returns the available pump with the fewest hours, and of several, the first.
+// Of the pumps in service that have just this fault, or none, returns the one with the fewest
+// hours, and of several, the first.
 fn least_run(
   records: [Record; max_pumps],
   pump_count: PumpCount,
   among: [Bool; max_pumps] = [true; max_pumps],
+  fault: Fault? = none,
 ) -> Pump? {
   var best: Pump? = none
   for pump in 0..pump_count {
-    if not records[pump].is_available() or not among[pump] { continue }
+    if records[pump].is_out_for_service or records[pump].fault != fault { continue }
+    if not among[pump] { continue }
     if best is some(rival) and records[rival].run_time <= records[pump].run_time { continue }
     best = pump
   }

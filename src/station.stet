@@ -51,8 +51,10 @@ pub type Station {
   claim if @level is not none { @demand <= @settings.set_points.stages.size }
   claim @level is none or @now - @reported_at <= @settings.sensor_timeout
 
-  // **Rule 6.**
-  claim every pump in @motors.running { @roster.is_available(pump) }
+  // **Rules 6 and 11.**
+  claim every pump in @motors.running {
+    not @roster.records[pump].is_out_for_service and @roster.fault(pump) != :tripped
+  }
 
   // Nor does one that has no panel.
   claim every pump in @motors.running { pump < @settings.set_points.stages.size }
@@ -74,6 +76,10 @@ pub type Station {
       @pumps_called_for(),
       @roster,
     )
+  }
+
+  claim every method {
+    motors.stops_failed_pumps_first(old @motors, @motors, @roster)
   }
 
   // **Rule 10.**
@@ -192,12 +198,12 @@ pub fn Station.handle(edit self, event: Event, now: MonotonicTime) {
     @roster.records[pump].run_time == (old @roster).records[pump].run_time + gained
   }
 
-  // **Rule 6.** A pump is available until it's taken out, and again once it's put back.
+  // **Rule 6.** A pump is in service until it's taken out, and again once it's put back.
   claim every pump in 0..@roster.pump_count {
     if event is :set_out_for_service(named, is_out) and named == pump {
-      @roster.is_available(pump) == not is_out
+      @roster.records[pump].is_out_for_service == is_out
     } else {
-      @roster.is_available(pump) == (old @roster).is_available(pump)
+      @roster.records[pump].is_out_for_service == (old @roster).records[pump].is_out_for_service
     }
   }
 
@@ -207,9 +213,11 @@ pub fn Station.handle(edit self, event: Event, now: MonotonicTime) {
   }
 
   // **Rule 5.** Fewer pumps run than are called for only if no other can start.
-  claim is_stale or @motors.running.size == @pumps_called_for() or every pump in 0..max_pumps {
-    not (@roster.is_available(pump) and @motors.is_rested(pump, now))
-  }
+  claim is_stale
+    or @motors.running.size == @pumps_called_for()
+    or every pump in 0..max_pumps { not (@roster.may_run(pump) and @motors.is_rested(pump, now)) }
+
+  claim is_stale or motors.runs_failed_pumps_last(@motors, @roster, now)
 
   if event is :report(report) and @last_sequence is some(last) and report.sequence <= last {
     return
