@@ -1,18 +1,26 @@
 // The whole state of a station, and what each event does to it. Nothing here waits or uses a port.
 import bytes { Bytes }
 import ./motors { Motors, StopOrder }
+import ./replies { Reply }
 import ./roster { Pump, Roster, max_pumps }
 import ./set_points { Demand, Level, SetPoints }
+import ./watch { Watch }
 
-pub data Settings { set_points: SetPoints, min_off: Duration, sensor_timeout: Duration }
-  where sensor_timeout > 0s
+pub data Settings {
+  set_points: SetPoints,
+  min_off: Duration,
+  sensor_timeout: Duration,
+  confirm_time: Duration? = none,  // none if replies are ignored
+} where sensor_timeout > 0s
 
 pub data Report { sequence: u64, level: Level }
 
 pub type Event =
   | report(Report)
+  | reply(Reply)
   | tick  // Only time has passed.
   | set_out_for_service(Pump, Bool)
+  | clear(Pump)     // An operator ends its failure or trip.
   | reset_sequence  // An operator says that the sensors have begun to count again.
   | shut_down       // Nobody will be watching the level, so no pump can be left running.
 
@@ -32,6 +40,7 @@ pub type Station {
   pub readonly settings: Settings,
   pub readonly roster: Roster,
   pub readonly motors: Motors,
+  pub readonly watch: Watch = Watch.new(),
   pub readonly now: MonotonicTime,  // the time of the latest event
   pub readonly last_sequence: u64? = none,
   pub readonly level: Level? = none,  // none unless it was reported within the sensor timeout
@@ -40,8 +49,8 @@ pub type Station {
 }
   claim @motors.min_off == @settings.min_off
 
-  // **Rule 4.** No more pumps run than the level calls for. Whatever came before, that's no more
-  // than the stages whose stop points it's above, and no fewer than those that it has reached.
+  // **Rules 4 and 12.** No more pumps run than the level calls for. Whatever came before, that's no
+  // more than the stages whose stop points it's above, and no fewer than those that it has reached.
   claim @motors.running.size <= if @level is none { 0 } else { @demand }
   claim if @level is some(level) {
     every i, stage in @settings.set_points.stages {
@@ -60,7 +69,16 @@ pub type Station {
   claim every pump in @motors.running { pump < @settings.set_points.stages.size }
   claim @roster.pump_count == @settings.set_points.stages.size
 
-  // **Rule 1.**
+  // Only a pump that's told to run can fail, and only one that isn't can be still running.
+  claim every pump in 0..max_pumps {
+    if @motors.running.has(pump) {
+      not @watch.is_still_running[pump]
+    } else {
+      @watch.counted_from[pump] is none
+    }
+  }
+
+  // **Rules 1 and 12.**
   claim every method {
     every pump in @motors.running {
       (old @motors).running.has(pump)
@@ -166,9 +184,7 @@ pub fn Station.handle(edit self, event: Event, now: MonotonicTime) {
     @last_sequence == sent.sequence and @level == sent.level and @reported_at == now
   }
 
-  claim if event is :tick | :set_out_for_service(_, _) | :shut_down {
-    @last_sequence == old @last_sequence
-  }
+  claim if event is not :report(_) | :reset_sequence { @last_sequence == old @last_sequence }
 
   claim if event is :reset_sequence { @last_sequence is none }
 
@@ -185,7 +201,7 @@ pub fn Station.handle(edit self, event: Event, now: MonotonicTime) {
     @level == (if is_lost { none } else { old @level }) and @reported_at == old @reported_at
   }
 
-  // **Rule 3.** The lead passes at the end of every cycle, and otherwise only if it's taken out.
+  // **Rule 3.** The lead passes at the end of every cycle, and otherwise only if it's unavailable.
   claim if old @demand > 0 and @demand == 0 {
     @roster.is_lead_fair()
   } else if (old @roster).lead is some(lead) and @roster.is_available(lead) {
@@ -235,13 +251,34 @@ pub fn Station.handle(edit self, event: Event, now: MonotonicTime) {
       @reported_at = now
       @last_sequence = report.sequence
     }
-    :tick => {}
+    :reply(reply) => if @settings.confirm_time is some(confirm_time) {
+      if reply.state is :tripped { @roster.set_fault(reply.pump, :tripped) }
+      if @watch.is_confirmed_by(reply) { @roster.set_fault(reply.pump, none) }
+      @watch.hear(reply, @motors, confirm_time)
+    }
+
+    // At any other event, a reply that would spare the pump might be next in line.
+    :tick => if @settings.confirm_time is some(confirm_time) {
+      for pump in 0..max_pumps {
+        if @watch.is_overdue(pump, confirm_time, now) { @roster.set_fault(pump, :failed) }
+      }
+    }
     :set_out_for_service(pump, is_out) => @roster.set_out_for_service(pump, is_out)
+    :clear(pump) => if @roster.fault(pump) is not none {
+      @roster.set_fault(pump, none)
+      @watch.restart(pump, now)
+    }
     :reset_sequence => @last_sequence = none
     :shut_down => @level = none
   }
 
   @motors.follow(if @level is none { 0 } else { @demand }, @roster, now)
+  @watch.follow(@motors.running)
+}
+
+// Begins the confirm time of each pump that has just been told to start.
+pub fn Station.note_starts_tried(edit self, now: MonotonicTime) {
+  @watch.note_starts_tried(@motors.running, now)
 }
 
 pub fn Station.note_stop_sent(edit self, pump: Pump, now: MonotonicTime) {

@@ -1,3 +1,5 @@
+import ./replies { State }
+import ./roster { Fault }
 import ./set_points { Stage }
 
 fn three_pumps() -> Settings {
@@ -9,11 +11,13 @@ fn three_pumps() -> Settings {
   Settings { set_points: SetPoints.new(stages, high_alarm: 2500), min_off: 1m, sensor_timeout: 30s }
 }
 
-// Handles an event after a delay, and sends the stops at once.
+// Handles an event after a delay, and sends the commands at once.
 fn Station.after(edit self, delay: Duration, event: Event) {
   now = @now + delay
   @handle(event, now)
   for pump in 0..max_pumps { @note_stop_sent(pump, now) }
+
+  @note_starts_tried(now)
 }
 
 // Reports a level, and returns the pumps that then run.
@@ -22,8 +26,9 @@ fn Station.see(edit self, level: Level, delay: Duration = 5s) -> List<Pump> {
   @motors.running
 }
 
-fn rested_station() -> Station {
-  var station = Station.new(three_pumps(), Memory {}, MonotonicTime.distant_past())
+fn rested_station(confirm_time: Duration? = none) -> Station {
+  settings = Settings { ..three_pumps(), confirm_time }
+  var station = Station.new(settings, Memory {}, MonotonicTime.distant_past())
   station.after(0s, :tick)
   station.after(1m, :tick)
   station
@@ -129,4 +134,107 @@ test "after a reset, any sequence number is accepted" {
   station.after(1s, :reset_sequence)
   station.after(1s, :report(Report { sequence: 0, level: 1000 }))
   expect station.motors.running == [0] and station.last_sequence == 0
+}
+
+// A reply to the pump's latest command arrives after a delay.
+fn Station.hear(edit self, delay: Duration, pump: Pump, state: State) {
+  answers_start = @motors.running.has(pump)
+  @after(delay, :reply(Reply { pump, state, answers_start, arrived_at: @now + delay }))
+}
+
+// All three pumps are called for and run, and pump 1 has just failed.
+fn station_with_failure() -> Station {
+  var station = rested_station(confirm_time: 3s)
+  _ = station.see(2000)
+  for pump in [1, 2] { station.hear(1s, pump, :running) }
+
+  station.after(1s, :tick)
+  expect station.roster.fault(0) == :failed and station.motors.running == [0, 1, 2]
+  station
+}
+
+test "a pump fails a confirm time after its start or its last RUNNING, and hands over" {
+  var station = rested_station(confirm_time: 3s)
+  _ = station.see(1000)
+  if each(false, true) { station.hear(2s, 0, :running) }
+  station.hear(1s, 0, :stopped)
+  station.after(2s - 1us, :tick)
+  expect station.motors.running == [0] and station.roster.fault(0) is none
+  station.after(1us, :tick)
+  expect station.motors.running == [1] and station.roster.fault(0) == :failed
+  expect station.roster.lead == 1
+}
+
+test "a RUNNING that answers no START of this run neither spares a pump nor ends its failure" {
+  var station = rested_station(confirm_time: 3s)
+  _ = station.see(1000)
+  late = Reply { pump: 0, state: :running, answers_start: false, arrived_at: station.now + 2s }
+  station.after(2s, :reply(late))
+  station.after(1s, :tick)
+  expect station.roster.fault(0) == :failed
+
+  // This one waited its turn while the pump was stopped.
+  station.after(1s, :reply(Reply { ..late, answers_start: true }))
+  expect station.roster.fault(0) == :failed
+}
+
+test "a RUNNING ends a failure, and the pump runs on as a lag" {
+  var station = station_with_failure()
+  station.hear(1s, 0, :running)
+  expect station.roster.fault(0) is none and station.roster.lead == 1
+  expect station.motors.running == [0, 1, 2]
+}
+
+test "a trip replaces a failure, and only `clear` ends it" {
+  var station = station_with_failure()
+  station.hear(0s, 0, :tripped)
+  expect station.motors.running == [1, 2]
+  for state in State.all { station.hear(1m, 0, state) }
+
+  for is_out in [true, false] { station.after(1s, :set_out_for_service(0, is_out)) }
+
+  expect station.see(2500) == [1, 2] and station.roster.fault(0) == :tripped
+  station.after(0s, :clear(0))
+  expect station.motors.running == [1, 2, 0] and station.roster.fault(0) is none
+}
+
+test "`clear` restarts the confirm time of a failed pump, and of no other" {
+  var station = station_with_failure()
+  station.after(500ms, :clear(0))
+  station.after(0s, :clear(1))
+  station.after(500ms, :tick)
+  expect station.roster.fault(0) is none and station.roster.fault(1) == :failed
+  station.after(2500ms - 1us, :tick)
+  expect station.roster.fault(0) is none
+  station.after(1us, :tick)
+  expect station.roster.fault(0) == :failed
+}
+
+test "a pump is still running from a confirm time after its stop, until another reply or a start" {
+  var station = rested_station(confirm_time: 3s)
+  _ = station.see(1000)
+  _ = station.see(400)
+  station.hear(3s - 1us, 0, :running)
+  expect not station.watch.is_still_running[0]
+  station.hear(1us, 0, :running)
+  station.after(1m, :tick)
+  expect station.watch.is_still_running[0] and station.roster.fault(0) is none
+
+  ending = each<State?>(none, :stopped, :tripped)
+  if ending is some(state) { station.hear(1s, 0, state) } else { _ = station.see(2000) }
+  expect not station.watch.is_still_running[0]
+}
+
+test "without a confirm time, replies are ignored, and a saved fault stands" {
+  var before = station_with_failure()
+  fault = each(Fault.all)
+  if fault is :tripped { before.hear(0s, 0, :tripped) }
+  var station = Station.new(three_pumps(), before.memory(), before.now)
+  station.after(0s, :tick)
+  expect station.see(2000, 1m).size == if fault is :tripped { 2 } else { 3 }
+  station.hear(1s, 0, :running)
+  station.hear(1s, 1, :tripped)
+  station.after(20s, :tick)
+  expect station.roster.records[..3].map(record => record.fault) == [fault, none, none]
+  expect not station.watch.is_still_running[0]
 }
