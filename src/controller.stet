@@ -1,7 +1,9 @@
-// The task that owns the station. It takes reports, operators' requests and ticks in order.
+// The task that owns the station. It takes replies, reports, operators' requests and ticks in
+// order.
 import queue
 import tasks
 import server/mailbox
+import ./links { Links }
 import ./motors
 import ./output
 import ./panels { Panels }
@@ -76,7 +78,9 @@ pub fn Controller.run(edit self) {
     () => mailbox.serve_batches(Requests, max_batch_size, requests => {
       List.filled(requests.size, @answer(requests))
     }),
-    () => { _ = tasks.race(send_ticks, announce_reports) },
+    () => {
+      _ = tasks.race(send_ticks, announce_reports, announce_replies)
+    },
   )
   as_cleanup(() => @shut_down())
 }
@@ -88,15 +92,21 @@ fn send_ticks() {
   }
 }
 
-// Any request makes the controller take the reports that are waiting.
+// Any request makes the controller take the reports and replies that are waiting.
 fn announce_reports() {
   while queue.wait_for_item(waiting_reports) {
     _ = status() catch _ { return }
   }
 }
 
-// All the reports and requests that were waiting share one save, so that none pile up behind a slow
-// disk.
+fn announce_replies() {
+  while links.wait_for_reply() {
+    _ = status() catch _ { return }
+  }
+}
+
+// All the events that were waiting share one save, so that none pile up behind a slow disk. The
+// replies go first, so that a tick doesn't fail a pump whose reply has arrived.
 fn Controller.answer(edit self, requests: [Request]) -> Status {
   // **Rule 7.** A caller is only told that its event was saved if it was.
   claim if requests.any(request => request is :handle(_)) and result.is_saved {
@@ -110,7 +120,8 @@ fn Controller.answer(edit self, requests: [Request]) -> Status {
     }
   }
 
-  events = queue.drain(waiting_reports).map(report => Event.report(report))
+  events = Links.take_replies().map(reply => Event.reply(reply))
+    + queue.drain(waiting_reports).map(report => Event.report(report))
     + requests.filter_map(request => if request is :handle(event) { event } else { none })
   if not events.is_empty() { @handle(events) }
   Status {
@@ -131,7 +142,7 @@ fn Controller.handle(edit self, events: [Event]) {
   }
 
   claim if old @saved is not none and @saved is none { storage.save failed _ }
-  claim if events.any(event => event is not :report(_)) { Controller.save called }
+  claim if events.any(event => event is not :report(_) | :reply(_)) { Controller.save called }
 
   // **Rules 4 and 5.** However many events there are, the pumps wait for the disk only once.
   claim storage.save.calls.size <= 1
@@ -159,6 +170,7 @@ fn Controller.handle(edit self, events: [Event]) {
   }
 
   motors_before = @station.motors
+  faults_before = @station.roster.faults()
   for event in events {
     // A pump that has stopped can't start again until its stop is sent, so it keeps its place.
     invariant motors.reverses(@station.motors.stop_order, motors_before.running)
@@ -169,13 +181,20 @@ fn Controller.handle(edit self, events: [Event]) {
     log_alarms(before, alarms(@station))
   }
 
-  // While the disk is failing, reports don't wait for it.
-  if @saved is not none or events.any(event => event is not :report(_)) { @save() }
+  // Most replies change nothing but the hours, which can wait for the next tick.
+  is_unchanged = @station.motors == motors_before and @station.roster.faults() == faults_before
+  if is_unchanged and events.all(event => event is :reply(_)) { return }
+
+  // While the disk is failing, reports and replies don't wait for it.
+  if @saved is not none or events.any(event => event is not :report(_) | :reply(_)) { @save() }
 
   // Datagrams get lost, so every tick repeats the commands. So does taking a pump out, to find
   // whether its stop can be sent.
   is_repeat_due = events.any(event => event is :tick | :set_out_for_service(_, true))
-  if is_repeat_due or @station.motors != motors_before { @send_commands() }
+  if is_repeat_due or @station.motors != motors_before {
+    @send_commands()
+    @station.note_starts_tried(Clock.monotonic())
+  }
 }
 
 fn Controller.shut_down(edit self) {

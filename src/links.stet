@@ -1,17 +1,36 @@
 // The way to each panel, which the controller shares with the task that keeps it open.
 must not panic
 
+import arrays
 import net
+import tasks
+import ./replies { Exchange, Message, Reply }
 import ./roster { Pump, max_pumps }
 
 // A panel is unreachable until this long after its last failure.
 const recovery_time = 5s
 
-pub shared port Links = LinkTable { set_socket, socket, note_failure, is_unreachable }
+const reply_accepted = tasks.Notify.new()
+
+pub shared port Links = LinkTable {
+  set_socket,
+  socket,
+  note_failure,
+  is_unreachable,
+  note_command,
+  offer,
+  has_replies,
+  take_replies,
+}
 
 pub type LinkTable {
   sockets: [net.SocketId?; max_pumps] = [none; max_pumps],
   failed_at: [MonotonicTime?; max_pumps] = [none; max_pumps],
+  exchanges: [Exchange; max_pumps] = arrays.filled_by(_ => Exchange.new()),
+
+  // In the order that they arrived. Only accepted replies wait, so a flood from one panel takes no
+  // room, and can't crowd out another's.
+  waiting: List<Reply> = [],
 }
 
 pub fn new() -> LinkTable { LinkTable {} }
@@ -27,3 +46,20 @@ pub fn LinkTable.note_failure(edit self, pump: Pump, now: MonotonicTime) { @fail
 pub fn LinkTable.is_unreachable(self, pump: Pump, now: MonotonicTime) -> Bool {
   @failed_at[pump] is some(time) and now - time < recovery_time
 }
+
+pub fn LinkTable.note_command(edit self, pump: Pump, is_start: Bool, session: Str, count: Int) {
+  @exchanges[pump].note_command(is_start, session, count)
+}
+
+pub fn LinkTable.offer(edit self, pump: Pump, message: Message, now: MonotonicTime) {
+  reply = @exchanges[pump].accept(pump, message, now) else return
+  @waiting.push(reply)
+  reply_accepted.wake_all()
+}
+
+pub fn LinkTable.has_replies(self) -> Bool { not @waiting.is_empty() }
+
+pub fn LinkTable.take_replies(edit self) -> List<Reply> { replace(edit @waiting, []) }
+
+// Returns false if it's canceled.
+pub fn wait_for_reply() -> Bool { reply_accepted.wait_until(() => Links.has_replies()) }

@@ -34,17 +34,20 @@ data Options {
   high_alarm: Level,               // the level that raises the alarm
   min_off: Duration,               // how long a pump has to stay off, such as 2m
   sensor_timeout: Duration = 30s,  // how long pumps may run on without a new report
+  confirm_time: Duration?,         // how long a pump has to report RUNNING, or replies are ignored
 }
   where start.size == panel.size and stop.size == panel.size,
     "give --panel, --start and --stop once for each pump",
     min_off > 0s, "--min-off has to be above 0",
-    sensor_timeout > 0s, "--sensor-timeout has to be above 0"
+    sensor_timeout > 0s, "--sensor-timeout has to be above 0",
+    (confirm_time else 3s) >= 3s, "--confirm-time has to be at least 3s"
 
 Options is cli.Cli
 
 spec fn follows_options(chosen: Settings, options: Options) -> Bool {
   chosen.min_off == options.min_off
     and chosen.sensor_timeout == options.sensor_timeout
+    and chosen.confirm_time == options.confirm_time
     and chosen.set_points.high_alarm == options.high_alarm
     and chosen.set_points.stages.size == options.panel.size
     and every i, stage in chosen.set_points.stages {
@@ -80,7 +83,12 @@ fn station_settings(options: Options) -> Settings {
     fail cli.invalid(program_name, invalid.message)
   }
 
-  Settings { set_points, min_off: options.min_off, sensor_timeout: options.sensor_timeout }
+  Settings {
+    set_points,
+    min_off: options.min_off,
+    sensor_timeout: options.sensor_timeout,
+    confirm_time: options.confirm_time,
+  }
 }
 
 // The listener shuts down when it's told of SIGTERM, so this tells it of SIGHUP in the same way.

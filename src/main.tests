@@ -220,6 +220,7 @@ test "options that make no sense are refused" {
 
     expect refusal("--min-off 10s", "--min-off 0s").contains("above 0")
     expect refusal("10s", "10s --sensor-timeout 0s").contains("above 0")
+    expect refusal("10s", "10s --confirm-time 2999ms").contains("at least 3s")
   })
 }
 

@@ -1,10 +1,12 @@
-// Sends commands to the pumps' panels. Each is one datagram, such as `START 2 5f0c81e7 1041`.
+// Sends commands to the pumps' panels, and receives their replies. Each command is one datagram,
+// such as `START 2 5f0c81e7 1041`.
 import codec
 import net
 import settings
 import tasks
 import ./links { Links }
 import ./output
+import ./replies
 import ./roster { Pump, max_pumps }
 
 // A socket that's backed up mustn't hold up the other pumps.
@@ -60,6 +62,8 @@ pub fn Panels.send(edit self, pump: Pump, order: Order) -> Bool {
     return false
   }
 
+  // The reply may be back before the write returns.
+  Links.note_command(pump, order is :start, @session, @count)
   has_left = tasks.limit_waits(send_limit, () => write(pump, socket, command))
   if not has_left { note_failure(pump) }
   @is_unsent[pump] = not has_left
@@ -76,9 +80,20 @@ fn write(pump: Pump, socket: net.Socket, command: Str) -> Bool {
   }
 
   // If it has bounced already, an operator who is waiting for this stop has to be told.
-  var ignored = List<u8>()
-  if Udp.receive_now(socket, edit ignored, max_datagram_size) is :refused { note_failure(pump) }
+  var datagram = List<u8>()
+  match Udp.receive_now(socket, edit datagram, max_datagram_size) {
+    :ok(_, _) => note_datagram(pump, datagram)
+    :refused => note_failure(pump)
+    else => {}
+  }
+
   answer is :sent
+}
+
+// A panel's socket is connected, so it hears from nobody else.
+fn note_datagram(pump: Pump, datagram: [u8]) {
+  message = replies.parse(datagram) else return
+  Links.offer(pump, message, Clock.monotonic())
 }
 
 fn note_failure(pump: Pump) { Links.note_failure(pump, Clock.monotonic()) }
@@ -94,7 +109,7 @@ fn keep_one_connected(pump: Pump, address: settings.Peer, on_connected: fn()) {
     if Udp.connect(address.host, address.port) is :ok(socket) {
       Links.set_socket(pump, socket.id())
       on_connected()
-      watch_for_bounces(pump, socket)
+      listen(pump, socket)
       Links.set_socket(pump, none)
     }
 
@@ -103,12 +118,13 @@ fn keep_one_connected(pump: Pump, address: settings.Peer, on_connected: fn()) {
   }
 }
 
-// Notes each bounce as it arrives, until it's canceled or the socket fails. Panels send no replies.
-fn watch_for_bounces(pump: Pump, socket: net.Socket) {
+// Notes each reply or bounce as it arrives, until it's canceled or the socket fails.
+fn listen(pump: Pump, socket: net.Socket) {
   loop {
-    var ignored = List<u8>()
-    match Udp.receive(socket, edit ignored, max_datagram_size) {
-      :ok(_, _) | :timed_out => {}
+    var datagram = List<u8>()
+    match Udp.receive(socket, edit datagram, max_datagram_size) {
+      :ok(_, _) => note_datagram(pump, datagram)
+      :timed_out => {}
       :refused => note_failure(pump)
       :closed | :canceled | :malformed => return
     }

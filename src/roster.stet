@@ -1,6 +1,7 @@
 // The station's pumps, with their hours, roles and faults.
 must not panic
 
+import arrays
 import bytes { Bytes }
 
 pub const max_pumps = 4
@@ -94,6 +95,8 @@ pub fn Roster.may_run(self, pump: Pump) -> Bool {
 }
 
 pub fn Roster.fault(self, pump: Pump) -> Fault? { @records[pump].fault }
+
+pub fn Roster.faults(self) -> [Fault?; max_pumps] { arrays.map(@records, record => record.fault) }
 
 pub fn Roster.add_run_time(edit self, running: [Pump], time: Duration) {
   for pump in 0..max_pumps {

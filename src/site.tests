@@ -2,7 +2,7 @@
 import net
 import tasks
 import server/scenarios {
-  HostProcess, close, send_sigterm, start, start_command, udp_connect_to, write_bytes,
+  HostProcess, close, send_sigterm, start, start_command, udp_connect_to, wait, write_bytes,
 }
 
 pub const two_pumps = """
@@ -53,6 +53,9 @@ pub fn alarms() -> List<Text> {
 
 pub shared port Site = FakePanels {
   receive,
+  replies_to,
+  set_condition,
+  reply_next,
   note_sent,
   set_deaf,
   set_listening,
@@ -69,7 +72,12 @@ pub shared port Site = FakePanels {
 // The three commands that are sent together, one to each panel.
 data Round { session: Text, number: Int }
 
+// A clogged pump never moves water, and a stuck one always does. A mute panel's replies are lost.
+pub type Condition = sound | clogged | stuck | mute
+
 data Panel {
+  condition: Condition = :sound,
+  next_replies: List<Text> = [],
   is_running: Bool = false,
   session: Text = "",
   previous_session: Text = "",
@@ -83,6 +91,7 @@ pub data Heard { number: Int, word: Text, session: Text, count: Int, at: Monoton
 
 pub data FakePanels {
   min_off: Duration = 10s,
+  do_reply: Bool = false,
   by_number: Map<Int, Panel> = Map(),
   log: List<Text> = [],
   commands: List<Heard> = [],
@@ -130,6 +139,41 @@ pub fn FakePanels.receive(edit self, number: Int, command: Str, now: MonotonicTi
   if not panel.is_running { panel.stopped_at = @stop_sent_at.get(pump) else now }
   if panel.is_running and panel.stopped_at is some(time) { @rests.push(now - time) }
   @log.push("{word} {number}")
+}
+
+// What a panel sends back, once it has received this command.
+pub fn FakePanels.replies_to(edit self, number: Int, command: Str) -> List<Text> {
+  if @is_deaf or not @do_reply { return [] }
+  [_, pump, session, count] = command.words().list()[..] else panic("a command has four words")
+  edit panel = @by_number.get_or_insert(number, Panel {})
+  if not panel.next_replies.is_empty() {
+    texts = replace(edit panel.next_replies, [])
+    return texts.map(text => text.replace("SESSION", session).replace("COUNT", count))
+  }
+
+  is_moving = match panel.condition {
+    :sound => panel.is_running
+    :clogged => false
+    :stuck => true
+    :mute => return []
+  }
+
+  ["{if is_moving { "RUNNING" } else { "STOPPED" }} {pump} {session} {count}"]
+}
+
+pub fn FakePanels.set_condition(edit self, number: Int, condition: Condition) {
+  @by_number.get_or_insert(number, Panel {}).condition = condition
+}
+
+// These are sent in place of the panel's next reply. SESSION and COUNT stand for the command's.
+pub fn FakePanels.reply_next(edit self, number: Int, texts: List<Text>) {
+  @by_number.get_or_insert(number, Panel {}).next_replies = texts
+}
+
+// Has the panel reply TRIPPED once, and waits for the tick that it answers.
+pub fn trip(number: Int) {
+  Site.reply_next(number, ["TRIPPED {number} SESSION COUNT"])
+  wait(1100ms)
 }
 
 // If a test calls this, a rest counts from when its first stop was sent. The controller can't tell
@@ -203,7 +247,9 @@ fn take_commands(number: Int) {
   :ok(socket) = Udp.listen("127.0.0.1", port) else panic("the port is free")
   loop {
     var datagram = List<u8>()
-    :ok(_, _) = Udp.receive(socket, edit datagram, 256) else return
-    Site.receive(number, datagram.utf8_lossy(), Clock.monotonic())
+    :ok(_, sender) = Udp.receive(socket, edit datagram, 256) else return
+    command = datagram.utf8_lossy()
+    Site.receive(number, command, Clock.monotonic())
+    for reply in Site.replies_to(number, command) { _ = Udp.reply(socket, sender, reply) }
   }
 }

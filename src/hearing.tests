@@ -1,0 +1,109 @@
+// Runs the real main with panels that reply, and watches the pumps and the console.
+import server/scenarios { becomes_true, consistently, kill, power_loss, send_sigterm, wait }
+import ./link { BreakableUdp, Link, Outage }
+import ./main
+import ./site { FakePanels, Site, alarms, ask, report, restart, shows, three_pumps, trip }
+
+const options: Text = "{three_pumps} --confirm-time 3s"
+
+with scenarios, Site = FakePanels { do_reply: true }, Link = Outage {}, Udp = BreakableUdp {}
+
+// Begins the scene with pump 1 just started, and the others rested.
+fn with_lead_running(chosen: Str = options, scene: fn()) {
+  site.run(main.main, chosen, () => {
+    wait(12300ms)
+    report(1, 1000)
+    expect Site.running() == [1]
+    scene()
+  })
+}
+
+test "a pump that moves water runs on" {
+  with_lead_running(() => {
+    wait(25s)
+    expect Site.changes() == ["START 1"] and alarms().is_empty()
+  })
+}
+
+test "a lead that's clogged or unheard fails after --confirm-time, and another takes its place" {
+  confirm_time = each(3s, 8s)
+  Site.set_condition(1, each(:clogged, :mute))
+  with_lead_running("{three_pumps} --confirm-time {confirm_time}", () => {
+    expect consistently(confirm_time - 100ms, () => Site.running() == [1])
+    wait(1s)
+    expect Site.changes() == ["START 1", "STOP 1", "START 2"] and alarms() == ["failed 1"]
+    expect shows("pump 1 failed resting") and shows("pump 2 lead running")
+  })
+}
+
+test "a pump whose START can't be sent fails too" {
+  site.run(main.main, options, () => {
+    wait(12s)
+    Link.fail_next(1000, "START 1", :closed)
+    report(1, 1000)
+    expect becomes_true(4s, () => Site.running() == [2]) and alarms() == ["no-panel 1", "failed 1"]
+  })
+}
+
+test "a trip stops the pump and starts another, without waiting for a tick" {
+  with_lead_running(() => {
+    trip(1)
+    [.., start, stop] = Site.heard(1)[..] else panic("it has heard both")
+    expect start.word == "START" and stop.word == "STOP" and stop.at - start.at < 50ms
+    expect Site.changes() == ["START 1", "STOP 1", "START 2"] and alarms() == ["tripped 1"]
+  })
+}
+
+test "a reply that doesn't fit changes nothing, and doesn't shut out the next" {
+  with_lead_running(() => {
+    Site.reply_next(1, [
+      "TRIPPED 1 0a0a0a0a COUNT",
+      "TRIPPED 1 SESSION 1000000",
+      "TRIPPED 2 SESSION COUNT",
+      "TRIPPED {"x".repeat(2000)}",
+      "RUNNING 1 SESSION COUNT",
+      "TRIPPED 1 SESSION COUNT",
+    ])
+    wait(6s)
+    expect Site.changes() == ["START 1"] and alarms().is_empty()
+  })
+}
+
+test "without --confirm-time, no pump fails or trips" {
+  Site.set_condition(1, :clogged)
+  with_lead_running(three_pumps, () => {
+    trip(1)
+    wait(20s)
+    expect Site.changes() == ["START 1"] and alarms().is_empty()
+  })
+}
+
+test "failures and trips stand after any restart, with or without --confirm-time" {
+  Site.set_condition(1, :clogged)
+  with_lead_running(() => {
+    wait(4s)
+    trip(3)
+    expect alarms() == ["failed 1", "tripped 3"]
+    match each("signal", "crash", "power cut") {
+      "signal" => send_sigterm()
+      "crash" => kill()
+      else => power_loss()
+    }
+
+    restart(each(options, three_pumps))
+    report(2, 3000)
+    wait(20s)
+    expect Site.running() == [1, 2] and alarms() == ["high-level", "failed 1", "tripped 3"]
+    expect Site.heard(3).all(command => command.word == "STOP")
+    expect shows("pump 1 failed running") and shows("pump 3 tripped ready")
+  })
+}
+
+test "a pump that's out shows as out, but still trips and keeps its alarm" {
+  with_lead_running(() => {
+    expect ask("out 2") == "ok\n"
+    trip(2)
+    expect shows("pump 2 out") and alarms() == ["tripped 2"]
+    expect ask("in 2") == "ok\n" and shows("pump 2 tripped")
+  })
+}
