@@ -17,13 +17,18 @@ pub const options: listener.Options = listener.Options {
   limits: tasks.Limits { cpu: :per_slice(10s), memory: 1 << 20 },
 }
 
-type Command = status | set_out_for_service(number: Int, is_out: Bool) | reset_sequence
+type Command =
+  | status
+  | set_out_for_service(number: Int, is_out: Bool)
+  | clear(number: Int)
+  | reset_sequence
 
 fn parse_command(line: [u8]) -> Command? {
   match (try line.utf8()).words().list() {
     ["status"] => :status
     ["out", number] => :set_out_for_service(try number.parse_digits(10), true)
     ["in", number] => :set_out_for_service(try number.parse_digits(10), false)
+    ["clear", number] => :clear(try number.parse_digits(10))
     ["reset-sequence"] => :reset_sequence
     else => none
   }
@@ -61,6 +66,10 @@ fn run_command(command: Command) -> Text {
       )
       is_unreachable = status.is_unsent[pump] or status.unreachable.has(pump)
       confirmation(status.is_saved, is_out and is_unreachable)
+    }
+    :clear(number) => {
+      pump = controller.status().station.roster.find(number) else return "error no such pump"
+      confirmation(controller.submit(:clear(pump)).is_saved, false)
     }
     :reset_sequence => {
       status = controller.submit(:reset_sequence)

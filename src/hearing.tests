@@ -1,5 +1,7 @@
 // Runs the real main with panels that reply, and watches the pumps and the console.
-import server/scenarios { becomes_true, consistently, kill, power_loss, send_sigterm, wait }
+import server/scenarios {
+  becomes_true, consistently, kill, power_loss, send_sigterm, set_disk_fault, wait,
+}
 import ./link { BreakableUdp, Link, Outage }
 import ./main
 import ./site { FakePanels, Site, alarms, ask, report, restart, shows, three_pumps, trip }
@@ -105,5 +107,34 @@ test "a pump that's out shows as out, but still trips and keeps its alarm" {
     trip(2)
     expect shows("pump 2 out") and alarms() == ["tripped 2"]
     expect ask("in 2") == "ok\n" and shows("pump 2 tripped")
+  })
+}
+
+test "a pump that's cleared is like one that's put back, unless it's still out" {
+  with_lead_running(() => {
+    for pump in [1, 2, 3] { trip(pump) }
+
+    expect ask("out 1") == "ok\n" and ask("clear 1") == "ok\n"
+    expect shows("pump 1 out") and not shows("lead") and alarms() == ["tripped 2", "tripped 3"]
+    expect ask("clear 3") == "ok\n" and ask("clear 2") == "ok\n"
+    expect shows("pump 3 lead resting") and shows("pump 2 lag resting") and alarms().is_empty()
+    expect becomes_true(11s, () => Site.running().size == 1) and Site.shortest_rest() >= 10s
+  })
+}
+
+test "`clear` answers as `in` does, and is saved before it answers ok" {
+  with_lead_running(() => {
+    trip(2)
+    trip(3)
+    expect ask("clear 0\nclear 4") == "error no such pump\n".repeat(2)
+    Site.set_listening(2, false)
+    wait(1s)
+    expect ask("clear 1") == "ok\n" and ask("clear 2") == "ok\n"
+    power_loss()
+    restart(options)
+    expect shows("pump 2 lag") and shows("pump 3 tripped")
+
+    set_disk_fault(:full)
+    expect ask("clear 3") == "error done but not saved\n" and shows("pump 3 lag")
   })
 }
