@@ -112,6 +112,12 @@ fn describe_status(status: Status) -> Text {
     }
   }
 
+  for pump in 0..station.roster.pump_count {
+    if station.watch.is_still_running[pump] {
+      lines.add("alarm still-running {roster.number(pump)}\n")
+    }
+  }
+
   lines
 }
 

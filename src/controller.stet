@@ -7,7 +7,7 @@ import ./links { Links }
 import ./motors
 import ./output
 import ./panels { Panels }
-import ./roster { Pump, max_pumps }
+import ./roster { Fault, Pump, max_pumps }
 import ./station { Event, Memory, Report, Settings, Station }
 import ./storage
 
@@ -308,10 +308,20 @@ spec fn is_each_failure_known(after: Panels) -> Bool {
   }
 }
 
-data Alarms { no_level: Bool, high_level: Bool }
+data Alarms {
+  no_level: Bool,
+  high_level: Bool,
+  faults: [Fault?; max_pumps],
+  is_still_running: [Bool; max_pumps],
+}
 
 fn alarms(station: Station) -> Alarms {
-  Alarms { no_level: station.level is none, high_level: station.is_at_high_alarm() }
+  Alarms {
+    no_level: station.level is none,
+    high_level: station.is_at_high_alarm(),
+    faults: station.roster.faults(),
+    is_still_running: station.watch.is_still_running,
+  }
 }
 
 fn log_alarms(before: Alarms, after: Alarms) {
@@ -320,4 +330,21 @@ fn log_alarms(before: Alarms, after: Alarms) {
   }
 
   if after.high_level and not before.high_level { output.log("alarm: high level") }
+
+  for pump in 0..max_pumps {
+    number = roster.number(pump)
+    if before.faults[pump] != after.faults[pump] {
+      if before.faults[pump] is some(fault) {
+        output.log("pump {number} is no longer {fault.name}")
+      }
+
+      if after.faults[pump] is some(fault) { output.log("alarm: pump {number} has {fault.name}") }
+    }
+
+    match (before.is_still_running[pump], after.is_still_running[pump]) {
+      (false, true) => output.log("alarm: pump {number} is still running")
+      (true, false) => output.log("pump {number} is no longer running against its command")
+      else => {}
+    }
+  }
 }

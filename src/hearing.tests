@@ -1,6 +1,6 @@
 // Runs the real main with panels that reply, and watches the pumps and the console.
 import server/scenarios {
-  becomes_true, consistently, kill, power_loss, send_sigterm, set_disk_fault, wait,
+  becomes_true, checkpoint, consistently, kill, power_loss, send_sigterm, set_disk_fault, wait,
 }
 import ./link { BreakableUdp, Link, Outage }
 import ./main
@@ -136,5 +136,57 @@ test "`clear` answers as `in` does, and is saved before it answers ok" {
 
     set_disk_fault(:full)
     expect ask("clear 3") == "error done but not saved\n" and shows("pump 3 lag")
+  })
+}
+
+test "a pump that runs on for a confirm time after its stop raises an alarm, and nothing else" {
+  with_lead_running(() => {
+    Site.set_condition(1, :stuck)
+    report(2, 400)
+    wait(2800ms)
+    expect alarms().is_empty()
+    wait(1100ms)
+    expect alarms() == ["still-running 1"] and shows("pump 1 lag resting 0:00:00")
+
+    // It's still available, and its alarm ends as it's told to start.
+    Site.set_condition(1, :mute)
+    report(3, 2000)
+    wait(5s)
+    expect alarms() == ["still-running 1"]
+    wait(2s)
+    expect shows("pump 1 lag running") and alarms().is_empty()
+  })
+}
+
+test "the new alarms come last and in pump order, and each is logged as it begins and ends" {
+  Site.set_condition(1, :clogged)
+  with_lead_running(() => {
+    since = checkpoint()
+    wait(4s)
+    trip(3)
+    for pump in [3, 1] {
+      Site.set_condition(pump, :stuck)
+      wait(4s)
+    }
+
+    set_disk_fault(:full)
+    wait(1s)
+    expect alarms() == ["not-saved", "failed 1", "tripped 3", "still-running 1", "still-running 3"]
+
+    for pump in [1, 3] { Site.set_condition(pump, :sound) }
+
+    trip(1)
+    expect ask("clear 3") == "error done but not saved\n"
+    expect since.log_lines().filter(line => line.contains("pump ")) == [
+      "alarm: pump 1 has failed",
+      "alarm: pump 3 has tripped",
+      "alarm: pump 3 is still running",
+      "alarm: pump 1 is still running",
+      "pump 1 is no longer failed",
+      "alarm: pump 1 has tripped",
+      "pump 1 is no longer running against its command",
+      "pump 3 is no longer running against its command",
+      "pump 3 is no longer tripped",
+    ]
   })
 }
