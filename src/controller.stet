@@ -176,9 +176,7 @@ fn Controller.handle(edit self, events: [Event]) {
     invariant motors.reverses(@station.motors.stop_order, motors_before.running)
     invariant every pump in motors_before.running { @station.motors.stopped_at[pump] is none }
 
-    before = alarms(@station)
-    @station.handle(event, Clock.monotonic())
-    log_alarms(before, alarms(@station))
+    apply(edit @station, event)
   }
 
   // Most replies change nothing but the hours, which can wait for the next tick.
@@ -195,6 +193,12 @@ fn Controller.handle(edit self, events: [Event]) {
     @send_commands()
     @station.note_starts_tried(Clock.monotonic())
   }
+}
+
+fn apply(edit station: Station, event: Event) {
+  before = alarms(station)
+  station.handle(event, Clock.monotonic())
+  log_alarms(before, alarms(station))
 }
 
 fn Controller.shut_down(edit self) {
@@ -214,6 +218,9 @@ fn Controller.shut_down(edit self) {
     @send_commands()
     _ = tasks.sleep(final_stop_interval)
   }
+
+  // **Rule 11.** A panel may only say once that its pump has tripped.
+  for reply in Links.take_replies() { apply(edit @station, :reply(reply)) }
 
   _ = @panels.check_alarms()
   @save()

@@ -190,3 +190,13 @@ test "the new alarms come last and in pump order, and each is logged as it begin
     ]
   })
 }
+
+test "a trip that's only heard of during a shutdown is saved" {
+  with_lead_running(() => {
+    expect shows("pump 1 lead running")
+    Site.reply_next(1, ["TRIPPED 1 SESSION COUNT"])
+    send_sigterm()
+    restart(options)
+    expect shows("pump 1 tripped") and shows("pump 2 lead")
+  })
+}
