@@ -29,7 +29,9 @@ Nothing is authenticated, so keep sensors and panels on a network of their own. 
 
 **Sensors** send the UDP datagram `LEVEL <sequence> <millimeters>`, and get no reply. The sequence number is from 0 to 2^64 - 1, and all the sensors share it. If no report is accepted for 30 seconds (`--sensor-timeout`), the level is unknown and the pumps stop.
 
-**Panels** get the UDP datagram `START <pump> <session> <count>` or `STOP <pump> <session> <count>`, at each change and again every second. The session is new each time that the controller starts. A panel should ignore a command that was overtaken, which is one from the current session with no greater a count, or a `START` from the session before. A `STOP` from the session before stops the pump, but leaves the current session as it is, so the panel goes on obeying that one. It should also stop its pump if the commands cease, since a controller that has crashed can't.
+**Panels** get the UDP datagram `START <pump> <session> <count>` or `STOP <pump> <session> <count>`, at each change and again every second. The session is new each time that the controller starts. A panel should ignore a command that was overtaken, which is one from the current session with no greater a count, or a `START` from the session before. A `STOP` from the session before stops the pump, but leaves the current session as it is, so the panel goes on obeying that one.
+
+**A panel that hears nothing from its current session for five seconds should stop its pump and forget both sessions.** That stops the pumps of a controller that has crashed. It also frees a panel that took a stray command, from a session that it never heard, for the start of a new one. The limit is that such a command can idle a pump meanwhile.
 
 The controller counts an off-time from when it sends a stop, and knows of no others. So **a panel that stops its pump by itself, or on such a late `STOP`, must keep the off-time itself,** and ignore each `START` until that's over.
 

@@ -8,7 +8,8 @@ import ./site { FakePanels, Site, ask, report, shows }
 
 with scenarios, Site = FakePanels {}, Link = Outage {}, Udp = BreakableUdp {}
 
-test "a stop that can't be sent begins no off-time" {
+test "a stop that can't be sent begins no off-time"
+    with Site = FakePanels { max_silence: forever } {
   site.run(main.main, () => {
     wait(12s)
     report(1, 2000)

@@ -1,5 +1,5 @@
 // Gives the simulated panels commands from a session that has ended.
-import server/scenarios { becomes_true, consistently, wait }
+import server/scenarios { becomes_true, consistently, kill, wait }
 import ./main
 import ./panels { Order }
 import ./site { FakePanels, Site, report, restart, shows }
@@ -45,10 +45,37 @@ test "whatever comes from the session before, a panel rests and then obeys the l
     expect panel.running() == if straggler.order is :stop { [] } else { was_running }
   }
 
+  for seconds in 1..10 {
+    count += 1
+    panel.receive(1, "{live} 1 live {count}", now + 1s * seconds)
+  }
+
   // A command that was overtaken is still ignored.
   panel.receive(1, "START 1 live {count}", now + 10s)
   expect is_called_for or panel.running().is_empty()
 
   panel.receive(1, "START 1 live {count + 1}", now + 10s)
   expect panel.running() == [1] and panel.shortest_rest() >= 10s
+}
+
+test "a stop from a session that a panel never heard idles its pump, but not for good"
+    with scenarios, Site = FakePanels { min_off: 2s } {
+  site.run(main.main, () => {
+    wait(12s)
+    report(1, 1000)
+    Site.receive(1, "STOP 1 stranger 1000", Clock.monotonic())
+    expect consistently(4900ms, () => Site.running().is_empty())
+    expect becomes_true(1200ms, () => Site.running() == [1])
+  })
+}
+
+test "a panel stops its pump five seconds after the controller dies"
+    with scenarios, Site = FakePanels {} {
+  site.run(main.main, () => {
+    wait(12300ms)
+    report(1, 1000)
+    kill()
+    expect consistently(4800ms, () => Site.running() == [1])
+    expect becomes_true(300ms, () => Site.running().is_empty())
+  })
 }

@@ -53,6 +53,7 @@ pub fn alarms() -> List<Text> {
 
 pub shared port Site = FakePanels {
   receive,
+  check_silence,
   replies_to,
   set_condition,
   reply_next,
@@ -82,6 +83,7 @@ data Panel {
   session: Text = "",
   previous_session: Text = "",
   count: Int = 0,
+  heard_at: MonotonicTime = MonotonicTime.distant_past(),  // from the current session
   round: Round? = none,
   stopped_at: MonotonicTime? = none,
   held_until: MonotonicTime = MonotonicTime.distant_past(),
@@ -91,6 +93,7 @@ pub data Heard { number: Int, word: Text, session: Text, count: Int, at: Monoton
 
 pub data FakePanels {
   min_off: Duration = 10s,
+  max_silence: Duration = 5s,
   do_reply: Bool = false,
   by_number: Map<Int, Panel> = Map(),
   log: List<Text> = [],
@@ -111,15 +114,12 @@ pub fn FakePanels.receive(edit self, number: Int, command: Str, now: MonotonicTi
   expect pump == "{number}" and (word == "START" or word == "STOP")
   @commands.push(Heard { number, word, session, count, at: now })
 
+  _ = @check_silence(number, now)
   edit panel = @by_number.get_or_insert(number, Panel {})
+  if session != panel.previous_session { panel.heard_at = now }
   if session == panel.session and count <= panel.count { return }
   if session == panel.previous_session {
-    // The controller doesn't know of this stop, so the panel keeps the off-time.
-    if word == "STOP" and panel.is_running {
-      panel = Panel { ..panel, is_running: false, stopped_at: now, held_until: now + @min_off }
-      @log.push("STOP {number}")
-    }
-
+    if word == "STOP" { @stop_unasked(number, now) }
     return
   }
 
@@ -139,6 +139,25 @@ pub fn FakePanels.receive(edit self, number: Int, command: Str, now: MonotonicTi
   if not panel.is_running { panel.stopped_at = @stop_sent_at.get(pump) else now }
   if panel.is_running and panel.stopped_at is some(time) { @rests.push(now - time) }
   @log.push("{word} {number}")
+}
+
+// The controller doesn't know of this stop, so the panel keeps the off-time.
+fn FakePanels.stop_unasked(edit self, number: Int, now: MonotonicTime) {
+  edit panel = @by_number.get_or_insert(number, Panel {})
+  if not panel.is_running { return }
+  panel = Panel { ..panel, is_running: false, stopped_at: now, held_until: now + @min_off }
+  @log.push("STOP {number}")
+}
+
+// Gives up on a session that has fallen silent. Returns how long to wait before checking again.
+pub fn FakePanels.check_silence(edit self, number: Int, now: MonotonicTime) -> Duration {
+  edit panel = @by_number.get_or_insert(number, Panel {})
+  if panel.session == "" { return forever }
+  silence = now - panel.heard_at
+  if silence < @max_silence { return @max_silence - silence }
+  panel = Panel { ..panel, session: "", previous_session: "" }
+  @stop_unasked(number, now)
+  forever
 }
 
 // What a panel sends back, once it has received this command.
@@ -247,7 +266,10 @@ fn take_commands(number: Int) {
   :ok(socket) = Udp.listen("127.0.0.1", port) else panic("the port is free")
   loop {
     var datagram = List<u8>()
-    :ok(_, sender) = Udp.receive(socket, edit datagram, 256) else return
+    patience = Site.check_silence(number, Clock.monotonic())
+    answer = tasks.limit_waits(patience, () => Udp.receive(socket, edit datagram, 256))
+    if answer is :timed_out and not tasks.is_canceled() { continue }
+    :ok(_, sender) = answer else return
     command = datagram.utf8_lossy()
     Site.receive(number, command, Clock.monotonic())
     for reply in Site.replies_to(number, command) { _ = Udp.reply(socket, sender, reply) }

@@ -59,7 +59,8 @@ test "however a stop fails, `out` takes effect and doesn't answer ok" {
   })
 }
 
-test "however a command fails, the alarm lasts until five seconds after the last failure" {
+test "however a command fails, the alarm lasts until five seconds after the last failure"
+    with Site = FakePanels { max_silence: forever } {
   trouble = each_trouble()
   (pump, command) = each((1, "START"), (3, "STOP"))
   site.run(main.main, () => {
