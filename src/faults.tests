@@ -3,7 +3,7 @@ import net
 import tasks
 import server/scenarios { becomes_true, power_loss, udp_connect_to, wait, write_bytes }
 import ./main
-import ./site { FakePanels, Site, ask, report, shows }
+import ./site { FakePanels, Site, ask, report, shows, three_pumps }
 
 data WatchedUdp {}
 
@@ -117,5 +117,54 @@ test "reports that arrive together are each acted on, in order" {
 
     expect shows("level 900\nsequence 4\ncalled-for 1\n") and shows("pump 2 lead running")
     expect Site.changes() == ["START 1", "STOP 1", "START 2"]
+  })
+}
+
+const confirming: Text = "{three_pumps} --confirm-time 3s"
+
+test "whatever fails, a saved trip holds until it's cleared"
+    with Site = FakePanels { do_reply: true } {
+  site.run(main.main, confirming, () => {
+    wait(11s)
+    site.trip(2)
+    Site.set_condition(1, :clogged)
+    always(
+      () => rules_hold() and Site.heard(2).all(command => command.word == "STOP"),
+      () => {
+        move_level(1, 1000, pumps: 1)
+        wait(2s)
+        simulate(() => {
+          wait(2s)  // Pump 1 fails in this time.
+          move_level(2, 3000, pumps: 3)
+        })
+
+        move_level(3, 3000, pumps: 3)
+        expect becomes_true(17s, () => Site.running() == [1, 3])
+      },
+    )
+
+    expect ask("clear 2") == "ok\n" and becomes_true(11s, () => Site.running() == [1, 2, 3])
+  })
+}
+
+test "panels, sensors and operators that act at once leave the right pumps running"
+    with Site = FakePanels { do_reply: true } {
+  site.run(main.main, confirming, () => {
+    wait(11s)
+    site.trip(3)
+    move_level(1, 1000, pumps: 1)
+    Site.allow_pumps(2)
+
+    // Taking a pump out repeats the commands, so pump 1 trips in the midst of this.
+    Site.reply_next(1, ["TRIPPED 1 SESSION COUNT"])
+    always(rules_hold, () => simulate(only: [], () => {
+      _ = tasks.all(
+        () => tasks.map(["out 2", "clear 3"], line => write_bytes("{line}", "{line}\n", 1s)),
+        () => report(2, 1500),
+      )
+      wait(1s)
+    }))
+
+    expect Site.running() == [3] and shows("pump 3 lead running") and shows("pump 1 tripped")
   })
 }

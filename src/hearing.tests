@@ -200,3 +200,48 @@ test "a trip that's only heard of during a shutdown is saved" {
     expect shows("pump 1 tripped") and shows("pump 2 lead")
   })
 }
+
+test "a reply that's still in the socket when the next command is sent isn't lost" {
+  with_lead_running(() => {
+    Link.stall_receivers(1m)
+    wait(5s)
+    expect alarms().is_empty()
+    trip(1)
+    wait(1s)
+    expect alarms() == ["tripped 1"] and Site.running() == [2]
+  })
+}
+
+test "however bad the disk, no sound pump fails, and a trip is at most a second late" {
+  with_lead_running(() => {
+    set_disk_fault(each(:slow(150ms), :slow(490ms), :slow(20s), :full))
+    for sequence in 2..40 {
+      report(sequence, 1500)
+      wait(400ms)
+    }
+
+    expect Site.changes() == ["START 1", "START 2"]
+    heard_before = Site.heard(1).size
+    trip(1)
+    wait(3s)
+    heard = Site.heard(1)[heard_before..]
+    expect heard[1].word == "STOP" and heard[1].at - heard[0].at <= 1s
+    expect Site.running() == [2, 3]
+  })
+}
+
+test "a slow save doesn't shorten the confirm time that a panel sees" {
+  Site.set_condition(1, :clogged)
+  site.run(main.main, options, () => {
+    wait(12s + 100ms * each(0..10))
+    set_disk_fault(:slow(400ms))
+    report(1, 1000)
+    wait(350ms)
+    set_disk_fault(:ok)
+    wait(6s)
+    heard = Site.heard(1)
+    first = heard.find_where(command => command.word == "START") else panic("it has run")
+    stop = heard[first..].first_where(command => command.word == "STOP") else panic("it failed")
+    expect 3s <= stop.at - heard[first].at <= 4100ms
+  })
+}

@@ -1,12 +1,15 @@
 // The controller's way out to the network, which a test can break for some of its commands.
 import net
 import tasks
+import ./panels { max_datagram_size }
 
 pub shared port Link = Outage {
   fail_next,
   take_failure,
   delay_bounces,
   bounce_delay,
+  stall_receivers,
+  receiver_stall,
   note_failure,
   last_failure,
   set_lookup,
@@ -22,6 +25,7 @@ pub data Outage {
   answer: Udp.write = :sent,
   count: Int = 0,
   round_trip: Duration = 0s,
+  stall: Duration = 0s,
   failed_at: MonotonicTime = MonotonicTime.distant_past(),
   lookups: Map<Int, Lookup> = Map(),
 }
@@ -40,6 +44,11 @@ pub fn Outage.take_failure(edit self, datagram: [u8]) -> Udp.write? {
 pub fn Outage.delay_bounces(edit self, time: Duration) { @round_trip = time }
 
 pub fn Outage.bounce_delay(self) -> Duration { @round_trip }
+
+// Leaves datagrams waiting in their sockets, as a busy thread would.
+pub fn Outage.stall_receivers(edit self, time: Duration) { @stall = time }
+
+pub fn Outage.receiver_stall(self) -> Duration { @stall }
 
 pub fn Outage.note_failure(edit self, now: MonotonicTime) { @failed_at = now }
 
@@ -75,6 +84,8 @@ pub BreakableUdp is Udp {
   }
 
   fn receive(self, socket: net.Socket, edit into: List<u8>, max_bytes: Int) -> Udp.receive {
+    is_controller = max_bytes == max_datagram_size  // The simulated panels come here too.
+    if is_controller and Link.receiver_stall() > 0s { _ = tasks.sleep(Link.receiver_stall()) }
     answer = Udp.receive(socket, edit into, max_bytes)
     if answer is :refused {
       _ = tasks.sleep(Link.bounce_delay())
