@@ -109,7 +109,8 @@ fn announce_replies() {
 // replies go first, so that a tick doesn't fail a pump whose reply has arrived.
 fn Controller.answer(edit self, requests: [Request]) -> Status {
   // **Rule 7.** A caller is only told that its event was saved if it was.
-  claim if requests.any(request => request is :handle(_)) and result.is_saved {
+  claim if requests.any(request => request is :handle(event) and event is not :reply(_))
+      and result.is_saved {
     @saved == result.station.memory()
   }
 
@@ -143,6 +144,17 @@ fn Controller.handle(edit self, events: [Event]) {
 
   claim if old @saved is not none and @saved is none { storage.save failed _ }
   claim if events.any(event => event is not :report(_) | :reply(_)) { Controller.save called }
+
+  // **Rules 7 and 11.** So is a failure or a trip that changes no command.
+  claim @saved is none
+    or @saved == @station.memory()
+    or @station.roster.faults() == (old @station).roster.faults()
+
+  // A confirm time begins once the pump's first START has been tried, whether or not it left.
+  claim before Station.note_starts_tried(_, _) { Controller.send_commands called }
+  claim if Controller.send_commands called {
+    every pump in @station.motors.running { @station.watch.counted_from[pump] is not none }
+  }
 
   // **Rules 4 and 5.** However many events there are, the pumps wait for the disk only once.
   claim storage.save.calls.size <= 1

@@ -75,17 +75,29 @@ pub fn Motors.is_rested(self, pump: Pump, now: MonotonicTime) -> Bool {
   @stopped_at[pump] is some(time) and now - time >= @min_off
 }
 
-// Of the pumps that were running and are still available, the first `wanted` run on, and keep their
-// places ahead of any that start. So taking one pump out never stops another.
-pub spec fn stops_in_reverse_order(
-  before: [Pump],
-  after: [Pump],
-  wanted: Int,
-  roster: Roster,
-) -> Bool {
-  was = before.filter(pump => roster.is_available(pump))
-  now = after.filter(pump => roster.is_available(pump))
-  every i in 0..min(wanted, was.size) { i < now.size and now[i] == was[i] }
+// A failed pump stops before an available one, and otherwise the last to start stops first.
+spec fn stops_before(order: StopOrder, roster: Roster, pump: Pump, other: Pump) -> Bool {
+  if roster.is_available(pump) != roster.is_available(other) { return roster.is_available(other) }
+  is_ahead(order, pump, other)
+}
+
+// A pump that may still run only stops if every place is filled, each by a pump that stops after
+// it, or by an available one that it has given way to. So taking one pump out never stops another,
+// and failed pumps never replace one another.
+pub spec fn stops_in_turn(before: Motors, after: Motors, wanted: Int, roster: Roster) -> Bool {
+  every stopped in 0..max_pumps {
+    if before.running.has(stopped) and not after.running.has(stopped) and roster.may_run(stopped) {
+      after.running.size >= wanted and every pump in 0..max_pumps {
+        if after.running.has(pump) {
+          if before.running.has(pump) {
+            stops_before(before.stop_order, roster, stopped, pump)
+          } else {
+            roster.is_available(pump) and not roster.is_available(stopped)
+          }
+        }
+      }
+    }
+  }
 }
 
 // A failed pump only runs if every available pump is running too, or has yet to rest.
@@ -97,42 +109,35 @@ pub spec fn runs_failed_pumps_last(motors: Motors, roster: Roster, now: Monotoni
   }
 }
 
-// No pump that may still run stops while a failed one starts. Nor does it stop while a failed one
-// runs on, unless it has failed too, and started later.
-pub spec fn stops_failed_pumps_first(before: Motors, after: Motors, roster: Roster) -> Bool {
-  every stopped in before.running {
-    after.running.has(stopped) or not roster.may_run(stopped) or every pump in after.running {
-      roster.is_available(pump)
-        or (before.running.has(pump)
-          and not roster.is_available(stopped)
-          and is_ahead(before.stop_order, stopped, pump))
-    }
-  }
+pub spec fn has_started(before: Motors, after: Motors, pump: Pump) -> Bool {
+  after.running.has(pump) and not before.running.has(pump)
 }
 
-// Only a start changes the order in which pumps are told to stop, and only for that pump.
+// Only a start changes the order in which pumps are told to stop, and only for that pump, which
+// goes ahead of all that didn't start.
 pub spec fn keeps_stop_order(before: Motors, after: Motors) -> Bool {
   every pump in 0..max_pumps {
     every other in 0..max_pumps {
-      (after.running.has(other) and not before.running.has(other))
-        or not is_ahead(before.stop_order, pump, other)
+      has_started(before, after, other)
+        or not (has_started(before, after, pump) or is_ahead(before.stop_order, pump, other))
         or is_ahead(after.stop_order, pump, other)
     }
   }
 }
 
-// Each pump that starts goes ahead of those that start after it, and of any that could have started
-// and didn't.
+// Each pump that starts comes before any other that could have started, unless that one started
+// just before it.
 pub spec fn starts_in_turn(
   before: Motors,
   after: Motors,
   roster: Roster,
   now: MonotonicTime,
 ) -> Bool {
-  every i, pump in after.running {
-    before.running.has(pump) or every other in 0..max_pumps {
-      if roster.may_run(other) and before.is_rested(other, now) {
-        after.running[..=i].has(other) or roster.starts_before(pump, other)
+  every pump in 0..max_pumps {
+    not has_started(before, after, pump) or every other in 0..max_pumps {
+      if other != pump and roster.may_run(other) and before.is_rested(other, now) {
+        roster.starts_before(pump, other)
+          or (after.running.has(other) and is_ahead(after.stop_order, pump, other))
       }
     }
   }
@@ -158,34 +163,80 @@ pub fn Motors.follow(edit self, wanted: Demand, roster: Roster, now: MonotonicTi
   claim every pump in @running { roster.may_run(pump) }
 
   claim runs_failed_pumps_last(self, roster, now)
-  claim stops_failed_pumps_first(old self, self, roster)
-
   claim starts_in_turn(old self, self, roster, now)
-  claim stops_in_reverse_order(old @running, @running, wanted, roster)
+  claim stops_in_turn(old self, self, wanted, roster)
   claim keeps_stop_order(old self, self)
 
   @running.retain(pump => roster.may_run(pump))
   while @running.size > wanted {
-    _ = @running.remove(find_last_failed(@running, roster) else @running.size - 1)
+    invariant @stopped_at == old @stopped_at and @stop_order == old @stop_order
+    invariant @min_off == old @min_off
+    invariant every pump in 0..max_pumps {
+      if @running.has(pump) { (old @running).has(pump) and roster.may_run(pump) }
+    }
+
+    invariant stops_in_turn(old self, self, wanted, roster)
+
+    _ = @stop_next(roster)
   }
 
   loop {
+    invariant @min_off == old @min_off and @running.size <= wanted
+    invariant every pump in 0..max_pumps {
+      if @running.has(pump) {
+        roster.may_run(pump) and ((old @running).has(pump) or (old self).is_rested(pump, now))
+      } else {
+        @stopped_at[pump] == (old @stopped_at)[pump]
+      }
+    }
+
+    invariant starts_in_turn(old self, self, roster, now)
+    invariant stops_in_turn(old self, self, wanted, roster)
+    invariant keeps_stop_order(old self, self)
+
     is_rested = [@is_rested(0, now), @is_rested(1, now), @is_rested(2, now), @is_rested(3, now)]
     pump = roster.next_to_start(is_rested) else return
     if @running.size == wanted {
       // A failed pump gives way, but only to an available one.
       if not roster.is_available(pump) { return }
-      _ = @running.remove(find_last_failed(@running, roster) else return)
+      if @running.all(other => roster.is_available(other)) { return }
+      _ = @stop_next(roster)
     }
 
-    @stopped_at[pump] = none
-    @running.push(pump)
-    @stop_order = move_to_front(@stop_order, pump)
+    @start(pump)
   }
 }
 
-fn find_last_failed(running: [Pump], roster: Roster) -> Size? {
-  running.find_last_where(pump => roster.fault(pump) == :failed)
+// Returns the pump that it stopped.
+fn Motors.stop_next(edit self, roster: Roster) -> Pump {
+  require not @running.is_empty()
+  claim (old @running).has(result) and @running.size == (old @running).size - 1
+  claim every pump in 0..max_pumps {
+    @running.has(pump) == ((old @running).has(pump) and pump != result)
+  }
+
+  claim every pump in 0..max_pumps {
+    if @running.has(pump) { stops_before(@stop_order, roster, result, pump) }
+  }
+
+  claim identical(self, Motors { ..old self, running: @running })
+
+  last_failed = @running.find_last_where(pump => not roster.is_available(pump))
+  @running.remove(last_failed else @running.size - 1)
+}
+
+fn Motors.start(edit self, pump: Pump) {
+  require @stopped_at[pump] is not none
+  claim every first in 0..max_pumps {
+    every second in 0..max_pumps {
+      is_ahead(@stop_order, first, second)
+        == (second != pump and (first == pump or is_ahead(old @stop_order, first, second)))
+    }
+  }
+
+  @stopped_at[pump] = none
+  @running.push(pump)
+  @stop_order = move_to_front(@stop_order, pump)
 }
 
 // Begins a pump's off-time, unless the stop that was sent only repeats an earlier one.

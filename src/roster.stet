@@ -99,6 +99,13 @@ pub fn Roster.fault(self, pump: Pump) -> Fault? { @records[pump].fault }
 pub fn Roster.faults(self) -> [Fault?; max_pumps] { arrays.map(@records, record => record.fault) }
 
 pub fn Roster.add_run_time(edit self, running: [Pump], time: Duration) {
+  claim @lead == old @lead and @pump_count == old @pump_count
+  claim every pump in 0..max_pumps {
+    spec was = (old @records)[pump]
+    @records[pump]
+      == if running.has(pump) { Record { ..was, run_time: was.run_time + time } } else { was }
+  }
+
   for pump in 0..max_pumps {
     if running.has(pump) { @records[pump].run_time += time }
   }
@@ -118,6 +125,18 @@ pub fn Roster.set_out_for_service(edit self, pump: Pump, is_out: Bool) {
 
 // The lead passes just as when a pump is taken out or put back.
 pub fn Roster.set_fault(edit self, pump: Pump, fault: Fault?) {
+  claim @pump_count == old @pump_count
+  claim every other in 0..max_pumps {
+    spec was = (old @records)[other]
+    @records[other] == if other == pump { Record { ..was, fault } } else { was }
+  }
+
+  claim if old @lead is some(lead) and @is_available(lead) {
+    @lead == lead
+  } else {
+    @is_lead_fair()
+  }
+
   @records[pump].fault = fault
   if @lead is none or (fault is not none and @lead == pump) {
     @lead = least_run(@records, @pump_count)

@@ -2,7 +2,7 @@
 import bytes { Bytes }
 import ./motors { Motors, StopOrder }
 import ./replies { Reply }
-import ./roster { Pump, Roster, max_pumps }
+import ./roster { Fault, Pump, Roster, max_pumps }
 import ./set_points { Demand, Level, SetPoints }
 import ./watch { Watch }
 
@@ -88,16 +88,7 @@ pub type Station {
 
   claim every method { motors.starts_in_turn(old @motors, @motors, @roster, @now) }
   claim every method {
-    motors.stops_in_reverse_order(
-      (old @motors).running,
-      @motors.running,
-      @pumps_called_for(),
-      @roster,
-    )
-  }
-
-  claim every method {
-    motors.stops_failed_pumps_first(old @motors, @motors, @roster)
+    motors.stops_in_turn(old @motors, @motors, @pumps_called_for(), @roster)
   }
 
   // **Rule 10.**
@@ -111,7 +102,7 @@ pub type Station {
   }
 
 pub fn Station.new(settings: Settings, memory: Memory, now: MonotonicTime) -> Station {
-  // **Rule 7.**
+  // **Rules 7 and 11.**
   claim if memory.roster.pump_count == settings.set_points.stages.size { result.memory() == memory }
 
   claim result.settings == settings and result.level is none
@@ -141,8 +132,8 @@ pub fn Station.memory(self) -> Memory {
   }
 }
 
-// **Rule 7,** from any state, and even if the restart changes the set points or the number of
-// pumps. Writing the memory to the disk and reading it back are only tested.
+// **Rules 7 and 11,** from any state, and even if the restart changes the set points or the number
+// of pumps. Writing the memory to the disk and reading it back are only tested.
 pub proof fn restart_keeps_hours_and_roles(
   before: Station,
   settings: Settings,
@@ -170,6 +161,53 @@ pub fn Station.pumps_called_for(self) -> Demand {
 
 pub fn Station.is_at_high_alarm(self) -> Bool {
   @level is some(level) and level >= @settings.set_points.high_alarm
+}
+
+// The event's reply, if it's from this pump's panel and replies aren't ignored.
+spec fn reply_from(before: Station, event: Event, pump: Pump) -> Reply? {
+  :reply(reply) = event else return none
+  if reply.pump == pump and before.settings.confirm_time is not none { reply } else { none }
+}
+
+spec fn confirms_run(before: Station, reply: Reply) -> Bool {
+  reply.state is :running
+    and reply.answers_start
+    and before.watch.counted_from[reply.pump] is not none
+}
+
+spec fn fault_after(before: Station, event: Event, pump: Pump, now: MonotonicTime) -> Fault? {
+  if event == :clear(pump) { return none }
+  if reply_from(before, event, pump) is some(reply) {
+    if reply.state is :tripped { return :tripped }
+    if confirms_run(before, reply) { return none }
+  }
+
+  is_overdue = before.settings.confirm_time is some(confirm_time)
+    and before.watch.counted_from[pump] is some(time)
+    and now - time >= confirm_time
+  if event is :tick and is_overdue { :failed } else { before.roster.fault(pump) }
+}
+
+// Only a RUNNING of this run, or the clearing of a failure, gives a pump that's running more time.
+spec fn confirm_start_after(
+  before: Station,
+  event: Event,
+  pump: Pump,
+  now: MonotonicTime,
+) -> MonotonicTime? {
+  time = try before.watch.counted_from[pump]
+  if event == :clear(pump) and before.roster.fault(pump) is not none { return max(time, now) }
+  reply = reply_from(before, event, pump) else return time
+  if confirms_run(before, reply) { max(time, reply.arrived_at) } else { time }
+}
+
+// Whether the pump's latest reply was a RUNNING that came a confirm time into its off-time.
+spec fn is_heard_running_late(before: Station, event: Event, pump: Pump) -> Bool {
+  reply = reply_from(before, event, pump) else return before.watch.is_still_running[pump]
+  reply.state is :running
+    and before.settings.confirm_time is some(confirm_time)
+    and before.motors.stopped_at[pump] is some(time)
+    and reply.arrived_at - time >= confirm_time
 }
 
 pub fn Station.handle(edit self, event: Event, now: MonotonicTime) {
@@ -223,6 +261,27 @@ pub fn Station.handle(edit self, event: Event, now: MonotonicTime) {
     }
   }
 
+  // **Rule 11.** Nothing else ends a trip.
+  claim every pump in 0..max_pumps {
+    if (old @roster).fault(pump) == :tripped and event != :clear(pump) {
+      @roster.fault(pump) == :tripped and not @motors.running.has(pump)
+    }
+  }
+
+  claim every pump in 0..max_pumps {
+    @roster.fault(pump) == fault_after(old self, event, pump, now)
+  }
+
+  claim every pump in 0..max_pumps {
+    not @motors.running.has(pump)
+      or @watch.counted_from[pump] == confirm_start_after(old self, event, pump, now)
+  }
+
+  claim every pump in 0..max_pumps {
+    @watch.is_still_running[pump]
+      == (not @motors.running.has(pump) and is_heard_running_late(old self, event, pump))
+  }
+
   // **Rule 1.** No event moves the time of a stop.
   claim every pump in 0..max_pumps {
     @motors.running.has(pump) or @motors.stopped_at[pump] == (old @motors).stopped_at[pump]
@@ -259,9 +318,7 @@ pub fn Station.handle(edit self, event: Event, now: MonotonicTime) {
 
     // At any other event, a reply that would spare the pump might be next in line.
     :tick => if @settings.confirm_time is some(confirm_time) {
-      for pump in 0..max_pumps {
-        if @watch.is_overdue(pump, confirm_time, now) { @roster.set_fault(pump, :failed) }
-      }
+      @watch.fail_overdue(edit @roster, confirm_time, now)
     }
     :set_out_for_service(pump, is_out) => @roster.set_out_for_service(pump, is_out)
     :clear(pump) => if @roster.fault(pump) is not none {
@@ -278,6 +335,13 @@ pub fn Station.handle(edit self, event: Event, now: MonotonicTime) {
 
 // Begins the confirm time of each pump that has just been told to start.
 pub fn Station.note_starts_tried(edit self, now: MonotonicTime) {
+  claim every pump in @motors.running {
+    @watch.counted_from[pump] == ((old @watch).counted_from[pump] else now)
+  }
+
+  claim @watch.is_still_running == (old @watch).is_still_running
+  claim identical(self, Station { ..old self, watch: @watch })
+
   @watch.note_starts_tried(@motors.running, now)
 }
 

@@ -3,7 +3,7 @@ must not panic
 
 import ./motors { Motors }
 import ./replies { Reply }
-import ./roster { Pump, max_pumps }
+import ./roster { Pump, Record, Roster, max_pumps }
 
 pub type Watch {
   // What each pump's confirm time is counted from. It's none while the pump is told to stop, and
@@ -15,8 +15,25 @@ pub type Watch {
 
 pub fn Watch.new() -> Watch { Watch {} }
 
-pub fn Watch.is_overdue(self, pump: Pump, confirm_time: Duration, now: MonotonicTime) -> Bool {
+fn Watch.is_overdue(self, pump: Pump, confirm_time: Duration, now: MonotonicTime) -> Bool {
   @counted_from[pump] is some(time) and now - time >= confirm_time
+}
+
+pub fn Watch.fail_overdue(self, edit roster: Roster, confirm_time: Duration, now: MonotonicTime) {
+  claim roster.pump_count == (old roster).pump_count
+  claim every pump in 0..max_pumps {
+    spec was = (old roster).records[pump]
+    roster.records[pump]
+      == if @is_overdue(pump, confirm_time, now) { Record { ..was, fault: :failed } } else { was }
+  }
+
+  // **Rule 3,** even if several fail at once.
+  claim roster.lead == (old roster).lead or roster.is_lead_fair()
+  claim if (old roster).lead is some(lead) and roster.is_available(lead) { roster.lead == lead }
+
+  for pump in 0..max_pumps {
+    if @is_overdue(pump, confirm_time, now) { roster.set_fault(pump, :failed) }
+  }
 }
 
 // Whether a reply shows that water is moving in the run that's still under way.
