@@ -2,6 +2,7 @@
 
 ## Open questions
 - **When a failed pump and others stop together, should it be told first?** "Failed ones stop before the others" decides which pumps stop. Those that stop at the same moment are still told in the reverse of the order in which they started, failed or not, since that's rule 10.
+- **Should a failed pump that moves no water keep its place for good?** Failed pumps never replace one another. So if all have failed, a clogged one can run on while another, whose replies were only lost, stays idle until an operator clears it.
 
 ## Rules that must always hold
 1. No pump is told to start within its minimum off-time since its last stop, even at the high-alarm level, and even if the controller restarts in between.
@@ -27,7 +28,7 @@
 - Without `--confirm-time`, replies are ignored and no pump newly fails or trips. Saved failures and trips still stand, and then only `clear` ends them.
 - A reply is accepted only if it comes from that pump's panel, names the live session, and has a count above that panel's last accepted one, but not above the last command sent to it. Anything else changes nothing. A command counts as sent here even if the system reported an error for it, since it may still have left.
 - A reply answers a `START` of the run under way if its count is no less than that of the run's first `START`.
-- A pump that's told to run fails when the confirm time passes without a `RUNNING` that answers a `START` of this run. That's counted from its first `START`, even one that couldn't be sent, or from the arrival of the last such reply. It's noticed at the next tick, so a reply or a stop that comes first spares the pump.
+- A pump that's told to run fails when the confirm time passes without a `RUNNING` that answers a `START` of this run. That's counted from its first `START`, even one that couldn't be sent, or from the arrival of the last such reply. It's noticed at the next tick, which a slow disk can delay, so a reply or a stop that comes first spares the pump.
 - `TRIPPED` trips a pump in any state, and replaces a failure. Like an operator's command, it waits for a save that's under way, so one more `START` may go out after it has arrived. One that arrives during a shutdown is saved too.
 - A failed pump runs, or runs on, only in a place that no available, rested pump can fill, and gives way once one can. Failed pumps start by fewest hours and then lowest number, and never replace one another.
 - When fewer pumps are called for, failed ones stop before the others. Among failed pumps, the last to start stops or gives way first.

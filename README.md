@@ -1,5 +1,5 @@
 # Pump lead-lag alternator
-The controller of a sewage lift station with two to four pumps in one wet well. Level reports start the lead pump and then the lags, and stop them in reverse order. After each cycle, the lead passes to the available pump with the fewest run hours. No pump restarts before its minimum off-time.
+The controller of a sewage lift station with two to four pumps in one wet well. Level reports start the lead pump and then the lags, and stop them in reverse order. After each cycle, the lead passes to the available pump with the fewest run hours. No pump restarts before its minimum off-time. With `--confirm-time`, a pump that isn't heard to move water, or that trips, hands its work to another.
 
 ## Running it
     stet build
@@ -33,53 +33,72 @@ Nothing is authenticated, so keep sensors and panels on a network of their own. 
 
 **A panel that hears nothing from its current session for five seconds should stop its pump and forget both sessions.** That stops the pumps of a controller that has crashed. It also frees a panel that took a stray command, from a session that it never heard, for the start of a new one. The limit is that such a command can idle a pump meanwhile.
 
+A panel answers each command, even one that it ignores, with one datagram to its sender, from the address that the command came to. That's `RUNNING`, `STOPPED` or `TRIPPED`, and then the command's pump, session and count, such as `RUNNING 2 5f0c81e7 1041`. `RUNNING` means that water is moving. A reply is accepted only if it comes from that pump's panel, names the live session, and has a count above that panel's last accepted one, but not above the last command sent to it.
+
 The controller counts an off-time from when it sends a stop, and knows of no others. So **a panel that stops its pump by itself, or on such a late `STOP`, must keep the off-time itself,** and ignore each `START` until that's over.
 
 **Operators** send lines over TCP. Each reply ends with a line that's `ok`, or `error` and a reason.
 
 | Command | What it does |
 |-|-|
-| `status` | Shows the level, each pump's role (`lead`, `lag` or `out`), state (`running`, `resting` or `ready`) and hours, and any `alarm` (`high-level`, `no-level`, `not-saved`, and then `no-panel 1` and so on, in pump order) |
+| `status` | Shows the level, each pump's role (`out`, or else `tripped` or `failed`, or else `lead` or `lag`), state (`running`, `resting` or `ready`) and hours, and any `alarm` (`high-level`, `no-level`, `not-saved`, then `no-panel 1`, then `tripped 1` or `failed 1`, and last `still-running 1`, each in pump order) |
 | `out 2` | Takes pump 2 out for service, and stops it |
 | `in 2` | Puts it back |
+| `clear 2` | Ends pump 2's failure or trip, which `out` and `in` don't |
 | `reset-sequence` | Accepts the next report whatever its number, for when the sensors have begun to count again |
 
 A panel is *unreachable* from when a command to it can't be sent or bounces, until five seconds pass with neither. `status` then shows `alarm no-panel` and its pump's number, even if that pump is out, and the log has a line as that begins and another as it ends. The alarm changes no role, command or hours. `out` still takes effect, but answers `error done but panel unreachable`, or `error done but not saved and panel unreachable`.
 
 The controller starts even if some or all of its panels can't be looked up or have no route. Those are unreachable, and it keeps trying them. Such a pump is `resting` until its first stop has been sent and a whole off-time has passed, so others run in its place.
 
-**Commands that vanish silently raise no alarm, so `ok` never makes a pump safe to work on.**
+**A stop that vanishes silently raises no alarm, so `ok` never makes a pump safe to work on.**
+
+## Failures and trips
+Replies are ignored unless you give `--confirm-time`, of at least 3s. Choose more than a pump takes to move water, plus a second or two for the next command and its reply.
+
+| Alarm | It begins | The pump | It ends |
+|-|-|-|-|
+| `failed` | When a pump is told to run, and the confirm time passes without a `RUNNING` that answers a `START` of this run | Is a last resort, and runs only in a place that no available, rested pump can fill | At such a `RUNNING`, a trip or `clear` |
+| `tripped` | At a `TRIPPED` | Isn't told to run | Only at `clear` |
+| `still-running` | At a `RUNNING` that arrives a confirm time or more into the pump's off-time, while it's told to stop | Is treated as before | At any other accepted reply, or when it's told to start |
+
+Neither a failed pump nor a tripped one is available, so neither can be the lead. Both are saved as roles are, and stand even after a restart without the option. So under the `not-saved` alarm, a crash loses those that are new. A sound pump also fails if its replies are lost, or its panel holds it off for the confirm time, as after a stray command. Unless it's then needed as a last resort, it stays failed until it's cleared.
 
 ## What's proved
 These are about the station's decisions, for every event in every state. Here a pump "runs" when the station has decided that it should:
 - A pump starts only after a whole off-time since its stop was noted as sent, whatever the level. A controller that has just started waits out a whole off-time for every pump.
 - A report whose sequence number is no greater than the last one accepted changes nothing, and any other is accepted.
-- A new lead is an available pump with the fewest hours, and the lowest number of those. One is chosen at the end of every cycle, and in between the lead only passes if it's taken out. A pump's hours grow by just the time that it runs.
-- No more pumps run than the level calls for, and none while it's unknown. Fewer run only if no other pump is available and rested.
-- Of the pumps that can start, the lead goes first, and then the one with the fewest hours and the lowest number.
-- A pump that's out for service doesn't run, and taking it out stops no other. Of the rest, the last to start is the first to stop.
-- A station that's rebuilt from what it saves has the same hours, pumps out for service, sequence number and order of stops, even with more or fewer pumps. It has the same lead too, unless that pump's panel was left out or there was no lead, and then one is chosen as above.
+- A new lead is an available pump with the fewest hours, and the lowest number of those. One is chosen at the end of every cycle, and in between the lead only passes if it's taken out, fails or trips. A pump's hours grow by just the time that it runs.
+- No more pumps run than the level calls for, and none while it's unknown. Fewer run only if each other pump is out, tripped or resting.
+- Of the pumps that can start, the lead goes first, and then the available one with the fewest hours and the lowest number. Failed pumps go last, in the same way, and none runs while an available pump is rested and idle.
+- A pump that's out for service or tripped doesn't run. Any other stops only if fewer are called for, or if it has failed and an available pump takes its place. Failed pumps stop first, and otherwise the last to start is the first to stop.
+- Failures, trips and `still-running` begin and end just as in the table above, given the accepted replies, and a failure is noticed at the first tick once it's due. Only `clear` ends a trip. Without `--confirm-time`, no pump newly fails or trips.
+- A station that's rebuilt from what it saves has the same hours, pumps out for service, failures, trips, sequence number and order of stops, even with more or fewer pumps. It has the same lead too, unless that pump's panel was left out or there was no lead, and then one is chosen as above.
 
 These are about the controller, which acts on those decisions:
-- The station gets the set points, the off-time and the sensor timeout that were read from the options, and what the storage loaded.
+- The station gets the set points, the off-time, the sensor timeout and the confirm time that were read from the options, and what the storage loaded.
 - At every change and every tick, it tries to send each pump a command, and the stops go first. That's `START` if the station runs the pump and otherwise `STOP`, written as under Protocols. As it shuts down, it sends only stops.
 - The stops of pumps that were running are tried in the reverse of the order in which they started. No panel is left out because another's command failed, and the code that runs the pumps looks up no names.
 - `out` only answers `ok` if the system has just taken a command to that pump's panel for sending. That's a stop, unless another operator put the pump back at the same moment.
 - An off-time begins when, and only when, the system has taken the stop for sending, at a time that's read from the clock after that. No other code begins an off-time, or sends anything through `Udp`.
+- A reply is accepted if, and only if, its pump, session and count fit what's on record for its panel. Keeping that record as commands are sent, and reading the datagram, are only tested.
+- Once a pump's first `START` has been tried, its confirm time is running.
+- A failure or a trip is saved as it's handled, even if it changes no command, unless saving has failed or the controller is shutting down.
 - Before the panels are told of a change, the storage has confirmed that it's saved, unless saving has failed or the controller is shutting down. Events that are handled together wait for one save at most.
 - A failure of the storage isn't taken for a save, and doesn't end the storage's thread. The code that runs the pumps uses no file, and leaves its own log lines and output to another thread.
 
 ## What's only tested
 The proofs stop at the sockets, the disk and the passing of time. So these are only tested:
-- That reports and operators' commands reach the station, that it ticks every second, that SIGTERM, SIGINT or SIGHUP shuts it down, and that each command goes to the right address. Simulations of crashes, disk faults, lost commands and races check pump counts at the panels, and off-times from when each stop was sent, at every step.
+- That reports, replies and operators' commands reach the station, that it ticks every second, that SIGTERM, SIGINT or SIGHUP shuts it down, and that each command goes to the right address. Simulations of crashes, disk faults, lost commands and races check pump counts at the panels, and off-times from when each stop was sent, at every step.
 - That what the storage confirms is on the disk, and reads back after a crash or a power cut.
 - That pumping goes on, at most a second late, while the disk is slow, and that it goes on while the disk fails or hangs, even if the log is on it. The script for a disk that hangs or can't be read needs `strace`, and is skipped without it.
 - That a missing panel is tried again, and that its lookup delays no other pump. A lookup runs in a task on the pumps' thread, and checks /etc/hosts and /etc/resolv.conf there, so it could hold them up if the system's own disk hung.
+- That only a pump's own panel is heard, that a flood from one panel fails no other pump, that a slow disk fails none, and that a trip which comes during a shutdown is saved.
 - That bounces are noticed, and when a panel counts as unreachable.
-- That a panel which follows Protocols rests and then obeys the live session, after a late `STOP`. Only the simulated panels are tested.
+- That a panel which follows Protocols rests and then obeys the live session, after a late or stray `STOP`. Only the simulated panels are tested.
 - The rest of the console, the alarms, and the reading of reports and options.
 
-That the station's clock never goes back is checked at every event. Nothing checks that a command reaches its panel, or that the panel obeys it.
+That the station's clock never goes back is checked at every event. Only a panel's replies show that a command reached it and was obeyed, and they're taken on trust.
 
 ## Layout
-In src/, `station` has the rules, built on `set_points`, `roster` and `motors`, and none of them waits. `controller` is the task that owns the station. `sensors` and `console` send it requests, and it calls `panels`, which has a task for each panel to open its socket and watch for bounces. `links` holds what those tasks share with the controller. `storage` and `output`, which writes the log, each have a thread of their own. NOTES.md has the open questions and the finer rules.
+In src/, `station` has the rules, built on `set_points`, `roster`, `motors` and `watch`, and none of them waits. `controller` is the task that owns the station. `sensors` and `console` send it requests, and it calls `panels`, which has a task for each panel to open its socket and watch for replies and bounces. `replies` decides which replies to accept, and `links` holds what those tasks share with the controller. `storage` and `output`, which writes the log, each have a thread of their own. NOTES.md has the open questions and the finer rules.

@@ -313,6 +313,7 @@ fn Controller.send_commands(edit self) {
   }
 
   for pump in running {
+    // Nor does a start change what's known of the stops.
     invariant is_each_failure_known(@panels)
 
     _ = @panels.send(pump, :start)

@@ -34,7 +34,7 @@ data Options {
   high_alarm: Level,               // the level that raises the alarm
   min_off: Duration,               // how long a pump has to stay off, such as 2m
   sensor_timeout: Duration = 30s,  // how long pumps may run on without a new report
-  confirm_time: Duration?,         // how long a pump has to report RUNNING, or replies are ignored
+  confirm_time: Duration?,         // fail a pump after this long with no RUNNING reply, 3s or more
 }
   where start.size == panel.size and stop.size == panel.size,
     "give --panel, --start and --stop once for each pump",
