@@ -1,7 +1,6 @@
 // The way to each panel, which the controller shares with the task that keeps it open.
 must not panic
 
-import arrays
 import net
 import tasks
 import ./replies { Exchange, Message, Reply }
@@ -26,7 +25,7 @@ pub shared port Links = LinkTable {
 pub type LinkTable {
   sockets: [net.SocketId?; max_pumps] = [none; max_pumps],
   failed_at: [MonotonicTime?; max_pumps] = [none; max_pumps],
-  exchanges: [Exchange; max_pumps] = arrays.filled_by(_ => Exchange.new()),
+  exchanges: [Exchange; max_pumps] = [Exchange.new(); max_pumps],
 
   // In the order that they arrived. Only accepted replies wait, so a flood from one panel takes no
   // room, and can't crowd out another's.

@@ -1,7 +1,6 @@
 // The station's pumps, with their hours, roles and faults.
 must not panic
 
-import arrays
 import bytes { Bytes }
 
 pub const max_pumps = 4
@@ -96,7 +95,7 @@ pub fn Roster.may_run(self, pump: Pump) -> Bool {
 
 pub fn Roster.fault(self, pump: Pump) -> Fault? { @records[pump].fault }
 
-pub fn Roster.faults(self) -> [Fault?; max_pumps] { arrays.map(@records, record => record.fault) }
+pub fn Roster.faults(self) -> [Fault?; max_pumps] { [@fault(0), @fault(1), @fault(2), @fault(3)] }
 
 pub fn Roster.add_run_time(edit self, running: [Pump], time: Duration) {
   claim @lead == old @lead and @pump_count == old @pump_count
