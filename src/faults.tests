@@ -122,8 +122,7 @@ test "reports that arrive together are each acted on, in order" {
 
 const confirming: Text = "{three_pumps} --confirm-time 3s"
 
-test "whatever fails, a saved trip holds until it's cleared"
-    with Site = FakePanels { do_reply: true } {
+fn fail_one_pump_with_another_tripped(replay: Str = "") {
   site.run(main.main, confirming, () => {
     wait(11s)
     site.trip(2)
@@ -133,7 +132,7 @@ test "whatever fails, a saved trip holds until it's cleared"
       () => {
         move_level(1, 1000, pumps: 1)
         wait(2s)
-        simulate(() => {
+        simulate(replay: replay, () => {
           wait(2s)  // Pump 1 fails in this time.
           move_level(2, 3000, pumps: 3)
         })
@@ -147,8 +146,21 @@ test "whatever fails, a saved trip holds until it's cleared"
   })
 }
 
+// Udp is given again, or it would note what's sent with the file's panels and not the test's.
+test "whatever fails, a saved trip holds until it's cleared"
+    with Site = FakePanels { do_reply: true }, Udp = WatchedUdp {} {
+  fail_one_pump_with_another_tripped()
+}
+
+test "a failed pump whose stop is lost rests from when that stop was sent"
+    with Site = FakePanels { do_reply: true }, Udp = WatchedUdp {} {
+  fail_one_pump_with_another_tripped(
+    replay: "error(Disk.read_at, 1, failed(other)), lost(datagram, 7)"
+  )
+}
+
 test "panels, sensors and operators that act at once leave the right pumps running"
-    with Site = FakePanels { do_reply: true } {
+    with Site = FakePanels { do_reply: true }, Udp = WatchedUdp {} {
   site.run(main.main, confirming, () => {
     wait(11s)
     site.trip(3)
