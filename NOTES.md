@@ -1,8 +1,7 @@
 # Notes
 
 ## Open questions
-- **When a failed pump and others stop together, should it be told first?** "Failed ones stop before the others" decides which pumps stop. Those that stop at the same moment are still told in the reverse of the order in which they started, failed or not, since that's rule 10.
-- **Should a failed pump that moves no water keep its place for good?** Failed pumps never replace one another. So if all have failed, a clogged one can run on while another, whose replies were only lost, stays idle until an operator clears it.
+- **Should the controller start on a disk that won't let it cancel the rest that the last shutdown saved?** It doesn't (exit code 1). If it ran pumps, a later start would trust that rest, and could break rule 1. This takes a disk that can neither remove a file nor save, so an ordinary full disk doesn't cause it.
 
 ## Rules that must always hold
 1. No pump is told to start within its minimum off-time since its last stop, even at the high-alarm level, and even if the controller restarts in between.
@@ -14,9 +13,10 @@
 7. Hours, roles, failures and trips survive a restart of the controller.
 8. Trouble with one panel never keeps another pump from being told to start or stop.
 9. `out` never answers `ok` if that pump's stop couldn't be sent.
-10. Pumps that stop together are told in the reverse of the order in which they started.
+10. Pumps that stop together are told in the reverse of the order in which they started, failed or not.
 11. A tripped pump is never told to run until an operator clears it, even across a restart.
 12. No reply, failure or `clear` cuts an off-time short, or runs more pumps than are called for.
+13. An orderly restart never makes a pump repeat rest that it's known to have had.
 
 ## Other rules
 - A stage comes on when the level is at or above its start point, and goes off at or below its stop point. Between them it stays as it was, even across a restart or a gap in the reports.
@@ -33,7 +33,7 @@
 - A failed pump runs, or runs on, only in a place that no available, rested pump can fill, and gives way once one can. Failed pumps start by fewest hours and then lowest number, and never replace one another.
 - When fewer pumps are called for, failed ones stop before the others. Among failed pumps, the last to start stops or gives way first.
 - A failure ends by itself at a `RUNNING` that answers a `START` of the run under way. A trip never does. `clear` ends either, and restarts the confirm time, and with neither it changes nothing. `out` and `in` clear nothing.
-- `alarm still-running` begins at a `RUNNING` that arrives a confirm time or more after the pump's off-time began, while it's told to stop. It ends at any other accepted reply, or when the pump is told to start. It isn't saved, and changes nothing else.
+- `alarm still-running` begins at a `RUNNING` that arrives a confirm time or more into the pump's rest, counting any that was carried over a restart, while it's told to stop. It ends at any other accepted reply, or when the pump is told to start. It isn't saved, and changes nothing else.
 - The log has a line as each `failed`, `tripped` or `still-running` alarm begins, and another as it ends. A restart doesn't repeat the first.
 - A panel that hears nothing from its current session for five seconds stops its pump and forgets both sessions. So a stray command from an unknown session idles a pump for about six seconds, or for the panel's own off-time.
 - A pump that's called for starts within about a second of the end of its off-time, without a new report.
@@ -44,12 +44,15 @@
 - The log's lines on an unreachable panel can come up to a second after the change.
 - An off-time counts from the sending of the stop, so a panel that misses some commands rests for that much less. A panel that stops its pump by itself, or on a late `STOP` from the session before, has to keep the off-time itself.
 - A replacement starts even if the stop before it can't be sent. Until a stop gets through or that panel times out, one more pump may be running than the level calls for.
-- Pumps that change together aren't spaced out, so after a restart at a high level, they all start at once.
+- Pumps that change together aren't spaced out, so after a restart at a high level, all that are rested start at once.
 - The sensors share one run of sequence numbers, so one whose count is behind the others' is never heard. A wild number shuts them all out, even across a restart. The cure is `reset-sequence`, which forgets the last number accepted, and is the only way past rule 2.
 - Pumps stop when the sensors fall silent, so the well can then overflow unless the panels have a float switch of their own.
 - SIGTERM, SIGINT and SIGHUP shut the controller down, though it only exits once a hung disk answers. Under `nohup`, SIGHUP is ignored.
 - The order in which the pumps started is saved, so that the stops which follow a crash are in reverse order too. But none waits for another panel's lookup, since rule 8 comes before rule 10.
-- A shutdown stops every pump, and so does a start. No pump then runs for one off-time, even at the high alarm, since it may have only just stopped.
+- A shutdown stops every pump, and so does a start. Each pump is `resting` until that stop has been sent, and then for what's left of its off-time, even at the high alarm. Nothing starts until a report is accepted, and the usual order then applies.
+- An orderly shutdown (SIGTERM, SIGINT or SIGHUP) saves each pump's rest, even if it's out, failed or tripped. That runs from the sending of its stop until the shutdown's last stops are over, and adds up over restarts. Time while the controller is down doesn't count, nor does the time before a start's first stop. All of it is kept, so it also counts toward a `--min-off` that has been raised.
+- A pump whose rest isn't known waits a whole off-time. That's so after a crash, a shutdown that couldn't save, or a start that loaded the data and then couldn't open the sensors' port, and on new data or an older build's. It's also so for a pump that the last run didn't have, or never got a stop sent to.
+- Saved rest serves one start only, and belongs to the pump's number, even if its panel's address changes.
 - Hours count the time that a pump was told to run while the controller was up. A crash loses about a second of them. Changing the date affects neither hours nor off-times.
 - A change is saved before the panels are told, except that a shutdown sends its stops before it saves the last second of hours. If the disk fails, hangs or takes over half a second, pumping goes on under the `not-saved` alarm, and a crash then loses what changed since the last save. Reports, replies and operators' commands that are waiting share one save, so a slow disk delays a command by a second at most, unless over 256 reports are waiting. An operator's command still takes effect, and is answered with `error done but not saved`. Saving goes on by itself once the disk is back, unless the data was removed or overwritten meanwhile.
 - Pumping never waits for the log. Up to 1,000 lines wait to be written, and more are dropped.
