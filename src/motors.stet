@@ -9,6 +9,11 @@ pub type StopOrder = [Pump; max_pumps] where every pump in 0..max_pumps { it.has
 
 pub const by_number: StopOrder = [0, 1, 2, 3]
 
+// How long each pump is known to have rested. That's 0 if nothing is known.
+pub type Rests = [Duration; max_pumps]
+
+pub const no_rests: Rests = [0s; max_pumps]
+
 pub spec fn place(order: StopOrder, pump: Pump) -> Int {
   if order[0] == pump { 0 } else if order[1] == pump { 1 } else if order[2] == pump { 2 } else { 3 }
 }
@@ -48,10 +53,12 @@ pub type Motors {
   // A pump keeps its place here once it's no longer running, since its stop has yet to be sent.
   pub readonly stop_order: StopOrder,
 
-  // When each pump's panel was told to stop. It's none while the pump runs, and until its stop has
-  // been sent. Nothing is known about the time before the controller started, so at first every
-  // pump is waiting for a stop.
+  // When each pump's panel was told to stop, set back by any rest that it carried. It's none while
+  // the pump runs, and until its stop has been sent. At first every pump is waiting for a stop.
   pub readonly stopped_at: [MonotonicTime?; max_pumps] = [none; max_pumps],
+
+  // The rest that each pump had before the controller started. Its first stop uses that up.
+  pub readonly carried: Rests,
 }
   claim every pump in @running { @stopped_at[pump] is none }
   claim every pump in @running { @running.count(other => other == pump) == 1 }
@@ -59,10 +66,24 @@ pub type Motors {
   // **Rule 10.**
   claim reverses(@stop_order, @running)
 
-pub fn Motors.new(min_off: Duration, stop_order: StopOrder = by_number) -> Motors {
+pub fn Motors.new(
+  min_off: Duration,
+  stop_order: StopOrder = by_number,
+  carried: Rests = no_rests,
+) -> Motors {
   claim result.running.is_empty() and every pump in 0..max_pumps { result.stopped_at[pump] is none }
 
-  Motors { min_off, stop_order }
+  Motors { min_off, stop_order, carried }
+}
+
+// A pump that's still waiting for a stop has none, whatever it carried.
+pub fn Motors.rests(self, now: MonotonicTime) -> Rests {
+  var rests = no_rests
+  for pump in 0..max_pumps {
+    if @stopped_at[pump] is some(time) { rests[pump] = now - time }
+  }
+
+  rests
 }
 
 pub fn Motors.is_rested(self, pump: Pump, now: MonotonicTime) -> Bool {
@@ -239,14 +260,17 @@ fn Motors.start(edit self, pump: Pump) {
   @stop_order = move_to_front(@stop_order, pump)
 }
 
-// Begins a pump's off-time, unless the stop that was sent only repeats an earlier one.
+// Begins or resumes a pump's off-time, unless the stop that was sent only repeats an earlier one.
 pub fn Motors.note_stop_sent(edit self, pump: Pump, now: MonotonicTime) {
   claim @running == old @running and @min_off == old @min_off and @stop_order == old @stop_order
   claim every other in 0..max_pumps {
     spec was = (old @stopped_at)[other]
     spec is_new_stop = other == pump and was is none and not @running.has(pump)
-    @stopped_at[other] == if is_new_stop { now } else { was }
+    @stopped_at[other] == if is_new_stop { now - (old @carried)[pump] } else { was }
   }
 
-  if @stopped_at[pump] is none and not @running.has(pump) { @stopped_at[pump] = now }
+  if @stopped_at[pump] is none and not @running.has(pump) {
+    @stopped_at[pump] = now - @carried[pump]
+    @carried[pump] = 0s
+  }
 }

@@ -1,6 +1,6 @@
 // The whole state of a station, and what each event does to it. Nothing here waits or uses a port.
 import bytes { Bytes }
-import ./motors { Motors, StopOrder }
+import ./motors { Motors, Rests, StopOrder }
 import ./replies { Reply }
 import ./roster { Fault, Pump, Roster, max_pumps }
 import ./set_points { Demand, Level, SetPoints }
@@ -24,17 +24,22 @@ pub type Event =
   | reset_sequence  // An operator says that the sensors have begun to count again.
   | shut_down       // Nobody will be watching the level, so no pump can be left running.
 
-// What outlasts a restart. The level and the off-times don't, since anything may have happened
-// while the controller was down. The demand does, so that a cycle goes on where it left off.
-// So does the order of stops, since a crash leaves the pumps for the next controller to stop.
+// What outlasts a restart. The level doesn't, since anything may have happened while the controller
+// was down. The demand does, so that a cycle goes on where it left off. So does the order of stops,
+// since a crash leaves the pumps for the next controller to stop.
 pub data Memory {
   roster: Roster = Roster.new(max_pumps),
   last_sequence: u64? = none,
   demand: Demand = 0,
   stop_order: StopOrder = motors.by_number,
+
+  // Only a shutdown saves these. At any other time, a pump may yet start with nothing more saved.
+  rests: Rests = motors.no_rests,
 }
 
 pub Memory is Bytes { is_saved = true }
+
+pub fn Memory.without_rests(self) -> Memory { Memory { ..self, rests: motors.no_rests } }
 
 pub type Station {
   pub readonly settings: Settings,
@@ -103,11 +108,13 @@ pub type Station {
 
 pub fn Station.new(settings: Settings, memory: Memory, now: MonotonicTime) -> Station {
   // **Rules 7 and 11.**
-  claim if memory.roster.pump_count == settings.set_points.stages.size { result.memory() == memory }
+  claim if memory.roster.pump_count == settings.set_points.stages.size {
+    result.memory() == memory.without_rests()
+  }
 
   claim result.settings == settings and result.level is none
 
-  // **Rule 1.** Every pump has a whole off-time ahead of it.
+  // **Rule 1.** No pump is rested until its stop has been sent.
   claim result.motors.running.is_empty()
   claim every pump in 0..max_pumps { result.motors.stopped_at[pump] is none }
 
@@ -116,7 +123,7 @@ pub fn Station.new(settings: Settings, memory: Memory, now: MonotonicTime) -> St
   Station {
     settings,
     roster,
-    motors: Motors.new(settings.min_off, memory.stop_order),
+    motors: Motors.new(settings.min_off, memory.stop_order, memory.rests),
     now,
     last_sequence: memory.last_sequence,
     demand: memory.demand,
@@ -129,7 +136,13 @@ pub fn Station.memory(self) -> Memory {
     last_sequence: @last_sequence,
     demand: @demand,
     stop_order: @motors.stop_order,
+    rests: motors.no_rests,
   }
+}
+
+// What to save once no pump can start again.
+pub fn Station.final_memory(self, now: MonotonicTime) -> Memory {
+  Memory { ..@memory(), rests: @motors.rests(now) }
 }
 
 // **Rules 7 and 11,** from any state, and even if the restart changes the set points or the number
@@ -346,10 +359,10 @@ pub fn Station.note_starts_tried(edit self, now: MonotonicTime) {
 }
 
 pub fn Station.note_stop_sent(edit self, pump: Pump, now: MonotonicTime) {
-  // **Rule 1.** An off-time can only begin now.
+  // **Rule 1.** An off-time can only begin now, less the rest that the pump carried.
   claim every other in 0..max_pumps {
     @motors.stopped_at[other] == (old @motors).stopped_at[other]
-      or (other == pump and @motors.stopped_at[other] == now)
+      or (other == pump and @motors.stopped_at[other] == now - (old @motors).carried[pump])
   }
 
   // **Rule 5.** It does begin, unless the pump is running.

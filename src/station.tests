@@ -238,3 +238,79 @@ test "without a confirm time, replies are ignored, and a saved fault stands" {
   expect station.roster.records[..3].map(record => record.fault) == [fault, none, none]
   expect not station.watch.is_still_running[0]
 }
+
+// Shuts the station down after a delay, and starts another an hour later. No stop has been sent.
+fn Station.restart(edit self, delay: Duration, settings: Settings? = none) {
+  @after(delay, :shut_down)
+  self = Station.new(settings else @settings, @final_memory(@now), @now + 1h)
+}
+
+fn Station.rested(self) -> List<Int> { [0, 1, 2].filter(pump => @motors.is_rested(pump, @now)) }
+
+test "a pump's rest adds up over restarts, and it starts once that makes an off-time" {
+  var station = rested_station()
+  _ = station.see(2000)
+  _ = station.see(400)
+  for _ in 0..2 {
+    station.restart(20s)
+    station.after(5s, :tick)
+  }
+
+  expect station.see(2000, 20s - 1us).is_empty()
+  station.after(1us, :tick)
+  expect station.motors.running == [0, 1, 2]
+}
+
+test "carried rest waits for the stop, and a rested lag then starts in place of a resting lead" {
+  var station = rested_station()
+  _ = station.see(1000)
+  station.restart(1s)
+  station.handle(:report(Report { sequence: 2, level: 1000 }), station.now + 1s)
+  expect station.rested().is_empty() and station.motors.running.is_empty()
+
+  station.after(0s, :tick)
+  expect station.rested() == [1, 2]
+  station.after(0s, :tick)
+  expect station.motors.running == [1] and station.roster.lead == 0
+}
+
+test "a pump that has run since the restart rests for a whole off-time" {
+  var station = rested_station()
+  station.restart(1h)
+  station.after(0s, :tick)
+  expect station.see(2000).size == 3 and station.see(400).is_empty()
+  station.after(1m - 1us, :tick)
+  expect station.rested().is_empty()
+}
+
+test "a pump loses its rest in a run that never sends it a stop" {
+  var station = rested_station()
+  station.restart(1h)
+  for pump in [0, 1] { station.note_stop_sent(pump, station.now) }
+
+  station = Station.new(station.settings, station.final_memory(station.now), station.now)
+  station.after(0s, :tick)
+  expect station.rested() == [0, 1]
+}
+
+test "rest beyond one off-time counts toward a longer one" {
+  var station = rested_station()
+  station.restart(2m, Settings { ..three_pumps(), min_off: 5m })
+  station.after(0s, :tick)
+  station.after(2m - 1us, :tick)
+  expect station.rested().is_empty()
+  station.after(1us, :tick)
+  expect station.rested() == [0, 1, 2]
+}
+
+test "carried rest counts toward a pump's being still running" {
+  var station = rested_station(confirm_time: 3s)
+  _ = station.see(1000)
+  _ = station.see(400)
+  station.restart(2s)
+  station.after(0s, :tick)
+  station.hear(1s - 1us, 0, :running)
+  expect not station.watch.is_still_running[0]
+  station.hear(1us, 0, :running)
+  expect station.watch.is_still_running[0]
+}
