@@ -68,7 +68,7 @@ pub fn Controller.load(settings: Settings) -> Controller {
   Controller {
     station: Station.new(settings, saved, Clock.monotonic()),
     panels: Panels.new(),
-    saved,
+    saved: saved.without_rests(),  // Loading them has canceled them on the disk.
   }
 }
 
@@ -235,7 +235,9 @@ fn Controller.shut_down(edit self) {
   for reply in Links.take_replies() { apply(edit @station, :reply(reply)) }
 
   _ = @panels.check_alarms()
+  memory = @station.final_memory(Clock.monotonic())
   @save()
+  storage.save_final(memory) catch e { output.log("the pumps' rest couldn't be saved: {e}") }
 }
 
 // A failure only raises an alarm, since the well keeps filling whether or not the disk works.

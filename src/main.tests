@@ -278,17 +278,19 @@ test "hours, roles and the sequence number survive a restart" {
     report(2, 400)
     expect ask("out 2") == "ok\n"
 
-    end_controller(each(Ending.all))
+    ending = each(Ending.all)
+    end_controller(ending)
     wait(1h)
     restart()
     report(2, 3000)
+    idle = if ending is :signal { "ready" } else { "resting" }
     expect ask("status") == """
       level unknown
       sequence 2
       called-for 0
       pump 1 lag resting 0:00:20
-      pump 2 out resting 0:00:00
-      pump 3 lead resting 0:00:00
+      pump 2 out {idle} 0:00:00
+      pump 3 lead {idle} 0:00:00
       alarm no-level
       ok
 
@@ -296,21 +298,24 @@ test "hours, roles and the sequence number survive a restart" {
   })
 }
 
-test "a restart stops the pumps for an off-time, and then their cycle goes on" {
+test "a restart stops a running pump for an off-time, and its cycle goes on" {
   with_station(() => {
     wait(12500ms)
     report(1, 1000)
     wait(5500ms)  // A crash loses the time since the last tick, which came after 5 s of running.
     expect shows("pump 1 lead running")
-    end_controller(each(Ending.all))
+    ending = each(Ending.all)
+    end_controller(ending)
     restart()
     expect shows("pump 1 lead resting 0:00:05\n")
 
+    // After a shutdown, the lags are known to be rested.
     report(2, 800)
-    expect consistently(9s, () => Site.running().is_empty())
-    expect becomes_true(3s, () => Site.running() == [1])
+    is_orderly = ending is :signal
+    expect consistently(9s, () => "{Site.running()}" == if is_orderly { "[2]" } else { "[]" })
+    expect becomes_true(3s, () => Site.running() == [if is_orderly { 2 } else { 1 }])
     report(3, 400)
-    expect shows("pump 2 lead")
+    expect shows(if is_orderly { "pump 3 lead" } else { "pump 2 lead" })
   })
 }
 

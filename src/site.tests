@@ -45,6 +45,14 @@ pub fn restart_in_terminal(options: Str = three_pumps) -> HostProcess {
 
 pub fn shows(text: Str) -> Bool { ask("status").contains(text) }
 
+// Each pump's state, in order, such as "running ready resting".
+pub fn states() -> Text {
+  ask("status")
+    .lines()
+    .filter_map(line => (try line.strip_prefix("pump ")).words().get(2))
+    .join(" ")
+}
+
 pub fn alarms() -> List<Text> {
   ask("status").lines().filter_map(line => "{try line.strip_prefix("alarm ")}")
 }

@@ -1,6 +1,7 @@
 // Keeps the station's memory on disk. Each command is the whole of it, which is small, so a save
 // that fails is made good by the next one.
 import error
+import io
 import tasks
 import server/mailbox
 import server/state_machine
@@ -18,7 +19,7 @@ data NoRefusal {}  // The engine wants a type for refusals, but a save is never 
 
 shared port Engine = state_machine.Machine<Memory, Memory, Query, Done, NoRefusal, Memory>
 
-type Request = load | save(Memory)
+type Request = load | save(Memory) | save_final(Memory)
 type Reply = holds(Memory) | failed(error.Error)
 
 // A write to a disk that has hung blocks its whole thread, and nothing can interrupt a wait for the
@@ -53,7 +54,7 @@ fn run_engine(folder: Path) -> error.Error? {
         Done {}
       },
       look_up: (saved, _) => saved,
-      serve: () => answer_requests(request => answer(request)),
+      serve: () => answer_requests(request => answer(request, folder)),
     ) catch e {
       return e
     }
@@ -69,16 +70,43 @@ fn answer_requests(reply_to: fn(Request) -> Reply) {
   }
 }
 
-fn answer(request: Request) -> Reply {
+fn answer(request: Request, folder: Path) -> Reply {
   // **Rule 7.** A save is only confirmed once the engine has logged that memory.
-  claim if request is :save(memory) and result is :holds(_) {
+  claim if request is :save(memory) | :save_final(memory) and result is :holds(_) {
     state_machine.execute<Memory, Memory>(_, memory) returned _
   }
 
   match request {
-    :load => :holds(state_machine.look_up(Engine, :everything) catch e { return :failed(e) })
+    :load => read_once(folder)
     :save(memory) => write(memory)
+    :save_final(memory) => write_final(memory, folder)
   }
+}
+
+// Saved rests only count while this empty file exists. They're false as soon as a pump starts, so
+// a start has to cancel them, and a full disk can still remove a file.
+fn marker(folder: Path) -> Path { "{folder}/orderly-shutdown" }
+
+// Returns the memory, having made sure that no later start can use its rests.
+fn read_once(folder: Path) -> Reply {
+  memory = state_machine.look_up(Engine, :everything) catch e { return :failed(e) }
+  if memory == memory.without_rests() { return :holds(memory) }
+
+  is_marked = io.exists(marker(folder)) catch e { return :failed(e.error()) }
+  io.remove(marker(folder)) catch e {
+    if write(memory.without_rests()) is :failed(_) { return :failed(e.error()) }
+  }
+
+  :holds(if is_marked { memory } else { memory.without_rests() })
+}
+
+fn write_final(memory: Memory, folder: Path) -> Reply {
+  reply = write(memory)
+  if reply is :holds(_) {
+    io.save(marker(folder), []) catch e { return :failed(e.error()) }
+  }
+
+  reply
 }
 
 fn write(memory: Memory) -> Reply {
@@ -116,4 +144,10 @@ pub fn save(memory: Memory) {
   claim if succeeds { ask(:save(memory)) returned _ }
 
   _ = tasks.limit_waits(save_limit, () => ask(:save(memory)))
+}
+
+// Saves the memory with its rests, for the next start. The pumps have stopped, so this can wait for
+// a slow disk.
+pub fn save_final(memory: Memory) {
+  _ = tasks.uncanceled(forever, () => ask(:save_final(memory)))
 }

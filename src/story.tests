@@ -85,7 +85,9 @@ fn start_with_slow_lookups() {
   expect becomes_true(16s, () => Site.running() == [1, 2, 3])
   heard = Site.heard(1)[heard_before..]
   start = heard.first_where(command => command.word == "START") else panic("it's running")
-  expect heard[0].word == "STOP" and 2s <= start.at - heard[0].at <= 3100ms
+
+  // It had its off-time in the run before.
+  expect heard[0].word == "STOP" and start.at - heard[0].at <= 1100ms
 }
 
 fn deliver_a_late_stop(session: Str) {
