@@ -82,6 +82,24 @@ test "whatever fails, what an operator was told is still true after a power cut"
   })
 }
 
+test "whatever fails in one orderly restart after another, no pump starts early" {
+  site.run(main.main, () => {
+    wait(11s)
+    always(rules_hold, () => {
+      move_level(1, 1000, pumps: 1)
+      simulate(() => {
+        site.restart()
+        move_level(2, 3000, pumps: 3)  // The lags start on their carried rest.
+        site.restart()
+        move_level(3, 3000, pumps: 3)
+      })
+
+      move_level(4, 3000, pumps: 3)
+      expect becomes_true(17s, () => Site.running() == [1, 2, 3])
+    })
+  })
+}
+
 test "sensors and operators that act at once are taken one at a time" {
   site.run(main.main, () => {
     wait(11s)

@@ -1,7 +1,7 @@
 // Runs the real main through restarts, and watches which pumps have to rest again.
 import unix
 import server/scenarios {
-  becomes_true, checkpoint, consistently, kill, power_loss, run_command, send_sigterm,
+  becomes_true, checkpoint, consistently, kill, power_loss, remove_file, run_command, send_sigterm,
   set_disk_fault, wait, write_file,
 }
 import ./link { BreakableUdp, Link, Lookup, Outage }
@@ -119,5 +119,108 @@ test "pumps that are out, failed or tripped carry their rest, which counts towar
     expect shows("pump 1 failed ready") and shows("pump 2 out ready")
     expect shows("pump 3 tripped ready")
     expect alarms() == ["no-level", "failed 1", "tripped 3", "still-running 2"]
+  })
+}
+
+// ## Bad disks
+
+test "a run on a full disk uses the saved rest, and leaves none that a later start could trust" {
+  with_rested_pumps(() => {
+    send_sigterm()
+    set_disk_fault(:full)
+    restart()
+    report(1, 3000)
+    expect Site.running() == [1, 2, 3] and shows("alarm not-saved\n")
+    report(2, 400)
+
+    since = checkpoint()
+    match each("signal", "crash", "power cut") {
+      "signal" => {
+        send_sigterm()
+        expect since.exit_codes() == [0] and since.was_logged("rest couldn't be saved")
+      }
+      "crash" => kill()
+      else => power_loss()
+    }
+
+    set_disk_fault(:ok)
+    restart()
+    report(3, 3000)
+    expect consistently(9500ms, () => Site.running().is_empty())
+    expect becomes_true(2s, () => Site.running() == [1, 2, 3]) and Site.shortest_rest() >= 10s
+  })
+}
+
+test "a shutdown on a failing disk still ends, and the next start keeps every off-time" {
+  with_rested_pumps(() => {
+    set_disk_fault(each(:full, :error))
+    report(1, 3000)
+    expect becomes_true(1s, () => Site.running() == [1, 2, 3])
+    since = checkpoint()
+    send_sigterm()
+    expect since.exit_codes() == [0] and since.was_logged("rest couldn't be saved")
+
+    set_disk_fault(:ok)
+    restart()
+    expect states() == "resting resting resting"
+  })
+}
+
+test "a slow disk loses no rest, at the shutdown or at the start" {
+  delay = each(300ms, 2s, 20s)
+  with_rested_pumps(() => {
+    controller = site.restart_in_terminal()
+    wait(1s)
+    set_disk_fault(:slow(delay))
+    report(1, 0)
+    controller.signal(:term)
+    expect controller.wait_for_exit(delay * 20) == 0
+
+    // A scene only waits ten seconds for a start.
+    set_disk_fault(:slow(min(delay, 2s)))
+    restart()
+    expect becomes_true(1s, () => states() == "ready ready ready")
+  })
+}
+
+// A folder with something in it can't be removed as the marker is.
+fn jam_the_marker() {
+  remove_file("data/orderly-shutdown")
+  write_file("data/orderly-shutdown/jam", "")
+}
+
+test "a start that can't remove the marker cancels the rest by saving" {
+  with_rested_pumps(() => {
+    send_sigterm()
+    jam_the_marker()
+    restart()
+    expect states() == "ready ready ready"
+    power_loss()
+    restart()
+    expect states() == "resting resting resting"
+  })
+}
+
+test "a start that can't cancel the rest at all runs no pump, and leaves the rest for the next" {
+  with_rested_pumps(() => {
+    send_sigterm()
+    jam_the_marker()
+    set_disk_fault(:full)
+    result = run_command(three_pumps.replace("\n", " "))
+    expect result.exit_code == 1 and result.stderr.contains("orderly-shutdown")
+
+    set_disk_fault(:ok)
+    restart()
+    expect states() == "ready ready ready"
+  })
+}
+
+test "data without its marker keeps its roles, and has no rest" {
+  with_rested_pumps(() => {
+    expect ask("out 1") == "ok\n"
+    send_sigterm()
+    remove_file("data/orderly-shutdown")
+    restart()
+    expect shows("pump 1 out") and states() == "resting resting resting"
   })
 }
