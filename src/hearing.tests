@@ -38,6 +38,17 @@ test "a lead that's clogged or unheard fails after --confirm-time, and another t
   })
 }
 
+test "`out` frees the place of a failed pump that moves no water, for another that has failed" {
+  for pump in 1..=3 { Site.set_condition(pump, :clogged) }
+
+  with_lead_running(() => {
+    wait(12s)
+    Site.set_condition(1, :sound)
+    expect consistently(12s, () => Site.running() == [3])
+    expect ask("out 3") == "ok\n" and ask("out 2") == "ok\n" and Site.running() == [1]
+  })
+}
+
 test "a pump whose START can't be sent fails too" {
   site.run(main.main, options, () => {
     wait(12s)

@@ -14,11 +14,22 @@ pub const two_pumps = """
 pub const three_pumps: Text = "{two_pumps} --panel 127.0.0.1:9003 --start 2000 --stop 1100"
 pub const four_pumps: Text = "{three_pumps} --panel 127.0.0.1:9004 --start 2200 --stop 1200"
 
-pub fn run(main: concurrent fn() -> u8, options: Str = three_pumps, scene: fn()) {
-  scenarios.run(main, settings: options.words().list(), beside: run_panels, () => {
-    udp_connect_to("sensor", 7000)
-    scene()
-  })
+pub fn run(
+  main: concurrent fn() -> u8,
+  options: Str = three_pumps,
+  autostart: Bool = true,
+  scene: fn(),
+) {
+  scenarios.run(
+    main,
+    autostart: autostart,
+    settings: options.words().list(),
+    beside: run_panels,
+    () => {
+      udp_connect_to("sensor", 7000)
+      scene()
+    },
+  )
 }
 
 // Sends a datagram, and gives the controller a tenth of a second to act on it.
