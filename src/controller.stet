@@ -223,6 +223,12 @@ fn Controller.shut_down(edit self) {
     motors.reverses(controller.station.motors.stop_order, (old @station).motors.running)
   }
 
+  // **Rules 1 and 13.** Each pump's rest is saved as it stands, and no command follows that.
+  claim storage.save_final called
+  claim before storage.save_final(memory) { Station.final_memory returned memory }
+  claim before Station.final_memory(_, now) { Clock.monotonic returned now }
+  claim before Controller.send_commands(_) { not Station.final_memory called }
+
   @station.handle(:shut_down, Clock.monotonic())
 
   // There will be no more ticks to repeat them.

@@ -68,6 +68,7 @@ claim never uses Motors.note_stop_sent except [Station.note_stop_sent]
 claim never uses Controller.send_commands except [Controller.handle, Controller.shut_down]
 claim never uses Station.handle except [Controller.handle, Controller.shut_down]
 claim never uses Station.new except [Controller.load]
+claim never uses storage.save_final except [Controller.shut_down]
 claim never uses Udp.send
 claim never uses Udp.reply
 

@@ -63,6 +63,11 @@ pub type Motors {
   claim every pump in @running { @stopped_at[pump] is none }
   claim every pump in @running { @running.count(other => other == pump) == 1 }
 
+  // **Rule 1.** Rest from before a run never counts toward the off-time after it.
+  claim every pump in 0..max_pumps {
+    if @running.has(pump) or @stopped_at[pump] is not none { @carried[pump] == 0s }
+  }
+
   // **Rule 10.**
   claim reverses(@stop_order, @running)
 
@@ -78,6 +83,10 @@ pub fn Motors.new(
 
 // A pump that's still waiting for a stop has none, whatever it carried.
 pub fn Motors.rests(self, now: MonotonicTime) -> Rests {
+  claim every pump in 0..max_pumps {
+    result[pump] == if @stopped_at[pump] is some(time) { now - time } else { 0s }
+  }
+
   var rests = no_rests
   for pump in 0..max_pumps {
     if @stopped_at[pump] is some(time) { rests[pump] = now - time }
@@ -175,7 +184,7 @@ pub fn Motors.follow(edit self, wanted: Demand, roster: Roster, now: MonotonicTi
     @running.has(pump) or @stopped_at[pump] == (old @stopped_at)[pump]
   }
 
-  claim @min_off == old @min_off
+  claim @min_off == old @min_off and @carried == old @carried
 
   // **Rules 4, 5, 6 and 11.**
   claim @running.size <= wanted
@@ -191,7 +200,7 @@ pub fn Motors.follow(edit self, wanted: Demand, roster: Roster, now: MonotonicTi
   @running.retain(pump => roster.may_run(pump))
   while @running.size > wanted {
     invariant @stopped_at == old @stopped_at and @stop_order == old @stop_order
-    invariant @min_off == old @min_off
+    invariant @min_off == old @min_off and @carried == old @carried
     invariant every pump in 0..max_pumps {
       if @running.has(pump) { (old @running).has(pump) and roster.may_run(pump) }
     }
@@ -202,7 +211,7 @@ pub fn Motors.follow(edit self, wanted: Demand, roster: Roster, now: MonotonicTi
   }
 
   loop {
-    invariant @min_off == old @min_off and @running.size <= wanted
+    invariant @min_off == old @min_off and @carried == old @carried and @running.size <= wanted
     invariant every pump in 0..max_pumps {
       if @running.has(pump) {
         roster.may_run(pump) and ((old @running).has(pump) or (old self).is_rested(pump, now))
@@ -248,6 +257,10 @@ fn Motors.stop_next(edit self, roster: Roster) -> Pump {
 
 fn Motors.start(edit self, pump: Pump) {
   require @stopped_at[pump] is not none
+  claim every other in 0..max_pumps {
+    @running.has(other) == (other == pump or (old @running).has(other))
+  }
+
   claim every first in 0..max_pumps {
     every second in 0..max_pumps {
       is_ahead(@stop_order, first, second)
@@ -267,6 +280,7 @@ pub fn Motors.note_stop_sent(edit self, pump: Pump, now: MonotonicTime) {
     spec was = (old @stopped_at)[other]
     spec is_new_stop = other == pump and was is none and not @running.has(pump)
     @stopped_at[other] == if is_new_stop { now - (old @carried)[pump] } else { was }
+      and @carried[other] == if is_new_stop { 0s } else { (old @carried)[other] }
   }
 
   if @stopped_at[pump] is none and not @running.has(pump) {

@@ -118,6 +118,9 @@ pub fn Station.new(settings: Settings, memory: Memory, now: MonotonicTime) -> St
   claim result.motors.running.is_empty()
   claim every pump in 0..max_pumps { result.motors.stopped_at[pump] is none }
 
+  // **Rules 1 and 13.**
+  claim result.motors.carried == memory.rests
+
   var roster = memory.roster
   roster.set_pump_count(settings.set_points.pump_count())
   Station {
@@ -131,6 +134,9 @@ pub fn Station.new(settings: Settings, memory: Memory, now: MonotonicTime) -> St
 }
 
 pub fn Station.memory(self) -> Memory {
+  // **Rule 1.** A crash leaves no rest to carry.
+  claim every rest in result.rests { rest == 0s }
+
   Memory {
     roster: @roster,
     last_sequence: @last_sequence,
@@ -149,10 +155,12 @@ pub fn Station.final_memory(self, now: MonotonicTime) -> Memory {
 // of pumps. Writing the memory to the disk and reading it back are only tested.
 pub proof fn restart_keeps_hours_and_roles(
   before: Station,
+  shut_down_at: MonotonicTime?,
   settings: Settings,
   now: MonotonicTime,
 ) {
-  spec after = Station.new(settings, before.memory(), now)
+  spec memory = if shut_down_at is some(time) { before.final_memory(time) } else { before.memory() }
+  spec after = Station.new(settings, memory, now)
   claim after.roster.records == before.roster.records
   claim after.last_sequence == before.last_sequence and after.demand == before.demand
 
@@ -165,6 +173,39 @@ pub proof fn restart_keeps_hours_and_roles(
   } else {
     after.roster.is_lead_fair()
   }
+}
+
+// The motors of a station that has just been started, once it has sent one stop.
+fn after_first_stop(
+  settings: Settings,
+  memory: Memory,
+  pump: Pump,
+  sent_at: MonotonicTime,
+) -> Motors {
+  var station = Station.new(settings, memory, sent_at)
+  station.note_stop_sent(pump, sent_at)
+  station.motors
+}
+
+// **Rules 1 and 13.** A pump's rest goes on from just where the shutdown left it, whatever its role
+// and however long the controller was down. So it's rested as soon as the two parts make an
+// off-time, and no sooner, and the next shutdown saves their sum.
+pub proof fn restart_keeps_rest(
+  before: Station,
+  shut_down_at: MonotonicTime,
+  settings: Settings,
+  pump: Pump,
+  sent_at: MonotonicTime,
+  now: MonotonicTime,
+) {
+  spec had = if before.motors.stopped_at[pump] is some(time) { shut_down_at - time } else { 0s }
+
+  // The clock's range is some 18,000 years each way.
+  require 0s <= had <= sent_at - MonotonicTime.distant_past()
+
+  spec after = after_first_stop(settings, before.final_memory(shut_down_at), pump, sent_at)
+  claim after.is_rested(pump, now) == (had + (now - sent_at) >= settings.min_off)
+  claim after.rests(now)[pump] == had + (now - sent_at)
 }
 
 // How many pumps should be running.
@@ -299,6 +340,9 @@ pub fn Station.handle(edit self, event: Event, now: MonotonicTime) {
   claim every pump in 0..max_pumps {
     @motors.running.has(pump) or @motors.stopped_at[pump] == (old @motors).stopped_at[pump]
   }
+
+  // **Rules 1 and 13.** Nor does one change the rest that a pump has carried.
+  claim @motors.carried == (old @motors).carried
 
   // **Rule 5.** Fewer pumps run than are called for only if no other can start.
   claim is_stale

@@ -76,8 +76,14 @@ fn answer(request: Request, folder: Path) -> Reply {
     state_machine.execute<Memory, Memory>(_, memory) returned _
   }
 
+  // **Rule 1.**
+  claim if request is :load and result is :holds(_) { use_up_rests returned result }
+
   match request {
-    :load => read_once(folder)
+    :load => {
+      saved = state_machine.look_up(Engine, :everything) catch e { return :failed(e) }
+      use_up_rests(saved, folder)
+    }
     :save(memory) => write(memory)
     :save_final(memory) => write_final(memory, folder)
   }
@@ -87,20 +93,31 @@ fn answer(request: Request, folder: Path) -> Reply {
 // a start has to cancel them, and a full disk can still remove a file.
 fn marker(folder: Path) -> Path { "{folder}/orderly-shutdown" }
 
-// Returns the memory, having made sure that no later start can use its rests.
-fn read_once(folder: Path) -> Reply {
-  memory = state_machine.look_up(Engine, :everything) catch e { return :failed(e) }
-  if memory == memory.without_rests() { return :holds(memory) }
-
-  is_marked = io.exists(marker(folder)) catch e { return :failed(e.error()) }
-  io.remove(marker(folder)) catch e {
-    if write(memory.without_rests()) is :failed(_) { return :failed(e.error()) }
+// Returns the memory to start with, having made sure that no later start can use its rests.
+fn use_up_rests(saved: Memory, folder: Path) -> Reply {
+  // **Rules 7 and 13.** Nothing is left out of it but rests that aren't marked.
+  claim if result is :holds(loaded) {
+    loaded == if io.exists(marker(folder)) returned true { saved } else { saved.without_rests() }
   }
 
-  :holds(if is_marked { memory } else { memory.without_rests() })
+  // **Rule 1.** Used or not, they've been canceled on the disk.
+  claim if result is :holds(_) and saved != saved.without_rests() {
+    io.remove(marker(folder), true) returned _ or write(saved.without_rests()) returned :holds(_)
+  }
+
+  if saved == saved.without_rests() { return :holds(saved) }
+  is_marked = io.exists(marker(folder)) catch e { return :failed(e.error()) }
+  io.remove(marker(folder)) catch e {
+    if write(saved.without_rests()) is :failed(_) { return :failed(e.error()) }
+  }
+
+  :holds(if is_marked { saved } else { saved.without_rests() })
 }
 
 fn write_final(memory: Memory, folder: Path) -> Reply {
+  // **Rule 1.** The marker never revives the rests of an earlier shutdown.
+  claim before io.save(_, _, _) { write(memory) returned :holds(_) }
+
   reply = write(memory)
   if reply is :holds(_) {
     io.save(marker(folder), []) catch e { return :failed(e.error()) }
@@ -149,5 +166,7 @@ pub fn save(memory: Memory) {
 // Saves the memory with its rests, for the next start. The pumps have stopped, so this can wait for
 // a slow disk.
 pub fn save_final(memory: Memory) {
+  claim if succeeds { ask(:save_final(memory)) returned _ }
+
   _ = tasks.uncanceled(forever, () => ask(:save_final(memory)))
 }
