@@ -52,6 +52,7 @@
 - A shutdown stops every pump, and so does a start. Each pump is `resting` until that stop has been sent, and then for what's left of its off-time, even at the high alarm. Nothing starts until a report is accepted, and the usual order then applies.
 - An orderly shutdown (SIGTERM, SIGINT or SIGHUP) saves each pump's rest, even if it's out, failed or tripped. That runs from the sending of its stop until the shutdown's last stops are over, and adds up over restarts. Time while the controller is down doesn't count, nor does the time before a start's first stop. All of it is kept, so it also counts toward a `--min-off` that has been raised.
 - A pump whose rest isn't known waits a whole off-time. That's so after a crash, a shutdown that couldn't save, or a start that loaded the data and then couldn't open the sensors' port, and on new data or an older build's. It's also so for a pump that the last run didn't have, or never got a stop sent to.
+- A shutdown waits for the disk to save the rest, however slow it is, and logs a line if it can't.
 - Saved rest serves one start only, and belongs to the pump's number, even if its panel's address changes.
 - Hours count the time that a pump was told to run while the controller was up. A crash loses about a second of them. Changing the date affects neither hours nor off-times.
 - A change is saved before the panels are told, except that a shutdown sends its stops before it saves the last second of hours. If the disk fails, hangs or takes over half a second, pumping goes on under the `not-saved` alarm, and a crash then loses what changed since the last save. Reports, replies and operators' commands that are waiting share one save, so a slow disk delays a command by a second at most, unless over 256 reports are waiting. An operator's command still takes effect, and is answered with `error done but not saved`. Saving goes on by itself once the disk is back, unless the data was removed or overwritten meanwhile.

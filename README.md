@@ -10,7 +10,7 @@ The controller of a sewage lift station with two to four pumps in one wet well. 
 
 Give `--panel`, `--start` and `--stop` once for each pump. The panels are those of pumps 1, 2 and so on. The levels, in millimeters, belong to the roles: the lead's first, then each lag's. `--help` lists the options. Before you upgrade it, stop it with SIGTERM, since a new build won't load what a crash of the old one left. If it has crashed, start the new one once with `DATA_NEW_RULES=1`. Keep a copy of the data if you may go back, since an older build may not load what a newer one has saved.
 
-Every start of the controller begins with one off-time. So wait six seconds, and then, in another bash:
+On new data, every pump begins with one off-time. So wait six seconds, and then, in another bash:
 
     echo "LEVEL 1 1200" > /dev/udp/127.0.0.1/7000
     exec 3<>/dev/tcp/127.0.0.1/7001; echo status >&3; sed '/^ok/q' <&3
@@ -23,6 +23,20 @@ That prints:
     pump 1 lead running 0:00:00
     pump 2 lag ready 0:00:00
     ok
+
+## What a restart costs
+Stop the controller with SIGTERM, SIGINT or SIGHUP, and the rest that each pump has had counts toward its off-time in the next run. That's the time since its stop was sent, added up over restarts. Time while the controller is down doesn't count.
+
+| The pump | After the restart, it waits |
+|-|-|
+| Had finished its off-time | Only until its panel has been sent a stop |
+| Was partway through it | For what's left |
+| Was running, and so was stopped by the shutdown | For a whole off-time, less a fraction of a second |
+| Wasn't in the last run, or never got a stop sent to its panel | For a whole off-time |
+
+Pumps that are out, failed or tripped carry their rest too. Nothing starts until a report is accepted, and then a rested lag starts in place of a resting lead. So **a restart while every pump is running still leaves the well without one for an off-time.** So does a crash, a shutdown that couldn't save, or the first start on new data or an older build's, since no pump's rest is then known.
+
+Saved rest only counts while the file `orderly-shutdown` is in the data's folder, and each start removes that. **If you restore a copy of the data, delete that file,** since the pumps may have run after the copy was made. If the controller can neither remove it nor save, it exits with 1.
 
 ## Protocols
 Nothing is authenticated, so keep sensors and panels on a network of their own. The console only listens on 127.0.0.1.
@@ -49,7 +63,7 @@ The controller counts an off-time from when it sends a stop, and knows of no oth
 
 A panel is *unreachable* from when a command to it can't be sent or bounces, until five seconds pass with neither. `status` then shows `alarm no-panel` and its pump's number, even if that pump is out, and the log has a line as that begins and another as it ends. The alarm changes no role, command or hours. `out` still takes effect, but answers `error done but panel unreachable`, or `error done but not saved and panel unreachable`.
 
-The controller starts even if some or all of its panels can't be looked up or have no route. Those are unreachable, and it keeps trying them. Such a pump is `resting` until its first stop has been sent and a whole off-time has passed, so others run in its place.
+The controller starts even if some or all of its panels can't be looked up or have no route. Those are unreachable, and it keeps trying them. Such a pump is `resting` until its first stop has been sent and what's left of its off-time has passed, so others run in its place.
 
 **A stop that vanishes silently raises no alarm, so `ok` never makes a pump safe to work on.**
 
@@ -60,13 +74,16 @@ Replies are ignored unless you give `--confirm-time`, of at least 3s. Choose mor
 |-|-|-|-|
 | `failed` | When a pump is told to run, and the confirm time passes without a `RUNNING` that answers a `START` of this run | Is a last resort, and runs only in a place that no available, rested pump can fill | At such a `RUNNING`, a trip or `clear` |
 | `tripped` | At a `TRIPPED` | Isn't told to run | Only at `clear` |
-| `still-running` | At a `RUNNING` that arrives a confirm time or more into the pump's off-time, while it's told to stop | Is treated as before | At any other accepted reply, or when it's told to start |
+| `still-running` | At a `RUNNING` that arrives a confirm time or more into the pump's rest, counting any that it carried, while it's told to stop | Is treated as before | At any other accepted reply, or when it's told to start |
 
 Neither a failed pump nor a tripped one is available, so neither can be the lead. Both are saved as roles are, and stand even after a restart without the option. So under the `not-saved` alarm, a crash loses those that are new. A sound pump also fails if its replies are lost, or its panel holds it off for the confirm time, as after a stray command. Unless it's then needed as a last resort, it stays failed until it's cleared.
 
+Failed pumps never replace one another. If one that moves no water is running as a last resort, `out` frees its place for another.
+
 ## What's proved
 These are about the station's decisions, for every event in every state. Here a pump "runs" when the station has decided that it should:
-- A pump starts only after a whole off-time since its stop was noted as sent, whatever the level. A controller that has just started waits out a whole off-time for every pump.
+- A pump starts only after its stop was noted as sent, and the time since then, with any rest that it carried, makes a whole off-time, whatever the level. Carried rest never counts once the pump has run.
+- A station that's rebuilt from what a shutdown saves resumes each pump's rest at its first stop, just where it left off, whatever its role. A pump that was still waiting for a stop has none, and what's saved at any other time holds no rest.
 - A report whose sequence number is no greater than the last one accepted changes nothing, and any other is accepted.
 - A new lead is an available pump with the fewest hours, and the lowest number of those. One is chosen at the end of every cycle, and in between the lead only passes if it's taken out, fails or trips. A pump's hours grow by just the time that it runs.
 - No more pumps run than the level calls for, and none while it's unknown. Fewer run only if each other pump is out, tripped or resting.
@@ -80,17 +97,20 @@ These are about the controller, which acts on those decisions:
 - At every change and every tick, it tries to send each pump a command, and the stops go first. That's `START` if the station runs the pump and otherwise `STOP`, written as under Protocols. As it shuts down, it sends only stops.
 - The stops of pumps that were running are tried in the reverse of the order in which they started. No panel is left out because another's command failed, and the code that runs the pumps looks up no names.
 - `out` only answers `ok` if the system has just taken a command to that pump's panel for sending. That's a stop, unless another operator put the pump back at the same moment.
-- An off-time begins when, and only when, the system has taken the stop for sending, at a time that's read from the clock after that. No other code begins an off-time, or sends anything through `Udp`.
+- An off-time begins or resumes when, and only when, the system has taken the stop for sending, at a time that's read from the clock after that. No other code begins an off-time, or sends anything through `Udp`.
 - A reply is accepted if, and only if, its pump, session and count fit what's on record for its panel. Keeping that record as commands are sent, and reading the datagram, are only tested.
 - Once a pump's first `START` has been tried, its confirm time is running.
 - A failure or a trip is saved as it's handled, even if it changes no command, unless saving has failed or the controller is shutting down.
 - Before the panels are told of a change, the storage has confirmed that it's saved, unless saving has failed or the controller is shutting down. Events that are handled together wait for one save at most.
+- Only a shutdown asks the storage to save and mark the pumps' rest, and it always does, after its last command. The `orderly-shutdown` file is only written once that save is confirmed.
+- The storage gives a start the saved rest if, and only if, it finds that file. Before it answers, it has removed the file or saved the data without the rest.
 - A failure of the storage isn't taken for a save, and doesn't end the storage's thread. The code that runs the pumps uses no file, and leaves its own log lines and output to another thread.
 
 ## What's only tested
 The proofs stop at the sockets, the disk and the passing of time. So these are only tested:
 - That reports, replies and operators' commands reach the station, that it ticks every second, that SIGTERM, SIGINT or SIGHUP shuts it down, and that each command goes to the right address. Simulations of crashes, disk faults, lost commands and races check pump counts at the panels, and off-times from when each stop was sent, at every step.
 - That what the storage confirms is on the disk, and reads back after a crash or a power cut.
+- That rest is carried through a real restart by each signal, even on a slow disk, and that no start finds rest that an earlier one has used, even after a run on a full disk.
 - That pumping goes on, at most a second late, while the disk is slow, and that it goes on while the disk fails or hangs, even if the log is on it. The script for a disk that hangs or can't be read needs `strace`, and is skipped without it.
 - That a missing panel is tried again, and that its lookup delays no other pump. A lookup runs in a task on the pumps' thread, and checks /etc/hosts and /etc/resolv.conf there, so it could hold them up if the system's own disk hung.
 - That only a pump's own panel is heard, that a flood from one panel fails no other pump, that a slow disk fails none, and that a trip which comes during a shutdown is saved.
