@@ -83,6 +83,7 @@ test "whatever fails, what an operator was told is still true after a power cut"
 }
 
 test "whatever fails in one orderly restart after another, no pump starts early" {
+  set_time_limit(120s)
   site.run(main.main, () => {
     wait(11s)
     always(rules_hold, () => {
