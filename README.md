@@ -81,7 +81,7 @@ Neither a failed pump nor a tripped one is available, so neither can be the lead
 Failed pumps never replace one another. If one that moves no water is running as a last resort, `out` frees its place for another.
 
 ## What's proved
-These are about the station's decisions, for every event in every state. Here a pump "runs" when the station has decided that it should:
+The *station* is the part of the program that decides. These hold for its decisions, at every event in every state. Here a pump "runs" when the station has decided that it should:
 - A pump starts only after its stop was noted as sent, and the time since then, with any rest that it carried, makes a whole off-time, whatever the level. Carried rest never counts once the pump has run.
 - A station that's rebuilt from what a shutdown saves resumes each pump's rest at its first stop, just where it left off, whatever its role. A pump that was still waiting for a stop has none, and what's saved at any other time holds no rest.
 - A report whose sequence number is no greater than the last one accepted changes nothing, and any other is accepted.
@@ -92,24 +92,25 @@ These are about the station's decisions, for every event in every state. Here a 
 - Failures, trips and `still-running` begin and end just as in the table above, given the accepted replies, and a failure is noticed at the first tick once it's due. Only `clear` ends a trip. Without `--confirm-time`, no pump newly fails or trips.
 - A station that's rebuilt from what it saves has the same hours, pumps out for service, failures, trips, sequence number and order of stops, even with more or fewer pumps. It has the same lead too, unless that pump's panel was left out or there was no lead, and then one is chosen as above.
 
-These are about the controller, which acts on those decisions:
+These are about the code that acts on those decisions, and the *storage*, which keeps the data on disk. A save that takes over half a second counts as failed, except for a shutdown's last one.
 - The station gets the set points, the off-time, the sensor timeout and the confirm time that were read from the options, and what the storage loaded.
 - At every change and every tick, it tries to send each pump a command, and the stops go first. That's `START` if the station runs the pump and otherwise `STOP`, written as under Protocols. As it shuts down, it sends only stops.
 - The stops of pumps that were running are tried in the reverse of the order in which they started. No panel is left out because another's command failed, and the code that runs the pumps looks up no names.
-- `out` only answers `ok` if the system has just taken a command to that pump's panel for sending. That's a stop, unless another operator put the pump back at the same moment.
-- An off-time begins or resumes when, and only when, the system has taken the stop for sending, at a time that's read from the clock after that. No other code begins an off-time, or sends anything through `Udp`.
+- `out` only answers `ok` if the operating system has just taken a command to that pump's panel for sending. That's a stop, unless another operator put the pump back at the same moment.
+- An off-time begins or resumes when, and only when, the operating system has taken the stop for sending, and the clock is read after that. No other code begins an off-time or sends a datagram.
 - A reply is accepted if, and only if, its pump, session and count fit what's on record for its panel. Keeping that record as commands are sent, and reading the datagram, are only tested.
-- Once a pump's first `START` has been tried, its confirm time is running.
+- Once a pump's first `START` has been tried, its confirm time is running. That it's counted from that moment is only tested.
 - A failure or a trip is saved as it's handled, even if it changes no command, unless saving has failed or the controller is shutting down.
 - Before the panels are told of a change, the storage has confirmed that it's saved, unless saving has failed or the controller is shutting down. Events that are handled together wait for one save at most.
-- Only a shutdown asks the storage to save and mark the pumps' rest, and it always does, after its last command. The `orderly-shutdown` file is only written once that save is confirmed.
-- The storage gives a start the saved rest if, and only if, it finds that file. Before it answers, it has removed the file or saved the data without the rest.
-- A failure of the storage isn't taken for a save, and doesn't end the storage's thread. The code that runs the pumps uses no file, and leaves its own log lines and output to another thread.
+- Only a shutdown asks for the pumps' rest to be saved, and it does so after its last command. That `orderly-shutdown` is written after that save, and at no other time, is only tested.
+- A start keeps the rest that was read from the data if, and only if, it finds that file. If there was any rest, it first removes the file or saves the data without the rest, so that no later start can use it.
+- A failure of the storage is never taken for a save. That saving resumes once the disk is back is only tested.
+- The code that runs the pumps uses no file, and leaves its own log lines and output to another thread.
 
 ## What's only tested
 The proofs stop at the sockets, the disk and the passing of time. So these are only tested:
 - That reports, replies and operators' commands reach the station, that it ticks every second, that SIGTERM, SIGINT or SIGHUP shuts it down, and that each command goes to the right address. Simulations of crashes, disk faults, lost commands and races check pump counts at the panels, and off-times from when each stop was sent, at every step.
-- That what the storage confirms is on the disk, and reads back after a crash or a power cut.
+- That what the storage confirms is on the disk, and is what a start reads back, even after a crash or a power cut.
 - That rest is carried through a real restart by each signal, even on a slow disk, and that no start finds rest that an earlier one has used, even after a run on a full disk.
 - That pumping goes on, at most a second late, while the disk is slow, and that it goes on while the disk fails or hangs, even if the log is on it. The script for a disk that hangs or can't be read needs `strace`, and is skipped without it.
 - That a missing panel is tried again, and that its lookup delays no other pump. A lookup runs in a task on the pumps' thread, and checks /etc/hosts and /etc/resolv.conf there, so it could hold them up if the system's own disk hung.
