@@ -42,3 +42,38 @@ In a scratch copy, these four slips together left all 160 claims proved. None is
 - A confirm time is counted from an hour before the first `START`.
 
 A start also leaves `orderly-shutdown` in place if the data holds no rest, as after a run that reached no panel. I found no harm in that.
+
+## 2027-01-07, a second look, of bbc0b3d
+The code is the same as in the review above, so its two bugs are still open. I used the same setup, and looked where it hadn't. I didn't check what's called proved.
+
+These showed nothing wrong:
+- 296 runs with one kill or disk error each, placed at each write, sync, rename and removal of a start, a run and a shutdown, and at the opens and reads. The next start always loaded, kept each `out` that had answered `ok`, and let no pump that had run skip its off-time.
+- Shutdowns after 40 s of syncs that took 0.7 s, 3 s or 12 s each. The rest was carried each time.
+- Upgrades from four older builds, back to 51c6fdd, after a shutdown and after a crash. Each old build refuses today's data with exit code 4, and leaves it usable.
+- Errors from sending, receiving and accepting, few file descriptors, and the order of stops after 25 crashes.
+- A log or output that's full, closed, unread or stopped by Ctrl-S.
+- Empty datagrams, odd reports, options and data paths, 20,000 console lines at once, and clients that hang up without reading.
+- 600,000 reports with 30 operators over 200 s, and then a crash. Memory stayed under 7 MB, and the data near 2 MB at most.
+
+### Bugs
+**1. A shutdown during the save before a start costs rested pumps all their rest, though they were never told to run.**
+- Input: `--min-off 20s`, with all three pumps `ready`. Make each sync take 400 ms, as above. Send `LEVEL 1 2600`, and SIGTERM 150 ms later. Once the controller has exited, start it again and send `LEVEL 2 2600`.
+- Right answer: all three start at once. No panel was ever sent a `START`, so each pump had rested for over 20 s since its stop. Rule 13 and the ticket say that an orderly restart never makes a pump repeat rest that it's known to have had.
+- What it did: the first run sent only `STOP`s, and exited with 0. The next showed all three `resting` with 0:00:00 hours, and started none for 20 s, at the high alarm.
+- SIGINT and SIGHUP did the same. So did 50 ms syncs with the signal 20 ms after the report, and 20 ms syncs with it 5 ms after. With the disk at full speed, I didn't hit it in 24 tries.
+
+**2. A shutdown during a save logs that every panel is unreachable, when none is.**
+- Input: pump 1 running, with 400 ms syncs and panels that answer every command. Send SIGTERM at any moment. It happened in three tries of ten, and every time with bug 1's input.
+- Right answer: no alarm. README.md says that a panel is unreachable when a command to it can't be sent or bounces. The network was sound, and the shutdown's stops reached the panels.
+- What it did: it logged `alarm: the panel of pump 1 is unreachable`, and the same for pumps 2 and 3. No line ended those alarms, so an operator would think that the stops hadn't got through.
+
+### For the owner to decide
+I saw each of these. They follow from the written rules or come from the server library, so I don't count them as bugs, but each could hurt.
+- **Giving the `--panel` options in another order can run a pump that's out, or break the off-time.** All that's saved belongs to the pump's number. After one such restart, the pump that had been taken out ran. After another, a pump started 0.4 s after its stop, with `--min-off 10s`. There's no warning.
+- **If no report is accepted after a start, the log never says so.** I restarted the controller with sensors that counted from 1 again, as after a power cut. No pump ran at 2600, and only `status` showed `alarm no-level`.
+- **A restart that doesn't wait for the old controller to exit leaves none running.** The new one exits with 3, and then the old one ends. A shutdown took about 0.3 s, or 5 s with 400 ms syncs, or 38 s with 3 s syncs.
+- **It won't start on a disk that can be read but is read-only, or whose syncs fail** (exit code 1). That's so even after a crash, with no rest to cancel, so it's wider than the open question in NOTES.md.
+- **A mistyped `--data` starts a new station, with only a warning in the log.** A pump that had been out ran. `DATA_THERE=1` refuses such a start, but README.md doesn't mention it.
+- **One wild report can cost pumps their rest without running them.** With 2600 and then 650 sent back to back, pumps 2 and 3 got no `START`, and yet went from `ready` to `resting`. With 400 ms syncs, 2600 and then 300 did that to all three, for a whole off-time.
+- **A `TRIPPED` that's said once is lost if the next reply overtakes it.** The pump was still told to run, with no alarm.
+- **Pausing the controller for a confirm time fails sound pumps.** After 3.2 s under SIGSTOP, both running pumps failed, though they had answered every command. One was stopped and stayed `failed`.
