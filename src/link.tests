@@ -6,6 +6,8 @@ import ./panels { max_datagram_size }
 pub shared port Link = Outage {
   fail_next,
   take_failure,
+  delay_writes,
+  write_delay,
   delay_bounces,
   bounce_delay,
   stall_receivers,
@@ -24,6 +26,7 @@ pub data Outage {
   prefix: Text = "",
   answer: Udp.write = :sent,
   count: Int = 0,
+  write_time: Duration = 0s,
   round_trip: Duration = 0s,
   stall: Duration = 0s,
   failed_at: MonotonicTime = MonotonicTime.distant_past(),
@@ -39,6 +42,11 @@ pub fn Outage.take_failure(edit self, datagram: [u8]) -> Udp.write? {
   @count -= 1
   @answer
 }
+
+// Has each command wait for room in its socket.
+pub fn Outage.delay_writes(edit self, time: Duration) { @write_time = time }
+
+pub fn Outage.write_delay(self) -> Duration { @write_time }
 
 // On the simulated network, as within one machine, a datagram bounces the moment that it's sent.
 pub fn Outage.delay_bounces(edit self, time: Duration) { @round_trip = time }
@@ -77,6 +85,7 @@ pub BreakableUdp is Udp {
   }
 
   fn write(self, socket: net.Socket, bytes: [u8]) -> Udp.write {
+    if Link.write_delay() > 0s and tasks.sleep(Link.write_delay()) is not :woke { return :canceled }
     answer = Link.take_failure(bytes) else return Udp.write(socket, bytes)
     if answer is :timed_out { _ = tasks.sleep(10s) }
     if answer is not :sent { Link.note_failure(Clock.monotonic()) }

@@ -1,4 +1,5 @@
 // Runs the real main, and ends it at awkward moments.
+import unix
 import server/scenarios { HostProcess, checkpoint, set_disk_fault, wait, write_bytes }
 import ./link { BreakableUdp, Link, Outage }
 import ./main
@@ -24,6 +25,47 @@ fn send_report(sequence: Int, level: Int) {
   _ = write_bytes("sensor", "LEVEL {sequence} {level}", 0s)
 }
 
+table Request | signal: unix.SignalKind {
+  term        | :term
+  int         | :int
+  hup         | :hup
+}
+
+table Speed  | sync_time: Duration {
+  fast       | 0s
+  brisk      | 20ms
+  slow       | 400ms
+  over_limit | 700ms
+}
+
+table Report | level: Int {
+  low        | 300
+  lead       | 1200
+  between    | 650
+  high       | 2600
+}
+
+type Tenths = Int where 0 <= it <= 12
+
+// Some reports that come back to back, and then a signal.
+data Ending {
+  disk: Speed,
+  are_writes_slow: Bool,
+  reports: List<Report>,
+  tenths_before_signal: Tenths,
+  request: Request,
+} where reports.size <= 3
+
+// Returns once the signal has been sent.
+fn Ending.play(self, controller: HostProcess) {
+  if @disk is not :fast { set_disk_fault(:slow(@disk.sync_time)) }
+  if @are_writes_slow { Link.delay_writes(60ms) }
+  for i, report in @reports { send_report(i + 1, report.level) }
+
+  wait(5ms + 100ms * @tenths_before_signal)
+  controller.signal(@request.signal)
+}
+
 // ## What the log says of the panels
 
 fn panel_lines(controller: HostProcess) -> List<Text> {
@@ -40,5 +82,18 @@ test "a shutdown during a save calls no sound panel unreachable" {
     controller.signal(:term)
     expect controller.wait_for_exit(10s) == 0
     expect panel_lines(controller) == []
+  })
+}
+
+test "however a shutdown is timed, the log names just the panels that are unreachable" (
+  ending: Ending,
+  is_one_dead: Bool,
+) {
+  with_rested_pumps(controller => {
+    ending.play(controller)
+    if is_one_dead { Site.set_listening(2, false) }
+    expect controller.wait_for_exit(20s) == 0
+    expect panel_lines(controller).join("\n")
+      == if is_one_dead { "alarm: the panel of pump 2 is unreachable" } else { "" }
   })
 }
