@@ -41,7 +41,8 @@
 - A panel that can't be looked up or has no route is tried again two seconds after each failure. Once it's found, it's sent a stop at once, and its address is kept.
 - A first lookup that's still under way raises no alarm in the controller's first second, though `out` already answers that the panel is unreachable.
 - `out` always tries a stop, even if the pump was stopped or out already. It doesn't wait for a bounce, so it can answer `ok` for a panel on another machine that died within the last second.
-- The log's lines on an unreachable panel can come up to a second after the change.
+- The log's lines on an unreachable panel can come up to a second after the change. A shutdown only logs one for a panel that really is unreachable.
+- A shutdown that comes during a save drops the commands that were waiting for it, and sends its own stops.
 - An off-time counts from the sending of the stop, so a panel that misses some commands rests for that much less. A panel that stops its pump by itself, or on a late `STOP` from the session before, has to keep the off-time itself.
 - A replacement starts even if the stop before it can't be sent. Until a stop gets through or that panel times out, one more pump may be running than the level calls for.
 - Pumps that change together aren't spaced out, so after a restart at a high level, all that are rested start at once.

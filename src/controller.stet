@@ -85,6 +85,9 @@ pub fn Controller.run(edit self) {
   as_cleanup(() => @shut_down())
 }
 
+// That cuts short any wait for the disk.
+fn is_told_to_shut_down() -> Bool { tasks.is_canceled() }
+
 fn send_ticks() {
   loop {
     _ = submit(:tick) catch _ { return }
@@ -159,14 +162,15 @@ fn Controller.handle(edit self, events: [Event]) {
   // **Rules 4 and 5.** However many events there are, the pumps wait for the disk only once.
   claim storage.save.calls.size <= 1
 
-  // **Rules 4, 5 and 6.** The panels are told of every change, and again at every tick.
+  // **Rules 4, 5 and 6.** The panels are told of every change, and again at every tick, until a
+  // shutdown takes over.
   claim before Station.handle(_, handled, _) {
     handled == events[Station.handle.calls.size] and not Panels.send called
   }
 
   claim Station.handle.calls.size == events.size
   claim if events.has(:tick) or @station.motors.running != (old @station).motors.running {
-    Controller.send_commands called
+    Controller.send_commands called or is_told_to_shut_down returned true
   }
 
   // **Rule 9.**
@@ -197,6 +201,9 @@ fn Controller.handle(edit self, events: [Event]) {
 
   // While the disk is failing, reports and replies don't wait for it.
   if @saved is not none or events.any(event => event is not :report(_) | :reply(_)) { @save() }
+
+  // A shutdown is about to stop every pump, so none is started now.
+  if is_told_to_shut_down() { return @panels.skip_round() }
 
   // Datagrams get lost, so every tick repeats the commands. So does taking a pump out, to find
   // whether its stop can be sent.
@@ -255,7 +262,7 @@ fn Controller.save(edit self) {
   memory = @station.memory()
   if @saved == memory { return }
   storage.save(memory) catch e {
-    if @saved is not none and not tasks.is_canceled() {
+    if @saved is not none and not is_told_to_shut_down() {
       output.log("alarm: hours and roles aren't being saved: {e}")
     }
 

@@ -64,11 +64,16 @@ pub fn Panels.send(edit self, pump: Pump, order: Order) -> Bool {
 
   // The reply may be back before the write returns.
   Links.note_command(pump, order is :start, @session, @count)
-  has_left = tasks.limit_waits(send_limit, () => write(pump, socket, command))
+
+  // A write that a shutdown cut short would look like the panel's failure.
+  has_left = tasks.uncanceled(send_limit, () => write(pump, socket, command))
   if not has_left { note_failure(pump) }
   @is_unsent[pump] = not has_left
   has_left
 }
+
+// Notes that a round of commands was due, and wasn't tried. That's no panel's failure.
+pub fn Panels.skip_round(edit self) { @is_unsent = [true; max_pumps] }
 
 fn write(pump: Pump, socket: net.Socket, command: Str) -> Bool {
   var answer = Udp.write(socket, command)
