@@ -3,7 +3,7 @@ import unix
 import server/scenarios { HostProcess, checkpoint, set_disk_fault, wait, write_bytes }
 import ./link { BreakableUdp, Link, Outage }
 import ./main
-import ./site { FakePanels, Site, states, three_pumps }
+import ./site { FakePanels, Site, report, restart, states, three_pumps }
 
 const options: Text = "{three_pumps} --confirm-time 3s"
 
@@ -95,5 +95,63 @@ test "however a shutdown is timed, the log names just the panels that are unreac
     expect controller.wait_for_exit(20s) == 0
     expect panel_lines(controller).join("\n")
       == if is_one_dead { "alarm: the panel of pump 2 is unreachable" } else { "" }
+  })
+}
+
+// ## Rest
+
+fn was_told_to_start(pump: Int) -> Bool { Site.heard(pump).any(command => command.word == "START") }
+
+test "a shutdown during the save before a start leaves the pumps their rest" {
+  with_rested_pumps(controller => {
+    set_disk_fault(:slow(400ms))
+    send_report(1, 2600)
+    wait(150ms)
+    controller.signal(:term)
+    expect controller.wait_for_exit(10s) == 0 and not [1, 2, 3].any(pump => was_told_to_start(pump))
+    set_disk_fault(:ok)
+    restart(options)
+    report(2, 2600)
+    expect Site.running() == [1, 2, 3]
+  })
+}
+
+// The first of these holds up the others, which are then handled together.
+fn report_together(levels: [Int]) {
+  set_disk_fault(:slow(400ms))
+  report(1, 0)
+  for i, level in levels { send_report(i + 2, level) }
+
+  wait(1s)
+}
+
+test "lags that are called for and let go before they're told stay ready" {
+  with_rested_pumps(_ => {
+    report_together([2600, 650])
+    expect Site.changes() == ["START 1"] and states() == "running ready ready"
+  })
+}
+
+test "a pump that's called for, let go and called for again starts at once" {
+  with_rested_pumps(_ => {
+    report_together([2600, 650, 2600])
+    expect Site.changes() == ["START 1", "START 2", "START 3"]
+  })
+}
+
+test "a START that couldn't be sent still ends a pump's rest" {
+  with_rested_pumps(controller => {
+    Link.fail_next(1, "START 1", each(:closed, :malformed, :timed_out))
+    send_report(1, 1200)
+    wait(50ms)
+    if each(false, true) {
+      report(2, 300)
+    } else {
+      controller.signal(:term)
+      expect controller.wait_for_exit(1s) == 0
+      restart(options)
+    }
+
+    expect not was_told_to_start(1) and states() == "resting ready ready"
   })
 }
