@@ -17,6 +17,7 @@
 11. A tripped pump is never told to run until an operator clears it, even across a restart.
 12. No reply, failure or `clear` cuts an off-time short, or runs more pumps than are called for.
 13. An orderly restart never makes a pump repeat rest that it's known to have had.
+14. A pump that's sent no `START` keeps its rest, however a shutdown is timed, if its panel can be reached and the disk can save.
 
 ## Other rules
 - A stage comes on when the level is at or above its start point, and goes off at or below its stop point. Between them it stays as it was, even across a restart or a gap in the reports.

@@ -4,7 +4,7 @@ import queue
 import tasks
 import server/mailbox
 import ./links { Links }
-import ./motors
+import ./motors { Motors }
 import ./output
 import ./panels { Panels }
 import ./roster { Fault, Pump, max_pumps }
@@ -140,6 +140,15 @@ fn Controller.handle(edit self, events: [Event]) {
   // **Rule 1.** Off-times are measured on the steady clock.
   claim before Station.handle(_, _, now) { Clock.monotonic returned now }
 
+  // **Rules 1 and 14.** A pump's rest ends when its START is tried, and at no other time.
+  claim every pump in 0..max_pumps {
+    if Panels.send(pump: pump, order: :start) called {
+      @station.motors.stopped_at[pump] is none
+    } else {
+      keeps_rest((old @station).motors, @station.motors, pump)
+    }
+  }
+
   // **Rule 7.** A change is saved before the panels are told, unless saving has failed.
   claim before Controller.send_commands(controller) {
     controller.saved is none or controller.saved == controller.station.memory()
@@ -214,6 +223,10 @@ fn Controller.handle(edit self, events: [Event]) {
   }
 }
 
+spec fn keeps_rest(before: Motors, after: Motors, pump: Pump) -> Bool {
+  before.stopped_at[pump] is none or after.stopped_at[pump] == before.stopped_at[pump]
+}
+
 fn apply(edit station: Station, event: Event) {
   before = alarms(station)
   station.handle(event, Clock.monotonic())
@@ -229,6 +242,9 @@ fn Controller.shut_down(edit self) {
   claim before Controller.send_commands(controller) {
     motors.reverses(controller.station.motors.stop_order, (old @station).motors.running)
   }
+
+  // **Rule 14.**
+  claim every pump in 0..max_pumps { keeps_rest((old @station).motors, @station.motors, pump) }
 
   // **Rules 1 and 13.** Each pump's rest is saved as it stands, and no command follows that.
   claim storage.save_final called

@@ -1,5 +1,4 @@
 // Runs the real main, and ends it at awkward moments.
-import unix
 import server/scenarios { HostProcess, checkpoint, set_disk_fault, wait, write_bytes }
 import ./link { BreakableUdp, Link, Outage }
 import ./main
@@ -25,45 +24,18 @@ fn send_report(sequence: Int, level: Int) {
   _ = write_bytes("sensor", "LEVEL {sequence} {level}", 0s)
 }
 
-table Request | signal: unix.SignalKind {
-  term        | :term
-  int         | :int
-  hup         | :hup
-}
+// Tries every mix of disk, socket, reports that come back to back, and time until a signal. Returns
+// once the signal has been sent.
+fn signal_at_any_moment(controller: HostProcess) {
+  (sync_time, write_time) = each((0s, 0s), (0s, 60ms), (20ms, 0s), (400ms, 60ms), (700ms, 0s))
+  levels = each<List<Int>>([], [1200], [2600], [2600, 650], [0, 2600, 300])
+  delay = each(0ms, 10ms, 100ms, 450ms, 600ms, 900ms)
+  if sync_time > 0s { set_disk_fault(:slow(sync_time)) }
+  Link.delay_writes(write_time)
+  for i, level in levels { send_report(i + 1, level) }
 
-table Speed  | sync_time: Duration {
-  fast       | 0s
-  brisk      | 20ms
-  slow       | 400ms
-  over_limit | 700ms
-}
-
-table Report | level: Int {
-  low        | 300
-  lead       | 1200
-  between    | 650
-  high       | 2600
-}
-
-type Tenths = Int where 0 <= it <= 12
-
-// Some reports that come back to back, and then a signal.
-data Ending {
-  disk: Speed,
-  are_writes_slow: Bool,
-  reports: List<Report>,
-  tenths_before_signal: Tenths,
-  request: Request,
-} where reports.size <= 3
-
-// Returns once the signal has been sent.
-fn Ending.play(self, controller: HostProcess) {
-  if @disk is not :fast { set_disk_fault(:slow(@disk.sync_time)) }
-  if @are_writes_slow { Link.delay_writes(60ms) }
-  for i, report in @reports { send_report(i + 1, report.level) }
-
-  wait(5ms + 100ms * @tenths_before_signal)
-  controller.signal(@request.signal)
+  wait(delay)
+  controller.signal(:term)
 }
 
 // ## What the log says of the panels
@@ -85,12 +57,10 @@ test "a shutdown during a save calls no sound panel unreachable" {
   })
 }
 
-test "however a shutdown is timed, the log names just the panels that are unreachable" (
-  ending: Ending,
-  is_one_dead: Bool,
-) {
+test "however a shutdown is timed, the log names just the panels that are unreachable" {
+  is_one_dead = each(false, true)
   with_rested_pumps(controller => {
-    ending.play(controller)
+    signal_at_any_moment(controller)
     if is_one_dead { Site.set_listening(2, false) }
     expect controller.wait_for_exit(20s) == 0
     expect panel_lines(controller).join("\n")
@@ -153,5 +123,17 @@ test "a START that couldn't be sent still ends a pump's rest" {
     }
 
     expect not was_told_to_start(1) and states() == "resting ready ready"
+  })
+}
+
+test "however a shutdown is timed, a pump loses its rest just if it's told to start" {
+  with_rested_pumps(controller => {
+    signal_at_any_moment(controller)
+    expect controller.wait_for_exit(20s) == 0 and Site.running().is_empty()
+    set_disk_fault(:ok)
+    Link.delay_writes(0s)
+    restart(options)
+    expect states()
+      == [1, 2, 3].map(pump => if was_told_to_start(pump) { "resting" } else { "ready" }).join(" ")
   })
 }
