@@ -191,15 +191,15 @@ fn Controller.handle(edit self, events: [Event]) {
 
   // **Rule 10.** That holds even if the pumps were stopped by different events.
   claim before Controller.send_commands(controller) {
-    motors.reverses(controller.station.motors.stop_order, (old @station).motors.running)
+    motors.reverses_told(controller.station.motors.stop_order, (old @station).motors)
   }
 
   motors_before = @station.motors
   faults_before = @station.roster.faults()
   for event in events {
-    // A pump that has stopped can't start again until its stop is sent, so it keeps its place.
-    invariant motors.reverses(@station.motors.stop_order, motors_before.running)
-    invariant every pump in motors_before.running { @station.motors.stopped_at[pump] is none }
+    // A pump that has run can't start again until its stop is sent, so it keeps its place.
+    invariant motors.reverses_told(@station.motors.stop_order, motors_before)
+    invariant @station.motors.stopped_at == motors_before.stopped_at
 
     apply(edit @station, event)
   }
@@ -256,6 +256,10 @@ fn Controller.shut_down(edit self) {
 
   // There will be no more ticks to repeat them.
   for _ in 0..final_stop_count {
+    invariant every pump in 0..max_pumps {
+      keeps_rest((old @station).motors, @station.motors, pump)
+    }
+
     @send_commands()
     _ = tasks.sleep(final_stop_interval)
   }
@@ -323,6 +327,13 @@ fn Controller.send_commands(edit self) {
       and after Panels.send returned _ { Clock.monotonic returned time }
   }
 
+  // **Rule 14.** Just the running pumps have a START tried, and no stop disturbs a rest.
+  claim every pump in 0..max_pumps {
+    Panels.send(pump: pump, order: :start) called == @station.motors.running.has(pump)
+  }
+
+  claim every pump in 0..max_pumps { keeps_rest((old @station).motors, @station.motors, pump) }
+
   // **Rule 5.** It does begin then.
   claim every Panels.send(_, pump, order) returned has_left {
     if has_left and order is :stop { @station.motors.stopped_at[pump] is not none }
@@ -334,6 +345,10 @@ fn Controller.send_commands(edit self) {
     invariant every done in 0..@station.roster.pump_count {
       Panels.send(pump: done) called
         == (motors.place(stop_order, done) < i and not running.has(done))
+    }
+
+    invariant every done in 0..max_pumps {
+      keeps_rest((old @station).motors, @station.motors, done)
     }
 
     // Sending to one panel doesn't change what's known of another.

@@ -29,6 +29,17 @@ pub spec fn reverses(order: StopOrder, started: [Pump]) -> Bool {
   }
 }
 
+// The same, of the pumps that had been told to start.
+pub spec fn reverses_told(order: StopOrder, before: Motors) -> Bool {
+  every i, pump in before.running {
+    every j in 0..i {
+      if before.stopped_at[pump] is none and before.stopped_at[before.running[j]] is none {
+        is_ahead(order, pump, before.running[j])
+      }
+    }
+  }
+}
+
 fn move_to_front(order: StopOrder, pump: Pump) -> StopOrder {
   claim every other in 0..max_pumps {
     spec was = place(order, other)
@@ -53,14 +64,14 @@ pub type Motors {
   // A pump keeps its place here once it's no longer running, since its stop has yet to be sent.
   pub readonly stop_order: StopOrder,
 
-  // When each pump's panel was told to stop, set back by any rest that it carried. It's none while
-  // the pump runs, and until its stop has been sent. At first every pump is waiting for a stop.
+  // When each pump's panel was told to stop, set back by any rest that it carried. It's none from
+  // when a START is tried until a stop has been sent, so a start that's called off before then
+  // costs no rest. At first every pump is waiting for a stop.
   pub readonly stopped_at: [MonotonicTime?; max_pumps] = [none; max_pumps],
 
   // The rest that each pump had before the controller started. Its first stop uses that up.
   pub readonly carried: Rests,
 }
-  claim every pump in @running { @stopped_at[pump] is none }
   claim every pump in @running { @running.count(other => other == pump) == 1 }
 
   // **Rule 1.** Rest from before a run never counts toward the off-time after it.
@@ -95,14 +106,15 @@ pub fn Motors.rests(self, now: MonotonicTime) -> Rests {
   rests
 }
 
+// Whether it's idle, and has been for an off-time.
 pub fn Motors.is_rested(self, pump: Pump, now: MonotonicTime) -> Bool {
-  claim if @stopped_at[pump] is some(time) {
+  claim if @stopped_at[pump] is some(time) and not @running.has(pump) {
     result == (now - time >= @min_off)
   } else {
     not result
   }
 
-  @stopped_at[pump] is some(time) and now - time >= @min_off
+  not @running.has(pump) and @stopped_at[pump] is some(time) and now - time >= @min_off
 }
 
 // A failed pump stops before an available one, and otherwise the last to start stops first.
@@ -180,11 +192,7 @@ pub fn Motors.follow(edit self, wanted: Demand, roster: Roster, now: MonotonicTi
     (old @running).has(pump) or ((old @stopped_at)[pump] is some(time) and now - time >= @min_off)
   }
 
-  claim every pump in 0..max_pumps {
-    @running.has(pump) or @stopped_at[pump] == (old @stopped_at)[pump]
-  }
-
-  claim @min_off == old @min_off and @carried == old @carried
+  claim @stopped_at == old @stopped_at and @min_off == old @min_off and @carried == old @carried
 
   // **Rules 4, 5, 6 and 11.**
   claim @running.size <= wanted
@@ -211,12 +219,11 @@ pub fn Motors.follow(edit self, wanted: Demand, roster: Roster, now: MonotonicTi
   }
 
   loop {
-    invariant @min_off == old @min_off and @carried == old @carried and @running.size <= wanted
+    invariant @stopped_at == old @stopped_at and @running.size <= wanted
+    invariant @min_off == old @min_off and @carried == old @carried
     invariant every pump in 0..max_pumps {
       if @running.has(pump) {
         roster.may_run(pump) and ((old @running).has(pump) or (old self).is_rested(pump, now))
-      } else {
-        @stopped_at[pump] == (old @stopped_at)[pump]
       }
     }
 
@@ -256,7 +263,7 @@ fn Motors.stop_next(edit self, roster: Roster) -> Pump {
 }
 
 fn Motors.start(edit self, pump: Pump) {
-  require @stopped_at[pump] is not none
+  require @stopped_at[pump] is not none and not @running.has(pump)
   claim every other in 0..max_pumps {
     @running.has(other) == (other == pump or (old @running).has(other))
   }
@@ -268,9 +275,20 @@ fn Motors.start(edit self, pump: Pump) {
     }
   }
 
-  @stopped_at[pump] = none
   @running.push(pump)
   @stop_order = move_to_front(@stop_order, pump)
+}
+
+// Ends the rest of each pump that's running.
+pub fn Motors.note_starts_tried(edit self) {
+  claim identical(self, Motors { ..old self, stopped_at: @stopped_at })
+  claim every pump in 0..max_pumps {
+    @stopped_at[pump] == if @running.has(pump) { none } else { (old @stopped_at)[pump] }
+  }
+
+  for pump in 0..max_pumps {
+    if @running.has(pump) { @stopped_at[pump] = none }
+  }
 }
 
 // Begins or resumes a pump's off-time, unless the stop that was sent only repeats an earlier one.

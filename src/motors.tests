@@ -10,6 +10,7 @@ fn stopped_motors() -> Motors {
 
 fn Motors.running_for(edit self, wanted: Demand, time: Duration) -> List<Pump> {
   @follow(wanted, Roster.new(3), at(time))
+  @note_starts_tried()
   @running
 }
 
@@ -29,6 +30,16 @@ test "the off-time begins when the stop is first sent" {
   motors.note_stop_sent(2, at(1h + 30s))
   expect motors.running_for(3, 1h + 59s) == [0, 1]
   expect motors.running_for(3, 1h + 1m) == [0, 1, 2]
+}
+
+test "a start that's called off before it's tried costs no rest" {
+  var motors = stopped_motors()
+  motors.follow(3, Roster.new(3), at(1m))
+  expect motors.running_for(1, 1m) == [0]
+  for pump in [1, 2] { motors.note_stop_sent(pump, at(1m)) }
+
+  expect motors.running_for(0, 1m).is_empty()
+  expect motors.running_for(3, 1m) == [1, 2]
 }
 
 test "a lag stands in for a resting lead, and the pumps stop in reverse order" {
@@ -60,6 +71,7 @@ fn motors_running(started: [Pump]) -> Motors {
     motors.follow(i + 1, Roster.new(4), at(1m))
   }
 
+  motors.note_starts_tried()
   for pump in 0..4 { motors.note_stop_sent(pump, at(0s)) }
 
   motors

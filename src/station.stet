@@ -336,10 +336,8 @@ pub fn Station.handle(edit self, event: Event, now: MonotonicTime) {
       == (not @motors.running.has(pump) and is_heard_running_late(old self, event, pump))
   }
 
-  // **Rule 1.** No event moves the time of a stop.
-  claim every pump in 0..max_pumps {
-    @motors.running.has(pump) or @motors.stopped_at[pump] == (old @motors).stopped_at[pump]
-  }
+  // **Rules 1 and 14.** No event moves the time of a stop, or forgets it.
+  claim @motors.stopped_at == (old @motors).stopped_at
 
   // **Rules 1 and 13.** Nor does one change the rest that a pump has carried.
   claim @motors.carried == (old @motors).carried
@@ -390,15 +388,23 @@ pub fn Station.handle(edit self, event: Event, now: MonotonicTime) {
   @watch.follow(@motors.running)
 }
 
-// Begins the confirm time of each pump that has just been told to start.
+// Ends the rest of each pump that has just been told to start, and begins its confirm time.
 pub fn Station.note_starts_tried(edit self, now: MonotonicTime) {
   claim every pump in @motors.running {
     @watch.counted_from[pump] == ((old @watch).counted_from[pump] else now)
   }
 
   claim @watch.is_still_running == (old @watch).is_still_running
-  claim identical(self, Station { ..old self, watch: @watch })
+  claim identical(self, Station { ..old self, motors: @motors, watch: @watch })
+  claim @motors.running == (old @motors).running and @motors.carried == (old @motors).carried
 
+  // **Rules 1 and 14.**
+  claim every pump in 0..max_pumps {
+    @motors.stopped_at[pump]
+      == if @motors.running.has(pump) { none } else { (old @motors).stopped_at[pump] }
+  }
+
+  @motors.note_starts_tried()
   @watch.note_starts_tried(@motors.running, now)
 }
 
