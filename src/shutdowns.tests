@@ -2,7 +2,7 @@
 import server/scenarios { HostProcess, checkpoint, set_disk_fault, wait, write_bytes }
 import ./link { BreakableUdp, Link, Outage }
 import ./main
-import ./site { FakePanels, Site, report, restart, states, three_pumps }
+import ./site { FakePanels, Site, report, restart, shows, states, three_pumps }
 
 const options: Text = "{three_pumps} --confirm-time 3s"
 
@@ -106,6 +106,30 @@ test "a pump that's called for, let go and called for again starts at once" {
   with_rested_pumps(_ => {
     report_together([2600, 650, 2600])
     expect Site.changes() == ["START 1", "START 2", "START 3"]
+  })
+}
+
+test "a lag that's let go before it's told gains no hours, so it doesn't lose a tie" {
+  with_rested_pumps(controller => {
+    report(1, 1200)
+    wait(2s)
+    set_disk_fault(:slow(400ms))
+    send_report(2, 1600)
+    wait(150ms)
+    controller.signal(:term)
+    expect controller.wait_for_exit(10s) == 0 and not was_told_to_start(2)
+    set_disk_fault(:ok)
+    restart(options)
+    report(3, 300)
+    expect shows("pump 2 lead")
+  })
+}
+
+test "a pump that's let go before it's told is still running against its command" {
+  Site.set_condition(2, :stuck)
+  with_rested_pumps(controller => {
+    report_together([2600, 650])
+    expect shows("alarm still-running 2") and not controller.stderr().contains("no longer")
   })
 }
 
