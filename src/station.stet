@@ -300,9 +300,10 @@ pub fn Station.handle(edit self, event: Event, now: MonotonicTime) {
     @roster.lead == lead
   }
 
-  // A pump's hours grow by just the time that it has been running.
+  // A pump's hours grow by just the time that it has been told to run.
   claim is_stale or every pump in 0..max_pumps {
-    spec gained = if (old @motors).running.has(pump) { now - old @now } else { 0s }
+    spec was_told = (old @motors).running.has(pump) and (old @motors).stopped_at[pump] is none
+    spec gained = if was_told { now - old @now } else { 0s }
     @roster.records[pump].run_time == (old @roster).records[pump].run_time + gained
   }
 
@@ -332,8 +333,7 @@ pub fn Station.handle(edit self, event: Event, now: MonotonicTime) {
   }
 
   claim every pump in 0..max_pumps {
-    @watch.is_still_running[pump]
-      == (not @motors.running.has(pump) and is_heard_running_late(old self, event, pump))
+    @watch.is_still_running[pump] == is_heard_running_late(old self, event, pump)
   }
 
   // **Rules 1 and 14.** No event moves the time of a stop, or forgets it.
