@@ -37,7 +37,7 @@
 - `alarm still-running` begins at a `RUNNING` that arrives a confirm time or more into the pump's rest, counting any that was carried over a restart, while it's told to stop. It ends at any other accepted reply, or when the pump is told to start. It isn't saved, and changes nothing else.
 - The log has a line as each `failed`, `tripped` or `still-running` alarm begins, and another as it ends. A restart doesn't repeat the first.
 - A panel that hears nothing from its current session for five seconds stops its pump and forgets both sessions. So a stray command from an unknown session idles a pump for about six seconds, or for the panel's own off-time.
-- A pump's rest ends when a `START` is tried, even one that couldn't be sent. One that's called for and let go before that, by reports that are handled together or by a shutdown, stays `ready`.
+- A pump's rest ends when a `START` is tried, even one that couldn't be sent. One that's called for and let go before that, by reports that are handled together or by a shutdown, stays `ready` and gains no hours.
 - A pump that's called for starts within about a second of the end of its off-time, without a new report.
 - A stop that can't be sent is tried again at every tick, and the pump's off-time doesn't begin until it has gone. One that's sent and then bounces does begin it.
 - A panel that can't be looked up or has no route is tried again two seconds after each failure. Once it's found, it's sent a stop at once, and its address is kept.

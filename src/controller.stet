@@ -219,7 +219,9 @@ fn Controller.handle(edit self, events: [Event]) {
   is_repeat_due = events.any(event => event is :tick | :set_out_for_service(_, true))
   if is_repeat_due or @station.motors != motors_before {
     @send_commands()
+    before = alarms(@station)
     @station.note_starts_tried(Clock.monotonic())
+    log_alarms(before, alarms(@station))
   }
 }
 

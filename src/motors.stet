@@ -106,6 +106,15 @@ pub fn Motors.rests(self, now: MonotonicTime) -> Rests {
   rests
 }
 
+// The running pumps whose first START has been tried.
+pub fn Motors.told_to_run(self) -> List<Pump> {
+  claim every pump in 0..max_pumps {
+    result.has(pump) == (@running.has(pump) and @stopped_at[pump] is none)
+  }
+
+  @running.filter(pump => @stopped_at[pump] is none)
+}
+
 // Whether it's idle, and has been for an off-time.
 pub fn Motors.is_rested(self, pump: Pump, now: MonotonicTime) -> Bool {
   claim if @stopped_at[pump] is some(time) and not @running.has(pump) {

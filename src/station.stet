@@ -77,7 +77,7 @@ pub type Station {
   // Only a pump that's told to run can fail, and only one that isn't can be still running.
   claim every pump in 0..max_pumps {
     if @motors.running.has(pump) {
-      not @watch.is_still_running[pump]
+      @motors.stopped_at[pump] is not none or not @watch.is_still_running[pump]
     } else {
       @watch.counted_from[pump] is none
     }
@@ -353,7 +353,7 @@ pub fn Station.handle(edit self, event: Event, now: MonotonicTime) {
     return
   }
 
-  @roster.add_run_time(@motors.running, now - @now)
+  @roster.add_run_time(@motors.told_to_run(), now - @now)
   @now = now
   if now - @reported_at > @settings.sensor_timeout { @level = none }
   match event {
@@ -394,7 +394,11 @@ pub fn Station.note_starts_tried(edit self, now: MonotonicTime) {
     @watch.counted_from[pump] == ((old @watch).counted_from[pump] else now)
   }
 
-  claim @watch.is_still_running == (old @watch).is_still_running
+  claim every pump in 0..max_pumps {
+    @watch.is_still_running[pump]
+      == ((old @watch).is_still_running[pump] and not @motors.running.has(pump))
+  }
+
   claim identical(self, Station { ..old self, motors: @motors, watch: @watch })
   claim @motors.running == (old @motors).running and @motors.carried == (old @motors).carried
 

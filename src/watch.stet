@@ -53,15 +53,16 @@ pub fn Watch.restart(edit self, pump: Pump, time: MonotonicTime) {
   if @counted_from[pump] is some(earlier) and earlier < time { @counted_from[pump] = time }
 }
 
-// Forgets the runs that have ended, and the stops that have.
+// Forgets the runs that have ended.
 pub fn Watch.follow(edit self, running: [Pump]) {
   for pump in 0..max_pumps {
-    if running.has(pump) { @is_still_running[pump] = false } else { @counted_from[pump] = none }
+    if not running.has(pump) { @counted_from[pump] = none }
   }
 }
 
 pub fn Watch.note_starts_tried(edit self, running: [Pump], now: MonotonicTime) {
   for pump in 0..max_pumps {
+    if running.has(pump) { @is_still_running[pump] = false }
     if running.has(pump) and @counted_from[pump] is none { @counted_from[pump] = now }
   }
 }
