@@ -1,5 +1,8 @@
 // Runs the real main, and ends it at awkward moments.
-import server/scenarios { HostProcess, checkpoint, set_disk_fault, wait, write_bytes }
+import server/scenarios {
+  HostProcess, close, run_command, send_sigterm, set_disk_fault, start_command, udp_listen_at, wait,
+  write_bytes,
+}
 import ./link { BreakableUdp, Link, Outage }
 import ./main
 import ./site { FakePanels, Site, report, restart, shows, states, three_pumps }
@@ -159,5 +162,41 @@ test "however a shutdown is timed, a pump loses its rest just if it's told to st
     restart(options)
     expect states()
       == [1, 2, 3].map(pump => if was_told_to_start(pump) { "resting" } else { "ready" }).join(" ")
+  })
+}
+
+// ## Short runs
+
+const command_line: Text = options.replace("\n", " ")
+
+// Begins the scene with the controller down, and every pump's rest saved.
+fn with_saved_rest(scene: fn()) {
+  site.run(main.main, options, () => {
+    wait(11s)
+    expect states() == "ready ready ready"
+    send_sigterm()
+    scene()
+  })
+}
+
+test "a signal just after a start loses no rest" {
+  with_saved_rest(() => {
+    controller = start_command(command_line)
+    wait(50ms)
+    controller.signal(:term)
+    expect controller.wait_for_exit(1s) == 0
+    restart(options)
+    expect states() == "ready ready ready"
+  })
+}
+
+test "a start that can't open the sensors' port loses no rest" {
+  with_saved_rest(() => {
+    udp_listen_at("squatter", 7000)
+    result = run_command(command_line)
+    expect result.exit_code == 1 and result.stderr.contains("7000")
+    close("squatter")
+    restart(options)
+    expect states() == "ready ready ready"
   })
 }

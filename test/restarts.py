@@ -6,7 +6,7 @@ import socket
 import subprocess
 import time
 
-from run import HOST, MIN_OFF, ask, command_line, report, wait_until
+from run import HOST, MIN_OFF, PORT, ask, command_line, report, wait_until
 
 
 def forbid_writes():
@@ -55,12 +55,33 @@ def count(state):
     return ask("status").count(f" {state} ")
 
 
+def end_at_the_first_command(signal_number):
+    """That comes a tenth of a second before the console is up."""
+    run = Run()
+    try:
+        run.panels.recv(256)
+        run.end(signal_number)
+    finally:
+        run.controller.kill()
+
+
+def start_with_the_sensors_port_taken():
+    with socket.socket(type=socket.SOCK_DGRAM) as squatter:
+        squatter.bind((HOST, PORT))
+        run = Run()
+        assert run.controller.wait(30) == 1
+
+
 def main():
     signal.signal(signal.SIGHUP, signal.SIG_DFL)  # The controller would inherit a nohup.
     signal.signal(signal.SIGINT, signal.default_int_handler)
     with Run() as run:
         run.wait_out_an_off_time()
         run.end(signal.SIGTERM)
+
+    for signal_number in [signal.SIGTERM, signal.SIGINT, signal.SIGHUP]:
+        end_at_the_first_command(signal_number)
+    start_with_the_sensors_port_taken()
 
     for signal_number in [signal.SIGINT, signal.SIGHUP]:
         with Run() as run:
