@@ -235,7 +235,7 @@ fn apply(edit station: Station, event: Event) {
   log_alarms(before, alarms(station))
 }
 
-fn Controller.shut_down(edit self) {
+pub fn Controller.shut_down(edit self) {
   // **Rule 4.** Every pump is told to stop.
   claim before Panels.send(_, _, order) { order is :stop }
   claim Controller.send_commands called

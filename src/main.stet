@@ -137,6 +137,10 @@ fn control_pumps(options: Options, chosen: Settings) {
   // **Rule 8.** Nothing here waits for a panel's lookup, or can fail with it.
   claim never uses Udp.connect
 
+  // **Rules 13 and 14.** Loading cancels the saved rest, so however the run ends, it saves it
+  // again.
+  claim after Controller.load(_) returned _ { Controller.shut_down called }
+
   // Loading comes first, since it waits until no other controller is using the data.
   var owner = Controller.load(chosen)
   socket = net.listen_udp(options.sensors.host, options.sensors.port)

@@ -1,9 +1,10 @@
 // Runs the real main, and ends it at awkward moments.
+import unix
 import server/scenarios {
   HostProcess, close, run_command, send_sigterm, set_disk_fault, start_command, udp_listen_at, wait,
   write_bytes,
 }
-import ./link { BreakableUdp, Link, Outage }
+import ./link { BreakableUdp, Link, Lookup, Outage }
 import ./main
 import ./site { FakePanels, Site, report, restart, shows, states, three_pumps }
 
@@ -74,6 +75,16 @@ test "however a shutdown is timed, the log names just the panels that are unreac
 // ## Rest
 
 fn was_told_to_start(pump: Int) -> Bool { Site.heard(pump).any(command => command.word == "START") }
+
+// Starts the controller again, with nothing slow.
+fn expect_rest_unless_started() {
+  set_disk_fault(:ok)
+  Link.delay_writes(0s)
+  Link.set_lookup(3, Lookup {})
+  restart(options)
+  expect states()
+    == [1, 2, 3].map(pump => if was_told_to_start(pump) { "resting" } else { "ready" }).join(" ")
+}
 
 test "a shutdown during the save before a start leaves the pumps their rest" {
   with_rested_pumps(controller => {
@@ -157,11 +168,7 @@ test "however a shutdown is timed, a pump loses its rest just if it's told to st
   with_rested_pumps(controller => {
     signal_at_any_moment(controller)
     expect controller.wait_for_exit(20s) == 0 and Site.running().is_empty()
-    set_disk_fault(:ok)
-    Link.delay_writes(0s)
-    restart(options)
-    expect states()
-      == [1, 2, 3].map(pump => if was_told_to_start(pump) { "resting" } else { "ready" }).join(" ")
+    expect_rest_unless_started()
   })
 }
 
@@ -187,6 +194,28 @@ test "a signal just after a start loses no rest" {
     expect controller.wait_for_exit(1s) == 0
     restart(options)
     expect states() == "ready ready ready"
+  })
+}
+
+test "however soon a signal comes, each start is followed by a stop, and no other rest is lost" {
+  signal: unix.SignalKind = each(:term, :int, :hup)
+  (sync_time, lookup_time) = each((0s, 0s), (0s, 800ms), (400ms, 0s), (400ms, 3s))
+  delay = each(1ms, 5ms, 50ms, 150ms, 500ms, 900ms, 1500ms, 1700ms)
+  has_reports = each(false, true)
+  with_saved_rest(() => {
+    if sync_time > 0s { set_disk_fault(:slow(sync_time)) }
+    Link.set_lookup(3, Lookup { time: lookup_time })
+    controller = start_command(command_line)
+    signal_at = Clock.monotonic() + delay
+    while Clock.monotonic() < signal_at {
+      if has_reports { send_report(1, 1200) }
+      wait(min(20ms, signal_at - Clock.monotonic()))
+    }
+
+    controller.signal(signal)
+    expect controller.wait_for_exit(20s) == 0 and Site.running().is_empty()
+    expect panel_lines(controller) == []
+    expect_rest_unless_started()
   })
 }
 
