@@ -1,7 +1,7 @@
 # Notes
 
 ## Open questions
-- **Should the controller start on a disk that won't let it cancel the rest that the last shutdown saved?** It doesn't (exit code 1). If it ran pumps, a later start would trust that rest, and could break rule 1. This takes a disk that can neither remove a file nor save, so an ordinary full disk doesn't cause it.
+None.
 
 ## Rules that must always hold
 1. No pump is told to start within its minimum off-time since its last stop, even at the high-alarm level, and even if the controller restarts in between.
@@ -50,17 +50,19 @@
 - Pumps that change together aren't spaced out, so after a restart at a high level, all that are rested start at once.
 - The sensors share one run of sequence numbers, so one whose count is behind the others' is never heard. A wild number shuts them all out, even across a restart. The cure is `reset-sequence`, which forgets the last number accepted, and is the only way past rule 2.
 - Pumps stop when the sensors fall silent, so the well can then overflow unless the panels have a float switch of their own.
-- SIGTERM, SIGINT and SIGHUP shut the controller down, though it only exits once a hung disk answers. Under `nohup`, SIGHUP is ignored.
+- SIGTERM, SIGINT and SIGHUP shut the controller down, though it only exits once a hung disk answers. Under `nohup`, SIGHUP is ignored. A SIGINT that comes 200 ms or more after the first signal acts as a crash.
+- A signal during a start takes effect once the data has loaded and the console is up. One in the first few milliseconds, before the data is touched, just ends the program. Pumps can still start until the console has closed, and are then stopped.
 - The order in which the pumps started is saved, so that the stops which follow a crash are in reverse order too. But none waits for another panel's lookup, since rule 8 comes before rule 10.
 - A shutdown stops every pump, and so does a start. Each pump is `resting` until that stop has been sent, and then for what's left of its off-time, even at the high alarm. Nothing starts until a report is accepted, and the usual order then applies.
 - An orderly shutdown (SIGTERM, SIGINT or SIGHUP) saves each pump's rest, even if it's out, failed or tripped. That runs from the sending of its stop until the shutdown's last stops are over, and adds up over restarts. Time while the controller is down doesn't count, nor does the time before a start's first stop. All of it is kept, so it also counts toward a `--min-off` that has been raised.
-- A pump whose rest isn't known waits a whole off-time. That's so after a crash, a shutdown that couldn't save, or a start that loaded the data and then couldn't open the sensors' port, and on new data or an older build's. It's also so for a pump that the last run didn't have, or never got a stop sent to.
+- A pump whose rest isn't known waits a whole off-time. That's so after a crash or a shutdown that couldn't save, and on new data or that of a build which didn't save rest. It's also so for a pump that the last run didn't have, or never got a stop sent to because its panel was unreachable. One whose first lookup had raised no alarm yet keeps what it carried.
+- A start that can't open the sensors' port or the console's shuts down as it would at a signal, and exits with 1.
 - A shutdown waits for the disk to save the rest, however slow it is, and logs a line if it can't.
 - Saved rest serves one start only, and belongs to the pump's number, even if its panel's address changes.
 - Hours count the time that a pump was told to run while the controller was up. A crash loses about a second of them. Changing the date affects neither hours nor off-times.
 - A change is saved before the panels are told, except that a shutdown sends its stops before it saves the last second of hours. If the disk fails, hangs or takes over half a second, pumping goes on under the `not-saved` alarm, and a crash then loses what changed since the last save. Reports, replies and operators' commands that are waiting share one save, so a slow disk delays a command by a second at most, unless over 256 reports are waiting. An operator's command still takes effect, and is answered with `error done but not saved`. Saving goes on by itself once the disk is back, unless the data was removed or overwritten meanwhile.
 - Pumping never waits for the log. Up to 1,000 lines wait to be written, and more are dropped.
 - A pump whose `--panel` is left out keeps its hours and any failure or trip, in case it comes back, but shows no alarm. If it was the lead, it hands over at once. A pump that's added is like one that's put back. Only the highest numbers can be left out, since panels are numbered in order.
-- The controller doesn't start on a disk that can't be read (exit code 1).
+- The controller doesn't start on a disk that can't be read, can't sync or can't cancel the saved rest (exit code 1).
 - The controller won't start on data that another is using (exit code 3) or that's damaged (4), and leaves it as it is. But after a crash, data whose end was cut off loads as it was at that point, with a line in the log.
 - A datagram that isn't a report, or is over 256 bytes, is ignored. A console line that isn't a command, or is over 256 bytes, closes its connection. The console takes 64 connections, and closes one that's idle for ten minutes.

@@ -251,9 +251,11 @@ pub fn Controller.shut_down(edit self) {
   // **Rules 1 and 13.** Each pump's rest is saved as it stands, and no command follows that.
   claim storage.save_final called
   claim before storage.save_final(memory) { Station.final_memory returned memory }
-  claim before Station.final_memory(_, now) { Clock.monotonic returned now }
+  claim before Station.final_memory(_, now, _) { Clock.monotonic returned now }
   claim before Controller.send_commands(_) { not Station.final_memory called }
 
+  // If the controller never ran, the panels' tasks are still waiting for it.
+  Requests.close()
   @station.handle(:shut_down, Clock.monotonic())
 
   // There will be no more ticks to repeat them.
@@ -269,8 +271,8 @@ pub fn Controller.shut_down(edit self) {
   // **Rule 11.** A panel may only say once that its pump has tripped.
   for reply in Links.take_replies() { apply(edit @station, :reply(reply)) }
 
-  _ = @panels.check_alarms()
-  memory = @station.final_memory(Clock.monotonic())
+  unreachable = @panels.check_alarms()
+  memory = @station.final_memory(Clock.monotonic(), unreachable)
   @save()
   storage.save_final(memory) catch e { output.log("the pumps' rest couldn't be saved: {e}") }
 }

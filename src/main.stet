@@ -102,6 +102,13 @@ TermOrHangUp is net.Signal {
   }
 }
 
+// SIGTERM and SIGINT kill the program until something has waited for them. After that they're
+// remembered, so the listener hears of one that came before it was ready.
+fn catch_stop_signals() {
+  _ = Signal.wait_for_term()
+  _ = tasks.sleep(forever)
+}
+
 // Returns true after a signal to stop, and false if it couldn't listen or was canceled.
 fn serve_console(port: net.Port) -> Bool {
   with Log = QueuedLog {} {
@@ -143,7 +150,11 @@ fn control_pumps(options: Options, chosen: Settings) {
 
   // Loading comes first, since it waits until no other controller is using the data.
   var owner = Controller.load(chosen)
-  socket = net.listen_udp(options.sensors.host, options.sensors.port)
+  socket = net.listen_udp(options.sensors.host, options.sensors.port) catch e {
+    owner.shut_down()
+    fail e
+  }
+
   (_, was_told_to_stop, _) = tasks.race(
     () => owner.run(),
     () => serve_console(options.console),
@@ -182,9 +193,11 @@ fn main() {
       Reports = controller.new_report_queue(),
       Output = output.new() {
     sockets.receive_signals([:hup], hang_ups => {
-      with Signal = TermOrHangUp { hang_ups } {
-        cores.each(3, thread => run_thread(thread, options, chosen))
-      }
+      tasks.cancel_when(() => {
+        with Signal = TermOrHangUp { hang_ups } {
+          cores.each(3, thread => run_thread(thread, options, chosen))
+        }
+      }, catch_stop_signals)
     })
   }
 }

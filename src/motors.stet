@@ -92,13 +92,13 @@ pub fn Motors.new(
   Motors { min_off, stop_order, carried }
 }
 
-// A pump that's still waiting for a stop has none, whatever it carried.
+// A pump that's still waiting for a stop has what it carried, which is none if it has run since.
 pub fn Motors.rests(self, now: MonotonicTime) -> Rests {
   claim every pump in 0..max_pumps {
-    result[pump] == if @stopped_at[pump] is some(time) { now - time } else { 0s }
+    result[pump] == if @stopped_at[pump] is some(time) { now - time } else { @carried[pump] }
   }
 
-  var rests = no_rests
+  var rests = @carried
   for pump in 0..max_pumps {
     if @stopped_at[pump] is some(time) { rests[pump] = now - time }
   }

@@ -146,9 +146,16 @@ pub fn Station.memory(self) -> Memory {
   }
 }
 
-// What to save once no pump can start again.
-pub fn Station.final_memory(self, now: MonotonicTime) -> Memory {
-  Memory { ..@memory(), rests: @motors.rests(now) }
+// What to save once no pump can start again. A pump that has had no stop only keeps what it carried
+// if the run was just too short for one, and not if its panel is unreachable or was left out.
+pub fn Station.final_memory(self, now: MonotonicTime, unreachable: [Pump]) -> Memory {
+  var rests = @motors.rests(now)
+  for pump in 0..max_pumps {
+    is_cut_off = pump >= @roster.pump_count or unreachable.has(pump)
+    if is_cut_off and @motors.stopped_at[pump] is none { rests[pump] = 0s }
+  }
+
+  Memory { ..@memory(), rests }
 }
 
 // **Rules 7 and 11,** from any state, and even if the restart changes the set points or the number
@@ -156,10 +163,16 @@ pub fn Station.final_memory(self, now: MonotonicTime) -> Memory {
 pub proof fn restart_keeps_hours_and_roles(
   before: Station,
   shut_down_at: MonotonicTime?,
+  unreachable: [Pump],
   settings: Settings,
   now: MonotonicTime,
 ) {
-  spec memory = if shut_down_at is some(time) { before.final_memory(time) } else { before.memory() }
+  spec memory = if shut_down_at is some(time) {
+    before.final_memory(time, unreachable)
+  } else {
+    before.memory()
+  }
+
   spec after = Station.new(settings, memory, now)
   claim after.roster.records == before.roster.records
   claim after.last_sequence == before.last_sequence and after.demand == before.demand
@@ -187,23 +200,31 @@ fn after_first_stop(
   station.motors
 }
 
-// **Rules 1 and 13.** A pump's rest goes on from just where the shutdown left it, whatever its role
-// and however long the controller was down. So it's rested as soon as the two parts make an
+// **Rules 1, 13 and 14.** A pump's rest goes on from just where the shutdown left it, whatever its
+// role and however long the controller was down. So it's rested as soon as the two parts make an
 // off-time, and no sooner, and the next shutdown saves their sum.
 pub proof fn restart_keeps_rest(
   before: Station,
   shut_down_at: MonotonicTime,
+  unreachable: [Pump],
   settings: Settings,
   pump: Pump,
   sent_at: MonotonicTime,
   now: MonotonicTime,
 ) {
-  spec had = if before.motors.stopped_at[pump] is some(time) { shut_down_at - time } else { 0s }
+  spec had = if before.motors.stopped_at[pump] is some(time) {
+    shut_down_at - time
+  } else if pump < before.roster.pump_count and not unreachable.has(pump) {
+    before.motors.carried[pump]
+  } else {
+    0s
+  }
 
   // The clock's range is some 18,000 years each way.
   require 0s <= had <= sent_at - MonotonicTime.distant_past()
 
-  spec after = after_first_stop(settings, before.final_memory(shut_down_at), pump, sent_at)
+  spec memory = before.final_memory(shut_down_at, unreachable)
+  spec after = after_first_stop(settings, memory, pump, sent_at)
   claim after.is_rested(pump, now) == (had + (now - sent_at) >= settings.min_off)
   claim after.rests(now)[pump] == had + (now - sent_at)
 }

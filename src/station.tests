@@ -242,7 +242,7 @@ test "without a confirm time, replies are ignored, and a saved fault stands" {
 // Shuts the station down after a delay, and starts another an hour later. No stop has been sent.
 fn Station.restart(edit self, delay: Duration, settings: Settings? = none) {
   @after(delay, :shut_down)
-  self = Station.new(settings else @settings, @final_memory(@now), @now + 1h)
+  self = Station.new(settings else @settings, @final_memory(@now, []), @now + 1h)
 }
 
 fn Station.rested(self) -> List<Int> { [0, 1, 2].filter(pump => @motors.is_rested(pump, @now)) }
@@ -283,14 +283,16 @@ test "a pump that has run since the restart rests for a whole off-time" {
   expect station.rested().is_empty()
 }
 
-test "a pump loses its rest in a run that never sends it a stop" {
+test "a pump that's never sent a stop loses its rest just if its panel is unreachable" {
+  unreachable = each<List<Pump>>([], [2], [0, 1, 2])
   var station = rested_station()
   station.restart(1h)
   for pump in [0, 1] { station.note_stop_sent(pump, station.now) }
 
-  station = Station.new(station.settings, station.final_memory(station.now), station.now)
+  station =
+    Station.new(station.settings, station.final_memory(station.now, unreachable), station.now)
   station.after(0s, :tick)
-  expect station.rested() == [0, 1]
+  expect "{station.rested()}" == if unreachable.is_empty() { "[0, 1, 2]" } else { "[0, 1]" }
 }
 
 test "rest beyond one off-time counts toward a longer one" {
