@@ -229,3 +229,20 @@ test "a start that can't open the sensors' port loses no rest" {
     expect states() == "ready ready ready"
   })
 }
+
+// ## Late trips
+
+test "a trip that comes 0.6 seconds into a shutdown on a slow disk is logged and kept" {
+  with_rested_pumps(controller => {
+    report(1, 1200)
+    set_disk_fault(:slow(400ms))
+    site.trip_late(1, 400ms)
+    controller.signal(:term)
+    expect controller.wait_for_exit(10s) == 0
+    expect controller.stderr().contains("alarm: pump 1 has tripped")
+    set_disk_fault(:ok)
+    restart(options)
+    report(2, 1200)
+    expect shows("pump 1 tripped") and Site.running() == [2]
+  })
+}

@@ -76,6 +76,8 @@ pub shared port Site = FakePanels {
   replies_to,
   set_condition,
   reply_next,
+  set_lateness,
+  lateness,
   note_sent,
   set_deaf,
   set_listening,
@@ -98,6 +100,7 @@ pub type Condition = sound | clogged | stuck | mute
 data Panel {
   condition: Condition = :sound,
   next_replies: List<Text> = [],
+  lateness: Duration = 0s,
   is_running: Bool = false,
   session: Text = "",
   previous_session: Text = "",
@@ -208,6 +211,22 @@ pub fn FakePanels.reply_next(edit self, number: Int, texts: List<Text>) {
   @by_number.get_or_insert(number, Panel {}).next_replies = texts
 }
 
+// The panel says nothing until no command has come for this long. Then it answers the latest, and
+// is prompt again.
+pub fn FakePanels.set_lateness(edit self, number: Int, time: Duration) {
+  @by_number.get_or_insert(number, Panel {}).lateness = time
+}
+
+pub fn FakePanels.lateness(self, number: Int) -> Duration {
+  @by_number.get(number)?.lateness else 0s
+}
+
+// Has the panel reply TRIPPED once, this long after the last of a series of commands.
+pub fn trip_late(number: Int, lateness: Duration) {
+  Site.set_lateness(number, lateness)
+  Site.reply_next(number, ["TRIPPED {number} SESSION COUNT"])
+}
+
 // Has the panel reply TRIPPED once, and waits for the tick that it answers.
 pub fn trip(number: Int) {
   Site.reply_next(number, ["TRIPPED {number} SESSION COUNT"])
@@ -283,14 +302,24 @@ fn run_panel(number: Int) {
 fn take_commands(number: Int) {
   port = net.Port.of(9000 + number) else panic("that's a port")
   :ok(socket) = Udp.listen("127.0.0.1", port) else panic("the port is free")
+  var unanswered: (net.Peer, Text)? = none
   loop {
     var datagram = List<u8>()
-    patience = Site.check_silence(number, Clock.monotonic())
-    answer = tasks.limit_waits(patience, () => Udp.receive(socket, edit datagram, 256))
-    if answer is :timed_out and not tasks.is_canceled() { continue }
-    :ok(_, sender) = answer else return
-    command = datagram.utf8_lossy()
-    Site.receive(number, command, Clock.monotonic())
-    for reply in Site.replies_to(number, command) { _ = Udp.reply(socket, sender, reply) }
+    var patience = Site.check_silence(number, Clock.monotonic())
+    if unanswered is not none { patience = Site.lateness(number) }
+    match tasks.limit_waits(patience, () => Udp.receive(socket, edit datagram, 256)) {
+      :ok(_, sender) => {
+        Site.receive(number, datagram.utf8_lossy(), Clock.monotonic())
+        unanswered = (sender, datagram.utf8_lossy())
+      }
+      :timed_out if not tasks.is_canceled() => if unanswered is not none {
+        Site.set_lateness(number, 0s)
+      }
+      else => return
+    }
+
+    if Site.lateness(number) == 0s and unanswered.take() is some((sender, command)) {
+      for reply in Site.replies_to(number, command) { _ = Udp.reply(socket, sender, reply) }
+    }
   }
 }
