@@ -1,8 +1,8 @@
 // Runs the real main, and ends it at awkward moments.
 import unix
 import server/scenarios {
-  HostProcess, close, run_command, send_sigterm, set_disk_fault, start_command, udp_listen_at, wait,
-  write_bytes,
+  HostProcess, checkpoint, close, run_command, send_sigterm, set_disk_fault, start_command,
+  udp_listen_at, wait, write_bytes,
 }
 import ./link { BreakableUdp, Link, Lookup, Outage }
 import ./main
@@ -244,5 +244,47 @@ test "a trip that comes 0.6 seconds into a shutdown on a slow disk is logged and
     restart(options)
     report(2, 1200)
     expect shows("pump 1 tripped") and Site.running() == [2]
+  })
+}
+
+test "however a run ends, each trip within a second of its last stop is logged and kept" {
+  sync_time = each(0s, 100ms, 400ms, 3s)
+  lateness = each(20ms, 150ms, 600ms, 1s)
+  tripped = each<List<Int>>([1], [3], [1, 2, 3])
+  is_port_taken = each(false, true)
+  with_saved_rest(() => {
+    if is_port_taken { udp_listen_at("squatter", 7000) }
+    since = checkpoint()
+    controller = start_command(command_line)
+    if not is_port_taken {
+      wait(200ms)
+      report(1, 1200)
+    }
+
+    if sync_time > 0s { set_disk_fault(:slow(sync_time)) }
+    for pump in tripped { site.trip_late(pump, lateness / pump) }
+
+    if not is_port_taken { controller.signal(:term) }
+    expect controller.wait_for_exit(2m) == if is_port_taken { 1 } else { 0 }
+    expect since.log_lines().filter(line => line.contains("tripped")).sorted()
+      == tripped.map(pump => "alarm: pump {pump} has tripped")
+
+    if is_port_taken { close("squatter") }
+    set_disk_fault(:ok)
+    restart(options)
+    expect site.alarms() == ["no-level"] + tripped.map(pump => "tripped {pump}")
+  })
+}
+
+test "a shutdown only waits for a panel that owes it a reply, and then for a second" {
+  (chosen, is_mute) = each((options, false), (options, true), (three_pumps, true))
+  site.run(main.main, chosen, () => {
+    wait(1500ms)
+    if is_mute { Site.set_condition(2, :mute) }
+    signaled_at = Clock.monotonic()
+    send_sigterm()
+    stops_and_save = 350ms
+    expect Clock.monotonic() - signaled_at
+      <= stops_and_save + if is_mute and chosen == options { 1s } else { 0s }
   })
 }
