@@ -30,7 +30,7 @@ None.
 - A reply is accepted only if it comes from that pump's panel, names the live session, and has a count above that panel's last accepted one, but not above the last command sent to it. Anything else changes nothing. A command counts as sent here even if the system reported an error for it, since it may still have left.
 - A reply answers a `START` of the run under way if its count is no less than that of the run's first `START`.
 - A pump that's told to run fails when the confirm time passes without a `RUNNING` that answers a `START` of this run. That's counted from its first `START`, even one that couldn't be sent, or from the arrival of the last such reply. It's noticed at the next tick, which a slow disk can delay, so a reply or a stop that comes first spares the pump.
-- `TRIPPED` trips a pump in any state, and replaces a failure. Like an operator's command, it waits for a save that's under way, so one more `START` may go out after it has arrived. One that arrives during a shutdown is saved too.
+- `TRIPPED` trips a pump in any state, and replaces a failure. Like an operator's command, it waits for a save that's under way, so one more `START` may go out after it has arrived. One that arrives during a shutdown, up to a second after its last `STOP`, is logged and saved too.
 - A failed pump runs, or runs on, only in a place that no available, rested pump can fill, and gives way once one can. Failed pumps start by fewest hours and then lowest number, and never replace one another.
 - When fewer pumps are called for, failed ones stop before the others. Among failed pumps, the last to start stops or gives way first.
 - A failure ends by itself at a `RUNNING` that answers a `START` of the run under way. A trip never does. `clear` ends either, and restarts the confirm time, and with neither it changes nothing. `out` and `in` clear nothing.
@@ -54,7 +54,7 @@ None.
 - A signal during a start takes effect once the data has loaded and the console is up. One in the first few milliseconds, before the data is touched, just ends the program. Pumps can still start until the console has closed, and are then stopped.
 - The order in which the pumps started is saved, so that the stops which follow a crash are in reverse order too. But none waits for another panel's lookup, since rule 8 comes before rule 10.
 - A shutdown stops every pump, and so does a start. Each pump is `resting` until that stop has been sent, and then for what's left of its off-time, even at the high alarm. Nothing starts until a report is accepted, and the usual order then applies.
-- An orderly shutdown (SIGTERM, SIGINT or SIGHUP) saves each pump's rest, even if it's out, failed or tripped. That runs from the sending of its stop until the shutdown's last stops are over, and adds up over restarts. Time while the controller is down doesn't count, nor does the time before a start's first stop. All of it is kept, so it also counts toward a `--min-off` that has been raised.
+- An orderly shutdown (SIGTERM, SIGINT or SIGHUP) saves each pump's rest, even if it's out, failed or tripped. That runs from the sending of its stop until the shutdown's last stops and its wait for replies are over, and adds up over restarts. Time while the controller is down doesn't count, nor does the time before a start's first stop. All of it is kept, so it also counts toward a `--min-off` that has been raised.
 - A pump whose rest isn't known waits a whole off-time. That's so after a crash or a shutdown that couldn't save, and on new data or that of a build which didn't save rest. It's also so for a pump that the last run didn't have, or never got a stop sent to because its panel was unreachable. One whose first lookup had raised no alarm yet keeps what it carried.
 - A start that can't open the sensors' port or the console's shuts down as it would at a signal, and exits with 1.
 - A shutdown waits for the disk to save the rest, however slow it is, and logs a line if it can't.

@@ -31,7 +31,7 @@ Stop the controller with SIGTERM, SIGINT or SIGHUP, and the rest that each pump 
 |-|-|
 | Had finished its off-time | Only until its panel has been sent a stop |
 | Was partway through it | For what's left |
-| Was running, and so was stopped by the shutdown | For a whole off-time, less a fraction of a second |
+| Was running, and so was stopped by the shutdown | For a whole off-time, less the second or so that the shutdown took |
 | Wasn't in the last run, or never got a stop sent to its panel | For a whole off-time |
 
 Pumps that are out, failed or tripped carry their rest too. Nothing starts until a report is accepted, and then a rested lag starts in place of a resting lead. So **a restart while every pump is running still leaves the well without one for an off-time.** So does a crash, a shutdown that couldn't save, or the first start on new data or an older build's, since no pump's rest is then known.
@@ -48,6 +48,8 @@ Nothing is authenticated, so keep sensors and panels on a network of their own. 
 **A panel that hears nothing from its current session for five seconds should stop its pump and forget both sessions.** That stops the pumps of a controller that has crashed. It also frees a panel that took a stray command, from a session that it never heard, for the start of a new one. The limit is that such a command can idle a pump meanwhile.
 
 A panel answers each command, even one that it ignores, with one datagram to its sender, from the address that the command came to. That's `RUNNING`, `STOPPED` or `TRIPPED`, and then the command's pump, session and count, such as `RUNNING 2 5f0c81e7 1041`. `RUNNING` means that water is moving. A reply is accepted only if it comes from that pump's panel, names the live session, and has a count above that panel's last accepted one, but not above the last command sent to it.
+
+**A panel whose pump has tripped should answer every command with `TRIPPED` until it's reset,** since one reply can be lost, overtaken or too late. With `--confirm-time`, a shutdown waits for each panel to answer its last `STOP`, but only for one second. A trip that arrives in that time is logged and kept, if the disk can save. A later one is missed, and the next run only learns of it if the panel repeats it.
 
 The controller counts an off-time from when it sends a stop, and knows of no others. So **a panel that stops its pump by itself, or on such a late `STOP`, must keep the off-time itself,** and ignore each `START` until that's over.
 

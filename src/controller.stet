@@ -14,6 +14,7 @@ import ./storage
 const tick_interval = 1s
 const final_stop_count = 3
 const final_stop_interval = 100ms
+const final_answer_limit = 1s
 
 const max_waiting_reports = 256
 
@@ -269,6 +270,7 @@ pub fn Controller.shut_down(edit self) {
   }
 
   // **Rule 11.** A panel may only say once that its pump has tripped.
+  if @station.settings.confirm_time is not none { links.wait_for_every_answer(final_answer_limit) }
   for reply in Links.take_replies() { apply(edit @station, :reply(reply)) }
 
   unreachable = @panels.check_alarms()

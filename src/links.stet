@@ -19,6 +19,7 @@ pub shared port Links = LinkTable {
   note_command,
   offer,
   has_replies,
+  has_every_answer,
   take_replies,
 }
 
@@ -58,7 +59,16 @@ pub fn LinkTable.offer(edit self, pump: Pump, message: Message, now: MonotonicTi
 
 pub fn LinkTable.has_replies(self) -> Bool { not @waiting.is_empty() }
 
+// Whether each panel has answered its latest command. No more replies can then be accepted.
+pub fn LinkTable.has_every_answer(self) -> Bool {
+  @exchanges.all(exchange => exchange.last_accepted == exchange.last_sent)
+}
+
 pub fn LinkTable.take_replies(edit self) -> List<Reply> { replace(edit @waiting, []) }
 
 // Returns false if it's canceled.
 pub fn wait_for_reply() -> Bool { reply_accepted.wait_until(() => Links.has_replies()) }
+
+pub fn wait_for_every_answer(timeout: Duration) {
+  _ = reply_accepted.wait_until(timeout, () => Links.has_every_answer())
+}
