@@ -128,6 +128,23 @@ test "sensors that begin to count again raise an alarm, until an operator resets
   })
 }
 
+const silence_alarm = "alarm: the sensors have sent no new report, so the pumps are stopped"
+
+test "sensors that count from 1 after a restart raise an alarm in the log" {
+  with_station(() => {
+    report(500, 0)
+    expect shows("sequence 500\n")
+    restart()
+    since = checkpoint()
+    for sequence in 1..=8 {
+      report(sequence, 2600)
+      wait(5s)
+    }
+
+    expect since.log_lines() == [silence_alarm] and Site.changes().is_empty()
+  })
+}
+
 test "a level stands for 30 seconds, or for as long as --sensor-timeout says" {
   (option, timeout) = each(("", 30s), ("--sensor-timeout 4s", 4s), ("--sensor-timeout 45s", 45s))
   site.run(main, "{three_pumps} {option}", () => {
