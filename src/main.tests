@@ -145,6 +145,30 @@ test "sensors that count from 1 after a restart raise an alarm in the log" {
   })
 }
 
+type Beat = new_report | old_report | reset | nothing
+
+test "each silence of the sensors is logged once, as it passes the timeout, even the first" {
+  beats = List.filled_by(3, _ => each(Beat.all))
+  site.run(main, "{three_pumps} --sensor-timeout 2s", () => {
+    report(500, 0)
+    expect shows("sequence 500\n")
+    restart("{three_pumps} --sensor-timeout 2s")
+    since = checkpoint()
+    var silent_beats = 0, silences = 0, is_reset = false
+    for i, beat in beats {
+      if beat is :new_report { report(501 + i, 0) }
+      if beat is :old_report and not is_reset { report(1, 0) }
+      if beat is :reset { is_reset = ask("reset-sequence") == "ok\n" }
+
+      // One beat is within the timeout, and two are a tick past it.
+      wait(1600ms)
+      silent_beats = if beat is :new_report { 1 } else { silent_beats + 1 }
+      if silent_beats == 2 { silences += 1 }
+      expect since.log_lines().count(line => line == silence_alarm) == silences
+    }
+  })
+}
+
 test "a level stands for 30 seconds, or for as long as --sensor-timeout says" {
   (option, timeout) = each(("", 30s), ("--sensor-timeout 4s", 4s), ("--sensor-timeout 45s", 45s))
   site.run(main, "{three_pumps} {option}", () => {

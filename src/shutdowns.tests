@@ -288,3 +288,14 @@ test "a shutdown only waits for a panel that owes it a reply, and then for a sec
       <= stops_and_save + if is_mute and chosen == options { 1s } else { 0s }
   })
 }
+
+test "a shutdown that outlasts the sensor timeout doesn't blame the sensors" {
+  site.run(main.main, "{options} --sensor-timeout 2s", () => {
+    since = checkpoint()
+    if each(false, true) { report(1, 0) }
+    wait(1500ms)
+    site.trip_late(1, 900ms)
+    send_sigterm()
+    expect since.log_lines() == ["alarm: pump 1 has tripped"]
+  })
+}
