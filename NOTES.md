@@ -49,6 +49,7 @@ None.
 - A replacement starts even if the stop before it can't be sent. Until a stop gets through or that panel times out, one more pump may be running than the level calls for.
 - Pumps that change together aren't spaced out, so after a restart at a high level, all that are rested start at once.
 - The sensors share one run of sequence numbers, so one whose count is behind the others' is never heard. A wild number shuts them all out, even across a restart. The cure is `reset-sequence`, which forgets the last number accepted, and is the only way past rule 2.
+- The log has one line for each silence of the sensors, at the first tick past the sensor timeout. Until a report is accepted, that's counted from when the data was loaded.
 - Pumps stop when the sensors fall silent, so the well can then overflow unless the panels have a float switch of their own.
 - SIGTERM, SIGINT and SIGHUP shut the controller down, though it only exits once a hung disk answers. Under `nohup`, SIGHUP is ignored. A SIGINT that comes 200 ms or more after the first signal acts as a crash.
 - A signal during a start takes effect once the data has loaded and the console is up. One in the first few milliseconds, before the data is touched, just ends the program. Pumps can still start until the console has closed, and are then stopped.

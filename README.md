@@ -41,7 +41,9 @@ Saved rest only counts while the file `orderly-shutdown` is in the data's folder
 ## Protocols
 Nothing is authenticated, so keep sensors and panels on a network of their own. The console only listens on 127.0.0.1.
 
-**Sensors** send the UDP datagram `LEVEL <sequence> <millimeters>`, and get no reply. The sequence number is from 0 to 2^64 - 1, and all the sensors share it. If no report is accepted for 30 seconds (`--sensor-timeout`), the level is unknown and the pumps stop.
+**Sensors** send the UDP datagram `LEVEL <sequence> <millimeters>`, and get no reply. The sequence number is from 0 to 2^64 - 1, and all the sensors share it. If no report is accepted for 30 seconds (`--sensor-timeout`), the level is unknown and the pumps stop. The log then has `alarm: the sensors have sent no new report, so the pumps are stopped`, as it does if none is accepted for that long after a start.
+
+**After a power cut, send `reset-sequence` if the sensors count from the beginning again.** The controller remembers the last number that it accepted, so until then it ignores their reports and runs no pump. `status` shows that as `alarm no-level`, with a `sequence` that doesn't move. Afterward, check that it shows a level.
 
 **Panels** get the UDP datagram `START <pump> <session> <count>` or `STOP <pump> <session> <count>`, at each change and again every second. The session is new each time that the controller starts. A panel should ignore a command that was overtaken, which is one from the current session with no greater a count, or a `START` from the session before. A `STOP` from the session before stops the pump, but leaves the current session as it is, so the panel goes on obeying that one.
 

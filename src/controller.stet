@@ -381,7 +381,7 @@ spec fn is_each_failure_known(after: Panels) -> Bool {
 }
 
 data Alarms {
-  no_level: Bool,
+  has_lost_level: Bool,
   high_level: Bool,
   faults: [Fault?; max_pumps],
   is_still_running: [Bool; max_pumps],
@@ -389,7 +389,7 @@ data Alarms {
 
 fn alarms(station: Station) -> Alarms {
   Alarms {
-    no_level: station.level is none,
+    has_lost_level: station.has_lost_level(),
     high_level: station.is_at_high_alarm(),
     faults: station.roster.faults(),
     is_still_running: station.watch.is_still_running,
@@ -397,7 +397,7 @@ fn alarms(station: Station) -> Alarms {
 }
 
 fn log_alarms(before: Alarms, after: Alarms) {
-  if after.no_level and not before.no_level {
+  if after.has_lost_level and not before.has_lost_level {
     output.log("alarm: the sensors have sent no new report, so the pumps are stopped")
   }
 

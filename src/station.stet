@@ -51,6 +51,9 @@ pub type Station {
   pub readonly level: Level? = none,  // none unless it was reported within the sensor timeout
   pub readonly reported_at: MonotonicTime = MonotonicTime.distant_past(),
   pub readonly demand: Demand = 0,  // what the latest level called for
+
+  // When the station started, for as long as its first report may still come in time.
+  pub readonly waiting_since: MonotonicTime?,
 }
   claim @motors.min_off == @settings.min_off
 
@@ -64,6 +67,7 @@ pub type Station {
   }
   claim if @level is not none { @demand <= @settings.set_points.stages.size }
   claim @level is none or @now - @reported_at <= @settings.sensor_timeout
+  claim if @waiting_since is some(time) { @now - time <= @settings.sensor_timeout }
 
   // **Rules 6 and 11.**
   claim every pump in @motors.running {
@@ -128,6 +132,7 @@ pub fn Station.new(settings: Settings, memory: Memory, now: MonotonicTime) -> St
     roster,
     motors: Motors.new(settings.min_off, memory.stop_order, memory.rests),
     now,
+    waiting_since: now,
     last_sequence: memory.last_sequence,
     demand: memory.demand,
   }
@@ -233,6 +238,9 @@ pub proof fn restart_keeps_rest(
 pub fn Station.pumps_called_for(self) -> Demand {
   if @level is none { 0 } else { @demand }
 }
+
+// Whether there's no level, and none is due. It isn't so in the first sensor timeout of a run.
+pub fn Station.has_lost_level(self) -> Bool { @level is none and @waiting_since is none }
 
 pub fn Station.is_at_high_alarm(self) -> Bool {
   @level is some(level) and level >= @settings.set_points.high_alarm
@@ -377,6 +385,11 @@ pub fn Station.handle(edit self, event: Event, now: MonotonicTime) {
   @roster.add_run_time(@motors.told_to_run(), now - @now)
   @now = now
   if now - @reported_at > @settings.sensor_timeout { @level = none }
+  if @waiting_since is some(time)
+      and (now - time > @settings.sensor_timeout or event is :report(_) | :shut_down) {
+    @waiting_since = none
+  }
+
   match event {
     :report(report) => {
       demand = @settings.set_points.demand(report.level, before: @demand)
