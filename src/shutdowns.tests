@@ -2,11 +2,11 @@
 import unix
 import server/scenarios {
   HostProcess, checkpoint, close, run_command, send_sigterm, set_disk_fault, start_command,
-  udp_listen_at, wait, write_bytes,
+  udp_listen_at, wait,
 }
 import ./link { BreakableUdp, Link, Lookup, Outage }
 import ./main
-import ./site { FakePanels, Site, report, restart, shows, states, three_pumps }
+import ./site { FakePanels, Site, report, restart, send_report, shows, states, three_pumps }
 
 const options: Text = "{three_pumps} --confirm-time 3s"
 
@@ -21,11 +21,6 @@ fn with_rested_pumps(scene: fn(HostProcess)) {
     expect states() == "ready ready ready"
     scene(controller)
   })
-}
-
-// Unlike `site.report`, this lets no time pass.
-fn send_report(sequence: Int, level: Int) {
-  _ = write_bytes("sensor", "LEVEL {sequence} {level}", 0s)
 }
 
 // Tries every mix of disk, socket, reports that come back to back, and time until a signal. Returns

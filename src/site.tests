@@ -39,6 +39,11 @@ pub fn send_datagram(bytes: [u8]) {
 
 pub fn report(sequence: Int, level: Int) { send_datagram("LEVEL {sequence} {level}") }
 
+// Unlike `report`, this lets no time pass.
+pub fn send_report(sequence: Int, level: Int) {
+  _ = write_bytes("sensor", "LEVEL {sequence} {level}", 0s)
+}
+
 // Sends a line to the console, and returns the reply.
 pub fn ask(line: Str) -> Text { write_bytes("operator", "{line}\n", 2s).bytes().utf8_lossy() }
 
