@@ -32,9 +32,11 @@ Stop the controller with SIGTERM, SIGINT or SIGHUP, and the rest that each pump 
 | Had finished its off-time | Only until its panel has been sent a stop |
 | Was partway through it | For what's left |
 | Was running, and so was stopped by the shutdown | For a whole off-time, less the second or so that the shutdown took |
-| Wasn't in the last run, or never got a stop sent to its panel | For a whole off-time |
+| Wasn't in the last run, or never got a stop since its panel was unreachable | For a whole off-time |
 
-Pumps that are out, failed or tripped carry their rest too. Nothing starts until a report is accepted, and then a rested lag starts in place of a resting lead. So **a restart while every pump is running still leaves the well without one for an off-time.** So does a crash, a shutdown that couldn't save, or the first start on new data or an older build's, since no pump's rest is then known.
+That holds however soon after a start the signal comes, and for a start that exits because one of its ports is taken. A pump only loses its rest when a `START` is tried, even one that can't be sent.
+
+Pumps that are out, failed or tripped carry their rest too. Nothing starts until a report is accepted, and then a rested lag starts in place of a resting lead. So **a restart while every pump is running still leaves the well without one for an off-time.** So does a crash, a shutdown that couldn't save, or the first start on new data or that of a build which didn't save rest, since no pump's rest is then known.
 
 Saved rest only counts while the file `orderly-shutdown` is in the data's folder, and each start removes that. **If you restore a copy of the data, delete that file,** since the pumps may have run after the copy was made. If the controller can neither remove it nor save, it exits with 1.
 
@@ -87,9 +89,9 @@ Failed pumps never replace one another. If one that moves no water is running as
 ## What's proved
 The *station* is the part of the program that decides. These hold for its decisions, at every event in every state. Here a pump "runs" when the station has decided that it should:
 - A pump starts only after its stop was noted as sent, and the time since then, with any rest that it carried, makes a whole off-time, whatever the level. Carried rest never counts once the pump has run.
-- A station that's rebuilt from what a shutdown saves resumes each pump's rest at its first stop, just where it left off, whatever its role. A pump that was still waiting for a stop has none, and what's saved at any other time holds no rest.
+- A station that's rebuilt from what a shutdown saves resumes each pump's rest at its first stop, just where it left off, whatever its role. A pump that was still waiting for a stop has just what it carried, or none if its panel was left out or is given as unreachable, and what's saved at any other time holds no rest.
 - A report whose sequence number is no greater than the last one accepted changes nothing, and any other is accepted.
-- A new lead is an available pump with the fewest hours, and the lowest number of those. One is chosen at the end of every cycle, and in between the lead only passes if it's taken out, fails or trips. A pump's hours grow by just the time that it runs.
+- A new lead is an available pump with the fewest hours, and the lowest number of those. One is chosen at the end of every cycle, and in between the lead only passes if it's taken out, fails or trips. A pump's hours grow by just the time that it runs, and not at all if it's let go before a `START` is tried.
 - No more pumps run than the level calls for, and none while it's unknown. Fewer run only if each other pump is out, tripped or resting.
 - Of the pumps that can start, the lead goes first, and then the available one with the fewest hours and the lowest number. Failed pumps go last, in the same way, and none runs while an available pump is rested and idle.
 - A pump that's out for service or tripped doesn't run. Any other stops only if fewer are called for, or if it has failed and an available pump takes its place. Failed pumps stop first, and otherwise the last to start is the first to stop.
@@ -98,10 +100,12 @@ The *station* is the part of the program that decides. These hold for its decisi
 
 These are about the code that acts on those decisions, and the *storage*, which keeps the data on disk. A save that takes over half a second counts as failed, except for a shutdown's last one.
 - The station gets the set points, the off-time, the sensor timeout and the confirm time that were read from the options, and what the storage loaded.
-- At every change and every tick, it tries to send each pump a command, and the stops go first. That's `START` if the station runs the pump and otherwise `STOP`, written as under Protocols. As it shuts down, it sends only stops.
-- The stops of pumps that were running are tried in the reverse of the order in which they started. No panel is left out because another's command failed, and the code that runs the pumps looks up no names.
+- At every change and every tick, it tries to send each pump a command, unless a shutdown comes first, and the stops go first. That's `START` if the station runs the pump and otherwise `STOP`, written as under Protocols. As it shuts down, it sends only stops.
+- The stops of pumps that had been told to start are tried in the reverse of the order in which they started. No panel is left out because another's command failed, and the code that runs the pumps looks up no names.
 - `out` only answers `ok` if the operating system has just taken a command to that pump's panel for sending. That's a stop, unless another operator put the pump back at the same moment.
 - An off-time begins or resumes when, and only when, the operating system has taken the stop for sending, and the clock is read after that. No other code begins an off-time or sends a datagram.
+- A rest that's under way ends when, and only when, a `START` is tried for that pump. Neither a start that's called off nor a shutdown disturbs it.
+- A run that has loaded the data goes through the shutdown before it ends, even if a port is taken, unless it's killed or panics. That an early signal doesn't kill it is only tested.
 - A reply is accepted if, and only if, its pump, session and count fit what's on record for its panel. Keeping that record as commands are sent, and reading the datagram, are only tested.
 - Once a pump's first `START` has been tried, its confirm time is running. That it's counted from that moment is only tested.
 - A failure or a trip is saved as it's handled, even if it changes no command, unless saving has failed or the controller is shutting down.
@@ -115,11 +119,11 @@ These are about the code that acts on those decisions, and the *storage*, which 
 The proofs stop at the sockets, the disk and the passing of time. So these are only tested:
 - That reports, replies and operators' commands reach the station, that it ticks every second, that SIGTERM, SIGINT or SIGHUP shuts it down, and that each command goes to the right address. Simulations of crashes, disk faults, lost commands and races check pump counts at the panels, and off-times from when each stop was sent, at every step.
 - That what the storage confirms is on the disk, and is what a start reads back, even after a crash or a power cut.
-- That rest is carried through a real restart by each signal, even on a slow disk, and that no start finds rest that an earlier one has used, even after a run on a full disk.
+- That rest is carried through a real restart by each signal, however it's timed, even on a slow disk or during a lookup, and that no start finds rest that an earlier one has used, even after a run on a full disk.
 - That pumping goes on, at most a second late, while the disk is slow, and that it goes on while the disk fails or hangs, even if the log is on it. The script for a disk that hangs or can't be read needs `strace`, and is skipped without it.
 - That a missing panel is tried again, and that its lookup delays no other pump. A lookup runs in a task on the pumps' thread, and checks /etc/hosts and /etc/resolv.conf there, so it could hold them up if the system's own disk hung.
-- That only a pump's own panel is heard, that a flood from one panel fails no other pump, that a slow disk fails none, and that a trip which comes during a shutdown is saved.
-- That bounces are noticed, and when a panel counts as unreachable.
+- That only a pump's own panel is heard, that a flood from one panel fails no other pump, that a slow disk fails none, and that a trip within a second of a shutdown's last stop is logged and saved.
+- That bounces are noticed, and when a panel counts as unreachable, even during a shutdown.
 - That a panel which follows Protocols rests and then obeys the live session, after a late or stray `STOP`. Only the simulated panels are tested.
 - The rest of the console, the alarms, and the reading of reports and options.
 

@@ -60,11 +60,13 @@ claim before Station.new(chosen, _, _) {
   any cli.read<Options>(_, _, _, _, _) returned options { follows_options(chosen, options) }
 }
 
-// There's no way around the claims on these functions, to command a pump or begin an off-time.
+// There's no way around the claims on these functions, to command a pump, or begin or end a rest.
 claim never uses Udp.write except [Panels.send]
 claim never uses Panels.send except [Controller.send_commands]
 claim never uses Station.note_stop_sent except [Controller.send_commands]
 claim never uses Motors.note_stop_sent except [Station.note_stop_sent]
+claim never uses Station.note_starts_tried except [Controller.handle]
+claim never uses Motors.note_starts_tried except [Station.note_starts_tried]
 claim never uses Controller.send_commands except [Controller.handle, Controller.shut_down]
 claim never uses Station.handle except [Controller.handle, Controller.shut_down]
 claim never uses Station.new except [Controller.load]
