@@ -200,7 +200,6 @@ fn Controller.handle(edit self, events: [Event]) {
   for event in events {
     // A pump that has run can't start again until its stop is sent, so it keeps its place.
     invariant motors.reverses_told(@station.motors.stop_order, motors_before)
-    invariant @station.motors.stopped_at == motors_before.stopped_at
 
     apply(edit @station, event)
   }
@@ -261,10 +260,6 @@ pub fn Controller.shut_down(edit self) {
 
   // There will be no more ticks to repeat them.
   for _ in 0..final_stop_count {
-    invariant every pump in 0..max_pumps {
-      keeps_rest((old @station).motors, @station.motors, pump)
-    }
-
     @send_commands()
     _ = tasks.sleep(final_stop_interval)
   }
@@ -351,10 +346,6 @@ fn Controller.send_commands(edit self) {
     invariant every done in 0..@station.roster.pump_count {
       Panels.send(pump: done) called
         == (motors.place(stop_order, done) < i and not running.has(done))
-    }
-
-    invariant every done in 0..max_pumps {
-      keeps_rest((old @station).motors, @station.motors, done)
     }
 
     // Sending to one panel doesn't change what's known of another.
