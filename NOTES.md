@@ -4,10 +4,10 @@
 None.
 
 ## Rules that must always hold
-1. No pump is told to start within its minimum off-time since its last stop, even at the high-alarm level, and even if the controller restarts in between.
+1. No pump is told to start within its minimum off-time since its last stop, even at the high-alarm level. No restart, reply, failure or `clear` cuts that short.
 2. A report whose sequence number is no greater than the last one accepted changes nothing.
 3. A new lead is always an available pump with the fewest run hours, and a tie goes to the lowest pump number.
-4. No more pumps are told to run than the current level calls for.
+4. No more pumps are told to run than the current level calls for, whatever fails, replies or is cleared.
 5. Fewer pumps are told to run than are called for only if each other one is out, tripped or resting.
 6. A pump that's out for service is never told to run.
 7. Hours, roles, failures and trips survive a restart of the controller.
@@ -15,9 +15,7 @@ None.
 9. `out` never answers `ok` if that pump's stop couldn't be sent.
 10. Pumps that stop together are told in the reverse of the order in which they started, failed or not.
 11. A tripped pump is never told to run until an operator clears it, even across a restart.
-12. No reply, failure or `clear` cuts an off-time short, or runs more pumps than are called for.
-13. An orderly restart never makes a pump repeat rest that it's known to have had.
-14. A pump that's sent no `START` keeps its rest, however a shutdown is timed, if its panel can be reached and the disk can save.
+12. A pump keeps the rest that it's known to have had until a `START` is tried for it. An orderly restart never makes it repeat that rest, however the shutdown is timed, if its panel can be reached and the disk can save.
 
 ## Other rules
 - A stage comes on when the level is at or above its start point, and goes off at or below its stop point. Between them it stays as it was, even across a restart or a gap in the reports.

@@ -141,7 +141,7 @@ fn Controller.handle(edit self, events: [Event]) {
   // **Rule 1.** Off-times are measured on the steady clock.
   claim before Station.handle(_, _, now) { Clock.monotonic returned now }
 
-  // **Rules 1 and 14.** A pump's rest ends when its START is tried, and at no other time.
+  // **Rules 1 and 12.** A pump's rest ends when its START is tried, and at no other time.
   claim every pump in 0..max_pumps {
     if Panels.send(pump: pump, order: :start) called {
       @station.motors.stopped_at[pump] is none
@@ -245,10 +245,10 @@ pub fn Controller.shut_down(edit self) {
     motors.reverses(controller.station.motors.stop_order, (old @station).motors.running)
   }
 
-  // **Rule 14.**
+  // **Rule 12.**
   claim every pump in 0..max_pumps { keeps_rest((old @station).motors, @station.motors, pump) }
 
-  // **Rules 1 and 13.** Each pump's rest is saved as it stands, and no command follows that.
+  // **Rules 1 and 12.** Each pump's rest is saved as it stands, and no command follows that.
   claim storage.save_final called
   claim before storage.save_final(memory) { Station.final_memory returned memory }
   claim before Station.final_memory(_, now, _) { Clock.monotonic returned now }
@@ -328,7 +328,7 @@ fn Controller.send_commands(edit self) {
       and after Panels.send returned _ { Clock.monotonic returned time }
   }
 
-  // **Rule 14.** Just the running pumps have a START tried, and no stop disturbs a rest.
+  // **Rule 12.** Just the running pumps have a START tried, and no stop disturbs a rest.
   claim every pump in 0..max_pumps {
     Panels.send(pump: pump, order: :start) called == @station.motors.running.has(pump)
   }

@@ -146,7 +146,7 @@ fn control_pumps(options: Options, chosen: Settings) {
   // **Rule 8.** Nothing here waits for a panel's lookup, or can fail with it.
   claim never uses Udp.connect
 
-  // **Rules 13 and 14.** Loading cancels the saved rest, so however the run ends, it saves it
+  // **Rule 12.** Loading cancels the saved rest, so however the run ends, it saves it
   // again.
   claim after Controller.load(_) returned _ { Controller.shut_down called }
 

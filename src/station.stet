@@ -57,7 +57,7 @@ pub type Station {
 }
   claim @motors.min_off == @settings.min_off
 
-  // **Rules 4 and 12.** No more pumps run than the level calls for. Whatever came before, that's no
+  // **Rule 4.** No more pumps run than the level calls for. Whatever came before, that's no
   // more than the stages whose stop points it's above, and no fewer than those that it has reached.
   claim @motors.running.size <= if @level is none { 0 } else { @demand }
   claim if @level is some(level) {
@@ -87,7 +87,7 @@ pub type Station {
     }
   }
 
-  // **Rules 1 and 12.**
+  // **Rule 1.**
   claim every method {
     every pump in @motors.running {
       (old @motors).running.has(pump)
@@ -122,7 +122,7 @@ pub fn Station.new(settings: Settings, memory: Memory, now: MonotonicTime) -> St
   claim result.motors.running.is_empty()
   claim every pump in 0..max_pumps { result.motors.stopped_at[pump] is none }
 
-  // **Rules 1 and 13.**
+  // **Rules 1 and 12.**
   claim result.motors.carried == memory.rests
 
   var roster = memory.roster
@@ -205,7 +205,7 @@ fn after_first_stop(
   station.motors
 }
 
-// **Rules 1, 13 and 14.** A pump's rest goes on from just where the shutdown left it, whatever its
+// **Rules 1 and 12.** A pump's rest goes on from just where the shutdown left it, whatever its
 // role and however long the controller was down. So it's rested as soon as the two parts make an
 // off-time, and no sooner, and the next shutdown saves their sum.
 pub proof fn restart_keeps_rest(
@@ -365,10 +365,10 @@ pub fn Station.handle(edit self, event: Event, now: MonotonicTime) {
     @watch.is_still_running[pump] == is_heard_running_late(old self, event, pump)
   }
 
-  // **Rules 1 and 14.** No event moves the time of a stop, or forgets it.
+  // **Rules 1 and 12.** No event moves the time of a stop, or forgets it.
   claim @motors.stopped_at == (old @motors).stopped_at
 
-  // **Rules 1 and 13.** Nor does one change the rest that a pump has carried.
+  // **Rules 1 and 12.** Nor does one change the rest that a pump has carried.
   claim @motors.carried == (old @motors).carried
 
   // **Rule 5.** Fewer pumps run than are called for only if no other can start.
@@ -436,7 +436,7 @@ pub fn Station.note_starts_tried(edit self, now: MonotonicTime) {
   claim identical(self, Station { ..old self, motors: @motors, watch: @watch })
   claim @motors.running == (old @motors).running and @motors.carried == (old @motors).carried
 
-  // **Rules 1 and 14.**
+  // **Rules 1 and 12.**
   claim every pump in 0..max_pumps {
     @motors.stopped_at[pump]
       == if @motors.running.has(pump) { none } else { (old @motors).stopped_at[pump] }

@@ -95,7 +95,7 @@ fn marker(folder: Path) -> Path { "{folder}/orderly-shutdown" }
 
 // Returns the memory to start with, having made sure that no later start can use its rests.
 fn use_up_rests(saved: Memory, folder: Path) -> Reply {
-  // **Rules 7 and 13.** Nothing is left out of it but rests that aren't marked.
+  // **Rules 7 and 12.** Nothing is left out of it but rests that aren't marked.
   claim if result is :holds(loaded) {
     loaded == if io.exists(marker(folder)) returned true { saved } else { saved.without_rests() }
   }
