@@ -4,17 +4,20 @@ import server/scenarios {
   HostProcess, checkpoint, close, run_command, send_sigterm, set_disk_fault, start_command,
   udp_listen_at, wait,
 }
-import ./link { BreakableUdp, Link, Lookup, Outage }
-import ./main
-import ./site { FakePanels, Site, report, restart, send_report, shows, states, three_pumps }
+import ./helpers/fake_network { BreakableUdp, FakeNetwork, Lookup, Network }
+import ./helpers/fake_panels { FakePanels, Site, trip_late }
+import ./helpers/site { report, restart, send_report, shows, states, three_pumps }
 
 const options: Text = "{three_pumps} --confirm-time 3s"
 
-with scenarios, Site = FakePanels { do_reply: true }, Link = Outage {}, Udp = BreakableUdp {}
+with scenarios,
+  Site = FakePanels { do_reply: true },
+  Network = FakeNetwork {},
+  Udp = BreakableUdp {}
 
 // Begins the scene with every pump rested, in a controller that it can send signals to.
 fn with_rested_pumps(scene: fn(HostProcess)) {
-  site.run(main.main, options, () => {
+  site.run(options, () => {
     wait(11s)
     controller = site.restart_in_terminal(options)
     wait(1s)
@@ -30,7 +33,7 @@ fn signal_at_any_moment(controller: HostProcess) {
   levels = each<List<Int>>([], [1200], [2600], [2600, 650], [0, 2600, 300])
   delay = each(0ms, 10ms, 100ms, 450ms, 600ms, 900ms)
   if sync_time > 0s { set_disk_fault(:slow(sync_time)) }
-  Link.delay_writes(write_time)
+  Network.delay_writes(write_time)
   for i, level in levels { send_report(i + 1, level) }
 
   wait(delay)
@@ -74,8 +77,8 @@ fn was_told_to_start(pump: Int) -> Bool { Site.heard(pump).any(command => comman
 // Starts the controller again, with nothing slow.
 fn expect_rest_unless_started() {
   set_disk_fault(:ok)
-  Link.delay_writes(0s)
-  Link.set_lookup(3, Lookup {})
+  Network.delay_writes(0s)
+  Network.set_lookup(3, Lookup {})
   restart(options)
   expect states()
     == [1, 2, 3].map(pump => if was_told_to_start(pump) { "resting" } else { "ready" }).join(" ")
@@ -144,7 +147,7 @@ test "a pump that's let go before it's told is still running against its command
 
 test "a START that couldn't be sent still ends a pump's rest" {
   with_rested_pumps(controller => {
-    Link.fail_next(1, "START 1", each(:closed, :malformed, :timed_out))
+    Network.fail_next(1, "START 1", each(:closed, :malformed, :timed_out))
     send_report(1, 1200)
     wait(50ms)
     if each(false, true) {
@@ -173,7 +176,7 @@ const command_line: Text = options.replace("\n", " ")
 
 // Begins the scene with the controller down, and every pump's rest saved.
 fn with_saved_rest(scene: fn()) {
-  site.run(main.main, options, () => {
+  site.run(options, () => {
     wait(11s)
     expect states() == "ready ready ready"
     send_sigterm()
@@ -199,7 +202,7 @@ test "however soon a signal comes, each start is followed by a stop, and no othe
   has_reports = each(false, true)
   with_saved_rest(() => {
     if sync_time > 0s { set_disk_fault(:slow(sync_time)) }
-    Link.set_lookup(3, Lookup { time: lookup_time })
+    Network.set_lookup(3, Lookup { time: lookup_time })
     controller = start_command(command_line)
     signal_at = Clock.monotonic() + delay
     while Clock.monotonic() < signal_at {
@@ -231,7 +234,7 @@ test "a trip that comes 0.6 seconds into a shutdown on a slow disk is logged and
   with_rested_pumps(controller => {
     report(1, 1200)
     set_disk_fault(:slow(400ms))
-    site.trip_late(1, 400ms)
+    trip_late(1, 400ms)
     controller.signal(:term)
     expect controller.wait_for_exit(10s) == 0
     expect controller.stderr().contains("alarm: pump 1 has tripped")
@@ -257,7 +260,7 @@ test "however a run ends, each trip within a second of its last stop is logged a
     }
 
     if sync_time > 0s { set_disk_fault(:slow(sync_time)) }
-    for pump in tripped { site.trip_late(pump, lateness / pump) }
+    for pump in tripped { trip_late(pump, lateness / pump) }
 
     if not is_port_taken { controller.signal(:term) }
     expect controller.wait_for_exit(2m) == if is_port_taken { 1 } else { 0 }
@@ -273,7 +276,7 @@ test "however a run ends, each trip within a second of its last stop is logged a
 
 test "a shutdown only waits for a panel that owes it a reply, and then for a second" {
   (chosen, is_mute) = each((options, false), (options, true), (three_pumps, true))
-  site.run(main.main, chosen, () => {
+  site.run(chosen, () => {
     wait(1500ms)
     if is_mute { Site.set_condition(2, :mute) }
     signaled_at = Clock.monotonic()
@@ -285,11 +288,11 @@ test "a shutdown only waits for a panel that owes it a reply, and then for a sec
 }
 
 test "a shutdown that outlasts the sensor timeout doesn't blame the sensors" {
-  site.run(main.main, "{options} --sensor-timeout 2s", () => {
+  site.run("{options} --sensor-timeout 2s", () => {
     since = checkpoint()
     if each(false, true) { report(1, 0) }
     wait(1500ms)
-    site.trip_late(1, 900ms)
+    trip_late(1, 900ms)
     send_sigterm()
     expect since.log_lines() == ["alarm: pump 1 has tripped"]
   })

@@ -4,17 +4,18 @@ import server/scenarios {
   becomes_true, checkpoint, consistently, kill, power_loss, remove_file, run_command, send_sigterm,
   set_disk_fault, wait, write_file,
 }
-import ./link { BreakableUdp, Link, Lookup, Outage }
-import ./main
-import ./site {
-  FakePanels, Site, alarms, ask, report, restart, shows, states, three_pumps, two_pumps,
-}
+import ./helpers/fake_network { BreakableUdp, FakeNetwork, Lookup, Network }
+import ./helpers/fake_panels { FakePanels, Site, trip }
+import ./helpers/site { alarms, ask, report, restart, shows, states, three_pumps, two_pumps }
 
-with scenarios, Site = FakePanels { do_reply: true }, Link = Outage {}, Udp = BreakableUdp {}
+with scenarios,
+  Site = FakePanels { do_reply: true },
+  Network = FakeNetwork {},
+  Udp = BreakableUdp {}
 
 // Begins the scene with every pump rested.
 fn with_rested_pumps(options: Str = three_pumps, scene: fn()) {
-  site.run(main.main, options, () => {
+  site.run(options, () => {
     wait(12s)
     expect states() == "ready ready ready"
     scene()
@@ -40,7 +41,7 @@ test "after any signal to end, rested pumps start at the first report, even afte
 }
 
 test "rest adds up over restarts, and the time between them doesn't count" {
-  site.run(main.main, () => {
+  site.run(() => {
     for _ in 0..3 {
       expect states() == "resting resting resting"
       wait(2s)
@@ -75,11 +76,11 @@ test "saved rest serves one start, so a crash after it costs a whole off-time" {
 test "a pump is resting until its stop has been sent, and no longer than that" {
   with_rested_pumps(() => {
     send_sigterm()
-    Link.fail_next(1000, "STOP 1", :closed)
+    Network.fail_next(1000, "STOP 1", :closed)
     restart()
     report(1, 3000)
     expect consistently(5s, () => Site.running() == [2, 3]) and shows("pump 1 lead resting")
-    Link.fail_next(0, "", :sent)
+    Network.fail_next(0, "", :sent)
     expect becomes_true(2100ms, () => Site.running() == [1, 2, 3])
   })
 }
@@ -88,15 +89,18 @@ test "a pump that the last run didn't have, or couldn't send a stop to, rests af
   with_rested_pumps(() => {
     send_sigterm()
     reason = each("left out", "not found", "unsent")
-    if reason == "not found" { Link.set_lookup(3, Lookup { end: :refused(:no_such_host) }) }
-    if reason == "unsent" { Link.fail_next(1000, "STOP 3", :closed) }
+    if reason == "not found" {
+      Network.set_lookup(3, Lookup { end: :refused(:no_such_host) })
+    }
+
+    if reason == "unsent" { Network.fail_next(1000, "STOP 3", :closed) }
     restart(if reason == "left out" { two_pumps } else { three_pumps })
     wait(20s)
     expect shows("pump 2 lag ready")
     send_sigterm()
 
-    Link.set_lookup(3, Lookup {})
-    Link.fail_next(0, "", :sent)
+    Network.set_lookup(3, Lookup {})
+    Network.fail_next(0, "", :sent)
     restart()
     report(1, 3000)
     expect consistently(9500ms, () => Site.running() == [1, 2])
@@ -112,7 +116,7 @@ test "pumps that are out, failed or tripped carry their rest, which counts towar
     wait(4s)
     report(2, 400)
     expect ask("out 2") == "ok\n"
-    site.trip(3)
+    trip(3)
     wait(10s)
     Site.set_condition(2, :stuck)
     restart(options)

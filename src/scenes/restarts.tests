@@ -2,9 +2,9 @@
 // the last.
 import unix
 import server/scenarios { HostProcess, close, consistently, start_command, wait }
-import ./link { BreakableUdp, Link, Lookup, Outage }
-import ./main
-import ./site { FakePanels, Site, alarms, ask, report, shows, states, trip }
+import ./helpers/fake_network { BreakableUdp, FakeNetwork, Lookup, Network }
+import ./helpers/fake_panels { FakePanels, Site, trip }
+import ./helpers/site { alarms, ask, report, shows, states }
 
 const options = """
   --sensors 127.0.0.1:7000 --console 8090 --data data
@@ -16,7 +16,7 @@ const options = """
 
 with scenarios,
   Site = FakePanels { min_off: 6s, do_reply: true },
-  Link = Outage {},
+  Network = FakeNetwork {},
   Udp = BreakableUdp {}
 
 type Run { process: HostProcess, began_at: MonotonicTime }
@@ -84,19 +84,19 @@ fn restart_with_pumps_out_and_tripped(edit run: Run) {
 }
 
 fn restart_without_a_panel(edit run: Run) {
-  Link.set_lookup(3, Lookup { end: :refused(:no_such_host) })
+  Network.set_lookup(3, Lookup { end: :refused(:no_such_host) })
   run.restart(:term, chosen: options.replace("127.0.0.1:9003", "panel3.invalid:9003"))
   expect consistently(8s, () => states() == "ready ready resting")
   expect alarms() == ["no-level", "no-panel 3"]
 
-  Link.set_lookup(3, Lookup {})
+  Network.set_lookup(3, Lookup {})
   run.restart(:term)
   expect states() == "ready ready resting"
   expect run.sees_at(6s, () => states() == "ready ready ready")
 }
 
 test "a station's pumps keep their rest through restarts, and lose it in a crash" {
-  site.run(main.main, options, autostart: false, () => {
+  site.run(options, autostart: false, () => {
     var run = Run.new()
     report(1, 1200)
     expect run.sees_at(6s, () => Site.running() == [1])

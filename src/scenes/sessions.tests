@@ -1,12 +1,12 @@
 // Gives the simulated panels commands from a session that has ended.
 import server/scenarios { becomes_true, consistently, kill, wait }
-import ./main
-import ./panels { Order }
-import ./site { FakePanels, Site, report, restart, shows }
+import /src/panels { Order }
+import ./helpers/fake_panels { FakePanels, Site }
+import ./helpers/site { report, restart, shows }
 
 test "a very late stop from the session before stops a pump for one off-time"
     with scenarios, Site = FakePanels {} {
-  site.run(main.main, () => {
+  site.run(() => {
     expect shows("ok\n")
     before = Site.heard(1)[0].session
     restart()
@@ -60,7 +60,7 @@ test "whatever comes from the session before, a panel rests and then obeys the l
 
 test "a stop from a session that a panel never heard idles its pump, but not for good"
     with scenarios, Site = FakePanels { min_off: 2s } {
-  site.run(main.main, () => {
+  site.run(() => {
     wait(12s)
     report(1, 1000)
     Site.receive(1, "STOP 1 stranger 1000", Clock.monotonic())
@@ -71,7 +71,7 @@ test "a stop from a session that a panel never heard idles its pump, but not for
 
 test "a panel stops its pump five seconds after the controller dies"
     with scenarios, Site = FakePanels {} {
-  site.run(main.main, () => {
+  site.run(() => {
     wait(12300ms)
     report(1, 1000)
     kill()

@@ -1,14 +1,14 @@
 // Runs the real main where a panel's name can't be looked up, or it has no route.
 import server/scenarios { becomes_true, checkpoint, send_sigterm, wait }
-import ./link { BreakableUdp, Link, Lookup, LookupEnd, Outage }
-import ./main
-import ./site { FakePanels, Site, alarms, ask, report, shows }
+import ./helpers/fake_network { BreakableUdp, FakeNetwork, Lookup, LookupEnd, Network }
+import ./helpers/fake_panels { FakePanels, Site }
+import ./helpers/site { alarms, ask, report, shows }
 
-with scenarios, Site = FakePanels {}, Link = Outage {}, Udp = BreakableUdp {}
+with scenarios, Site = FakePanels {}, Network = FakeNetwork {}, Udp = BreakableUdp {}
 
 test "a lag pumps while the lead's panel can't be looked up" {
-  Link.set_lookup(1, Lookup { end: :refused(:no_such_host) })
-  site.run(main.main, () => {
+  Network.set_lookup(1, Lookup { end: :refused(:no_such_host) })
+  site.run(() => {
     wait(12s)
     report(1, 1000)
     expect Site.running() == [2] and shows("pump 1 lead resting") and alarms() == ["no-panel 1"]
@@ -26,10 +26,10 @@ test "however lookups fail, the other pumps aren't delayed, and the missing ones
   )
   missing = each<List<Int>>([1], [2, 3], [1, 2, 3])
   others = [1, 2, 3].filter(pump => not missing.has(pump))
-  for pump in missing { Link.set_lookup(pump, Lookup { end, time }) }
+  for pump in missing { Network.set_lookup(pump, Lookup { end, time }) }
 
   started_at = Clock.monotonic()
-  site.run(main.main, () => {
+  site.run(() => {
     report(1, 3000)
     expect others.all(pump => Site.heard(pump)[0].at - started_at < 100ms)
     wait(12s)
@@ -41,7 +41,7 @@ test "however lookups fail, the other pumps aren't delayed, and the missing ones
     expect ask("out {missing[0]}") == "error done but panel unreachable\n"
     expect ask("in {missing[0]}") == "ok\n"
 
-    for pump in missing { Link.set_lookup(pump, Lookup {}) }
+    for pump in missing { Network.set_lookup(pump, Lookup {}) }
 
     wait(time + 5s)
     expect missing.all(pump => Site.heard(pump).first()?.word == "STOP")
@@ -58,8 +58,8 @@ test "however lookups fail, the other pumps aren't delayed, and the missing ones
 }
 
 test "a lookup that takes a moment raises no alarm, and its stop is sent at once" {
-  Link.set_lookup(2, Lookup { time: 300ms })
-  site.run(main.main, () => {
+  Network.set_lookup(2, Lookup { time: 300ms })
+  site.run(() => {
     since = checkpoint()
     expect alarms() == ["no-level"]
     wait(300ms)
@@ -70,8 +70,8 @@ test "a lookup that takes a moment raises no alarm, and its stop is sent at once
 }
 
 test "`out` doesn't answer ok while the first lookup is under way" {
-  Link.set_lookup(2, Lookup { time: 9s })
-  site.run(main.main, () => {
+  Network.set_lookup(2, Lookup { time: 9s })
+  site.run(() => {
     expect ask("out 2") == "error done but panel unreachable\n"
     wait(2s)
     expect alarms() == ["no-level", "no-panel 2"]
@@ -79,8 +79,8 @@ test "`out` doesn't answer ok while the first lookup is under way" {
 }
 
 test "a shutdown doesn't wait for a lookup" {
-  Link.set_lookup(1, Lookup { end: :refused(:lookup_failed), time: 10s })
-  site.run(main.main, () => {
+  Network.set_lookup(1, Lookup { end: :refused(:lookup_failed), time: 10s })
+  site.run(() => {
     wait(13s)
     report(1, 3000)
     since = checkpoint()

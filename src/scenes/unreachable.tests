@@ -1,14 +1,14 @@
 // Runs the real main with panels that can't be reached, and watches the console and the log.
 import tasks
 import server/scenarios { checkpoint, set_disk_fault, wait, write_bytes }
-import ./link { BreakableUdp, Link, Outage }
-import ./main
-import ./site { FakePanels, Site, alarms, ask, report, shows }
+import ./helpers/fake_network { BreakableUdp, FakeNetwork, Network }
+import ./helpers/fake_panels { FakePanels, Site }
+import ./helpers/site { alarms, ask, report, shows }
 
-with scenarios, Site = FakePanels {}, Link = Outage {}, Udp = BreakableUdp {}
+with scenarios, Site = FakePanels {}, Network = FakeNetwork {}, Udp = BreakableUdp {}
 
 test "a dead panel raises an alarm, and `out` says so" {
-  site.run(main.main, () => {
+  site.run(() => {
     Site.set_listening(1, false)
     wait(12s)
     report(1, 1000)
@@ -33,19 +33,19 @@ fn each_trouble() -> Trouble {
 fn cut_off(pump: Int, command: Str, trouble: Trouble) {
   match trouble {
     :bounces => Site.set_listening(pump, false)
-    :send_fails(answer) => Link.fail_next(1000, "{command} {pump}", answer)
+    :send_fails(answer) => Network.fail_next(1000, "{command} {pump}", answer)
   }
 }
 
 fn mend(pump: Int) {
   Site.set_listening(pump, true)
-  Link.fail_next(0, "", :sent)
+  Network.fail_next(0, "", :sent)
 }
 
 test "however a stop fails, `out` takes effect and doesn't answer ok" {
   trouble = each_trouble()
   pump = each(1, 2, 3)  // These are running, ready and out already.
-  site.run(main.main, () => {
+  site.run(() => {
     wait(12s)
     report(1, 1000)
     expect ask("out 3") == "ok\n"
@@ -63,7 +63,7 @@ test "however a command fails, the alarm lasts until five seconds after the last
     with Site = FakePanels { max_silence: forever } {
   trouble = each_trouble()
   (pump, command) = each((1, "START"), (3, "STOP"))
-  site.run(main.main, () => {
+  site.run(() => {
     wait(12300ms)
     report(1, 1000)
     since = checkpoint()
@@ -74,9 +74,9 @@ test "however a command fails, the alarm lasts until five seconds after the last
     report(2, 1500)
     mend(pump)
     wait(1s)
-    wait(Link.last_failure() + 4850ms - Clock.monotonic())
+    wait(Network.last_failure() + 4850ms - Clock.monotonic())
     expect alarms() == ["no-panel {pump}"]
-    wait(Link.last_failure() + 5010ms - Clock.monotonic())
+    wait(Network.last_failure() + 5010ms - Clock.monotonic())
     expect alarms().is_empty()
     expect since.log_lines() == [
       "alarm: the panel of pump {pump} is unreachable",
@@ -89,9 +89,9 @@ test "however a command fails, the alarm lasts until five seconds after the last
 }
 
 test "a bounce that takes time raises the alarm as it arrives" {
-  site.run(main.main, () => {
+  site.run(() => {
     wait(12100ms)
-    Link.delay_bounces(300ms)
+    Network.delay_bounces(300ms)
     Site.set_listening(2, false)
     report(1, 1000)
     expect alarms().is_empty()
@@ -101,7 +101,7 @@ test "a bounce that takes time raises the alarm as it arrives" {
 }
 
 test "panels' alarms come last and in pump order, and `out` tells of the disk too" {
-  site.run(main.main, () => {
+  site.run(() => {
     report(1, 2500)
     for pump in [3, 1] {
       Site.set_listening(pump, false)
@@ -117,7 +117,7 @@ test "panels' alarms come last and in pump order, and `out` tells of the disk to
 }
 
 test "commands that vanish silently raise no alarm" {
-  site.run(main.main, () => {
+  site.run(() => {
     wait(12s)
     report(1, 1000)
     Site.set_deaf(true)
@@ -126,7 +126,7 @@ test "commands that vanish silently raise no alarm" {
 }
 
 test "operators who act at once are each told of their own pump's panel" {
-  site.run(main.main, () => {
+  site.run(() => {
     wait(11s)
     report(1, 1500)
     Site.set_listening(1, false)

@@ -1,13 +1,13 @@
 // Runs the real main, stops several pumps at once, and watches the panels.
 import unix
 import server/scenarios { kill, power_loss, send_sigterm, set_disk_fault, wait, write_bytes }
-import ./main
-import ./site { FakePanels, Site, ask, report, restart, shows }
+import ./helpers/fake_panels { FakePanels, Site }
+import ./helpers/site { ask, report, restart, shows }
 
 with scenarios, Site = FakePanels {}
 
 test "one low report stops three pumps in reverse order" {
-  site.run(main.main, () => {
+  site.run(() => {
     wait(12s)
     for i, level in [1200, 1600, 2100, 300] { report(i, level) }
 
@@ -41,7 +41,7 @@ fn stop_pumps(reason: Reason) {
 test "whatever order pumps start in, and whyever they stop, the last to start is told first" {
   order = each([1, 2, 3], [1, 3, 2], [2, 1, 3], [2, 3, 1], [3, 1, 2], [3, 2, 1])
   reason = each(Reason.all)
-  site.run(main.main, () => {
+  site.run(() => {
     wait(11s)
     for pump in order { expect ask("out {pump}") == "ok\n" }
 
@@ -55,7 +55,7 @@ test "whatever order pumps start in, and whyever they stop, the last to start is
 }
 
 test "closing the terminal stops the pumps" {
-  site.run(main.main, () => {
+  site.run(() => {
     controller = site.restart_in_terminal()
     wait(12s)
     report(1, 1600)
@@ -69,7 +69,7 @@ test "closing the terminal stops the pumps" {
 test "every signal to end answers the operators, stops the pumps and saves the hours" {
   signal: unix.SignalKind = each(:term, :int, :hup)
   (times, disk_delay) = each((1, 0s), (3, 0s), (1, 300ms))
-  site.run(main.main, () => {
+  site.run(() => {
     controller = site.restart_in_terminal()
     wait(12500ms)
     report(1, 1600)

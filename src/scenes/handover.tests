@@ -1,8 +1,8 @@
 // Follows one station through a clog, a trip, a stuck contactor and lost replies. Each step goes on
 // from the last.
 import server/scenarios { becomes_true, consistently, kill, run_command, wait }
-import ./main
-import ./site { FakePanels, Site, alarms, ask, report, restart, shows, trip }
+import ./helpers/fake_panels { FakePanels, Site, trip }
+import ./helpers/site { alarms, ask, report, restart, shows }
 
 const old_options = """
   --sensors 127.0.0.1:7000 --console 8090 --data data
@@ -118,7 +118,7 @@ fn lose_every_reply() {
 }
 
 test "a station comes through a clog, a trip, a stuck contactor and lost replies" {
-  site.run(main.main, options, () => {
+  site.run(options, () => {
     fail_the_lead()
     run_it_as_a_last_resort()
     have_it_give_way()
@@ -131,7 +131,7 @@ test "a station comes through a clog, a trip, a stuck contactor and lost replies
 }
 
 test "without the new option, a restart keeps all that it had, and a TRIPPED changes nothing" {
-  site.run(main.main, old_options, () => {
+  site.run(old_options, () => {
     wait(3s)
     report(1, 1200)
     wait(5s)

@@ -2,8 +2,8 @@
 import net
 import tasks
 import server/scenarios { becomes_true, power_loss, udp_connect_to, wait, write_bytes }
-import ./main
-import ./site { FakePanels, Site, ask, report, shows, three_pumps }
+import ./helpers/fake_panels { FakePanels, Site, trip }
+import ./helpers/site { ask, report, shows, three_pumps }
 
 data WatchedUdp {}
 
@@ -36,7 +36,7 @@ fn move_level(sequence: Int, level: Int, pumps: Int) {
 }
 
 fn empty_and_flood_the_well(replay: Str = "") {
-  site.run(main.main, () => {
+  site.run(() => {
     wait(11s)
     always(rules_hold, () => {
       move_level(1, 1500, pumps: 2)
@@ -69,7 +69,7 @@ test "a pump whose stop is lost rests from when that stop was sent" {
 }
 
 test "whatever fails, what an operator was told is still true after a power cut" {
-  site.run(main.main, () => {
+  site.run(() => {
     wait(11s)
     report(1, 1000)
     wait(2s)
@@ -84,7 +84,7 @@ test "whatever fails, what an operator was told is still true after a power cut"
 
 test "whatever fails in one orderly restart after another, no pump starts early" {
   set_time_limit(120s)
-  site.run(main.main, () => {
+  site.run(() => {
     wait(11s)
     always(rules_hold, () => {
       move_level(1, 1000, pumps: 1)
@@ -102,7 +102,7 @@ test "whatever fails in one orderly restart after another, no pump starts early"
 }
 
 test "sensors and operators that act at once are taken one at a time" {
-  site.run(main.main, () => {
+  site.run(() => {
     wait(11s)
     for name in ["0", "1", "2"] { udp_connect_to(name, 7000) }
 
@@ -120,7 +120,7 @@ test "sensors and operators that act at once are taken one at a time" {
 }
 
 test "reports that arrive together are each acted on, in order" {
-  site.run(main.main, () => {
+  site.run(() => {
     wait(11s)
     report(0, 1000)
     wait(2s)
@@ -142,9 +142,9 @@ test "reports that arrive together are each acted on, in order" {
 const confirming: Text = "{three_pumps} --confirm-time 3s"
 
 fn fail_one_pump_with_another_tripped(replay: Str = "") {
-  site.run(main.main, confirming, () => {
+  site.run(confirming, () => {
     wait(11s)
-    site.trip(2)
+    trip(2)
     Site.set_condition(1, :clogged)
     always(
       () => rules_hold() and Site.heard(2).all(command => command.word == "STOP"),
@@ -180,9 +180,9 @@ test "a failed pump whose stop is lost rests from when that stop was sent"
 
 test "panels, sensors and operators that act at once leave the right pumps running"
     with Site = FakePanels { do_reply: true }, Udp = WatchedUdp {} {
-  site.run(main.main, confirming, () => {
+  site.run(confirming, () => {
     wait(11s)
-    site.trip(3)
+    trip(3)
     move_level(1, 1000, pumps: 1)
     Site.allow_pumps(2)
 

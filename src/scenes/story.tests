@@ -1,8 +1,8 @@
 // Follows one station through a hang-up, restarts and lost panels. Each step goes on from the last.
 import server/scenarios { HostProcess, becomes_true, checkpoint, consistently, send_sigterm, wait }
-import ./link { BreakableUdp, Link, Lookup, Outage }
-import ./main
-import ./site { FakePanels, Site, alarms, ask, report, restart, shows }
+import ./helpers/fake_network { BreakableUdp, FakeNetwork, Lookup, Network }
+import ./helpers/fake_panels { FakePanels, Site }
+import ./helpers/site { alarms, ask, report, restart, shows }
 
 const options = """
   --sensors 127.0.0.1:7000 --console 8090 --data data
@@ -12,7 +12,7 @@ const options = """
   --panel 127.0.0.1:9003 --start 2000 --stop 900
   """
 
-with scenarios, Site = FakePanels { min_off: 2s }, Link = Outage {}, Udp = BreakableUdp {}
+with scenarios, Site = FakePanels { min_off: 2s }, Network = FakeNetwork {}, Udp = BreakableUdp {}
 
 // The count of the stop that followed the pump's last start.
 fn stop_count(pump: Int) -> Int {
@@ -43,7 +43,7 @@ fn hang_up(controller: HostProcess) {
 }
 
 fn start_without_the_lead() {
-  Link.set_lookup(3, Lookup { end: :refused(:no_such_host) })
+  Network.set_lookup(3, Lookup { end: :refused(:no_such_host) })
   restart(options.replace("127.0.0.1:9003", "panel3.invalid:9003"))
   wait(3s)
   report(6, 600)
@@ -57,7 +57,7 @@ fn start_without_the_lead() {
 
 fn start_with_two_dead_panels() {
   send_sigterm()
-  Link.set_lookup(3, Lookup {})
+  Network.set_lookup(3, Lookup {})
   for pump in [1, 2] { Site.set_listening(pump, false) }
 
   since = checkpoint()
@@ -73,7 +73,7 @@ fn start_with_two_dead_panels() {
 }
 
 fn start_with_slow_lookups() {
-  Link.set_lookup(1, Lookup { end: :refused(:lookup_failed), time: 10s })
+  Network.set_lookup(1, Lookup { end: :refused(:lookup_failed), time: 10s })
   restart(options)
   Site.set_listening(1, true)
   heard_before = Site.heard(1).size
@@ -81,7 +81,7 @@ fn start_with_slow_lookups() {
   report(7, 2600)
   expect Site.running() == [2, 3]
 
-  Link.set_lookup(1, Lookup {})
+  Network.set_lookup(1, Lookup {})
   expect becomes_true(16s, () => Site.running() == [1, 2, 3])
   heard = Site.heard(1)[heard_before..]
   start = heard.first_where(command => command.word == "START") else panic("it's running")
@@ -97,7 +97,7 @@ fn deliver_a_late_stop(session: Str) {
 }
 
 test "a station comes through a hang-up, lost panels and a late stop" {
-  site.run(main.main, options, () => {
+  site.run(options, () => {
     controller = site.restart_in_terminal(options)
     stop_three_together()
     hang_up(controller)

@@ -1,24 +1,24 @@
 // Runs the real main where a command can't be sent or a save is slow, and watches the panels.
 import server/scenarios {
-  becomes_true, power_loss, send_sigterm, start, set_disk_fault, wait, write_bytes,
+  becomes_true, power_loss, send_sigterm, set_disk_fault, start, wait, write_bytes,
 }
-import ./link { BreakableUdp, Link, Outage }
-import ./main
-import ./site { FakePanels, Site, ask, report, shows }
+import ./helpers/fake_network { BreakableUdp, FakeNetwork, Network }
+import ./helpers/fake_panels { FakePanels, Site }
+import ./helpers/site { ask, report, shows }
 
-with scenarios, Site = FakePanels {}, Link = Outage {}, Udp = BreakableUdp {}
+with scenarios, Site = FakePanels {}, Network = FakeNetwork {}, Udp = BreakableUdp {}
 
 test "a stop that can't be sent begins no off-time"
     with Site = FakePanels { max_silence: forever } {
-  site.run(main.main, () => {
+  site.run(() => {
     wait(12s)
     report(1, 2000)
-    Link.fail_next(1000, "STOP 1", each(:refused, :closed, :malformed))
+    Network.fail_next(1000, "STOP 1", each(:refused, :closed, :malformed))
     report(2, 400)
     wait(5s)
     expect Site.running() == [1]
 
-    Link.fail_next(0, "", :sent)
+    Network.fail_next(0, "", :sent)
     report(3, 3000)
     wait(12s)
     expect Site.running() == [1, 2, 3] and Site.shortest_rest() >= 10s
@@ -27,28 +27,28 @@ test "a stop that can't be sent begins no off-time"
 }
 
 test "a command goes out at once, even if an earlier one has bounced" {
-  site.run(main.main, () => {
+  site.run(() => {
     wait(12300ms)
-    Link.fail_next(1, "START 1", :refused)
+    Network.fail_next(1, "START 1", :refused)
     report(1, 1000)
     expect Site.running() == [1]
   })
 }
 
 test "a panel that can't be reached doesn't hold up the others" {
-  site.run(main.main, () => {
+  site.run(() => {
     wait(12s)
     report(1, 1000)
-    Link.fail_next(1000, "STOP 1", :closed)
+    Network.fail_next(1000, "STOP 1", :closed)
     expect ask("out 1") == "error done but panel unreachable\n"
     expect Site.running() == [1, 2] and shows("pump 1 out resting")
   })
 }
 
 test "a socket that's backed up holds up the other pumps for only a tenth of a second" {
-  site.run(main.main, () => {
+  site.run(() => {
     wait(12300ms)
-    Link.fail_next(1, "STOP 3", :timed_out)
+    Network.fail_next(1, "STOP 3", :timed_out)
     report(1, 1000)
     wait(50ms)
     expect Site.running() == [1]
@@ -56,17 +56,17 @@ test "a socket that's backed up holds up the other pumps for only a tenth of a s
 }
 
 test "a shutdown stops a pump even if its first two stops are lost" {
-  site.run(main.main, () => {
+  site.run(() => {
     wait(12300ms)
     report(1, 1000)
-    Link.fail_next(2, "STOP 1", :sent)
+    Network.fail_next(2, "STOP 1", :sent)
     send_sigterm()
     expect Site.changes() == ["START 1", "STOP 1"]
   })
 }
 
 test "a change is on the disk by the time that a panel hears of it" {
-  site.run(main.main, () => {
+  site.run(() => {
     wait(12300ms)
     set_disk_fault(:slow(400ms))
     report(1, 1000)
@@ -84,7 +84,7 @@ test "a change is on the disk by the time that a panel hears of it" {
 }
 
 test "a slow save doesn't shorten the off-time that a panel sees" {
-  site.run(main.main, () => {
+  site.run(() => {
     wait(12s)
     report(1, 2000)
     wait(1100ms)
@@ -101,7 +101,7 @@ test "a slow save doesn't shorten the off-time that a panel sees" {
 }
 
 test "reports don't pile up behind a disk that's slow, but within its limit" {
-  site.run(main.main, () => {
+  site.run(() => {
     wait(12s)
     set_disk_fault(:slow(450ms))
 
@@ -121,7 +121,7 @@ test "reports don't pile up behind a disk that's slow, but within its limit" {
 test "however slow the disk and however many callers, a command is at most a second late" {
   delay = each(150ms, 490ms, 20s)
   (reports, operators) = each((1, 0), (53, 0), (1, 1), (2, 40), (37, 40))
-  site.run(main.main, () => {
+  site.run(() => {
     wait(12s)
     report(0, 1000)
     set_disk_fault(:slow(delay))

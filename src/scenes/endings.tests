@@ -5,8 +5,8 @@ import server/scenarios {
   HostProcess, becomes_true, close, consistently, run_command, set_disk_fault, start_command,
   udp_listen_at, wait,
 }
-import ./main
-import ./site { FakePanels, Site, ask, report, send_report, shows, states }
+import ./helpers/fake_panels { FakePanels, Site, trip_late }
+import ./helpers/site { ask, report, send_report, shows, states }
 
 const options = """
   --sensors 127.0.0.1:7000 --console 8090 --data data
@@ -38,11 +38,11 @@ fn are_all_ready() -> Bool { states() == "ready ready ready" }
 
 fn wait_until_all_ready() { expect becomes_true(7s, are_all_ready) }
 
-fn trip_late(edit run: HostProcess, is_disk_slow: Bool) {
+fn keep_a_late_trip(edit run: HostProcess, is_disk_slow: Bool) {
   report(4, 1200)
   expect Site.running() == [1]
   if is_disk_slow { set_disk_fault(:slow(400ms)) }
-  site.trip_late(1, 400ms)  // The last stop goes 200 ms after the signal.
+  trip_late(1, 400ms)  // The last stop goes 200 ms after the signal.
   end(run)
   expect run.stderr().contains("alarm: pump 1 has tripped")
 
@@ -140,12 +140,12 @@ fn count_from_one(edit run: HostProcess) {
 
 test "a station keeps its trips and its rest, however its runs end" {
   is_disk_slow = each(false, true)
-  site.run(main.main, options, autostart: false, () => {
+  site.run(options, autostart: false, () => {
     var run = start_command(command_line)
     wait(200ms)
     report(3, 300)
     wait_until_all_ready()
-    trip_late(edit run, is_disk_slow)
+    keep_a_late_trip(edit run, is_disk_slow)
     wait_until_all_ready()
     end_runs_as_they_start(edit run)
     end_at_the_first_start(edit run)

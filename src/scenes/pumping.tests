@@ -1,19 +1,19 @@
 // These tests run the real main on a simulated network, disk and clock.
 import server/scenarios {
   becomes_true, checkpoint, close, consistently, kill, move_clock, power_loss, read_file,
-  run_command, send_sigterm, set_disk_fault, start_build, udp_connect_to, udp_listen_at, wait,
-  write_bytes, write_file,
+  run_command, send_sigterm, set_disk_fault, start_build, udp_listen_at, wait, write_bytes,
+  write_file,
 }
-import ./site {
-  FakePanels, Site, ask, four_pumps, report, restart, two_pumps, send_datagram, shows, three_pumps,
+import /src/main
+import ./helpers/fake_panels { FakePanels, Site }
+import ./helpers/site {
+  ask, four_pumps, report, restart, send_datagram, shows, three_pumps, two_pumps,
 }
 
 with scenarios, Site = FakePanels {}
 
-fn with_station(scene: fn()) { site.run(main, scene) }
-
 test "a new station has no hours, and pump 1 leads" {
-  with_station(() => {
+  site.run(() => {
     expect ask("status") == """
       level unknown
       sequence none
@@ -29,7 +29,7 @@ test "a new station has no hours, and pump 1 leads" {
 }
 
 test "the console shows the newest report, and nothing else counts" {
-  with_station(() => {
+  site.run(() => {
     report(5, 1600)
     report(5, 0)
     report(4, 0)
@@ -43,7 +43,7 @@ test "the console shows the newest report, and nothing else counts" {
 }
 
 test "a cycle starts the pumps in order, stops them in reverse, and passes the lead" {
-  with_station(() => {
+  site.run(() => {
     wait(12s)
     for i, level in [900, 1000, 1500, 2000, 1100, 700, 400] {
       report(i, level)
@@ -62,7 +62,7 @@ test "a cycle starts the pumps in order, stops them in reverse, and passes the l
 }
 
 test "at the high alarm, pumps wait out their off-time and then start by themselves" {
-  with_station(() => {
+  site.run(() => {
     wait(12s)
     report(1, 1500)
     report(2, 400)
@@ -73,7 +73,7 @@ test "at the high alarm, pumps wait out their off-time and then start by themsel
 }
 
 test "a command that's lost is made good within a second" {
-  with_station(() => {
+  site.run(() => {
     wait(12s)
     for (sequence, level, running) in [(1, 1500, 2), (2, 400, 0)] {
       Site.set_deaf(true)
@@ -86,7 +86,7 @@ test "a command that's lost is made good within a second" {
 }
 
 test "a pump that's taken out for service stops, and is skipped until it's back" {
-  with_station(() => {
+  site.run(() => {
     wait(12s)
     report(1, 1000)
     expect ask("out 1") == "ok\n"
@@ -101,14 +101,14 @@ test "a pump that's taken out for service stops, and is skipped until it's back"
 }
 
 test "only the station's own pumps can be taken out" {
-  with_station(() => {
+  site.run(() => {
     expect ask("out 0\nout 4\nin 99") == "error no such pump\n".repeat(3)
     expect not shows(" out ")
   })
 }
 
 test "sensors that begin to count again raise an alarm, until an operator resets the sequence" {
-  with_station(() => {
+  site.run(() => {
     wait(12s)
     since = checkpoint()
     report(500, 1000)
@@ -131,7 +131,7 @@ test "sensors that begin to count again raise an alarm, until an operator resets
 const silence_alarm = "alarm: the sensors have sent no new report, so the pumps are stopped"
 
 test "sensors that count from 1 after a restart raise an alarm in the log" {
-  with_station(() => {
+  site.run(() => {
     report(500, 0)
     expect shows("sequence 500\n")
     restart()
@@ -149,7 +149,7 @@ type Beat = new_report | old_report | reset | nothing
 
 test "each silence of the sensors is logged once, as it passes the timeout, even the first" {
   beats = List.filled_by(3, _ => each(Beat.all))
-  site.run(main, "{three_pumps} --sensor-timeout 2s", () => {
+  site.run("{three_pumps} --sensor-timeout 2s", () => {
     report(500, 0)
     expect shows("sequence 500\n")
     restart("{three_pumps} --sensor-timeout 2s")
@@ -171,7 +171,7 @@ test "each silence of the sensors is logged once, as it passes the timeout, even
 
 test "a level stands for 30 seconds, or for as long as --sensor-timeout says" {
   (option, timeout) = each(("", 30s), ("--sensor-timeout 4s", 4s), ("--sensor-timeout 45s", 45s))
-  site.run(main, "{three_pumps} {option}", () => {
+  site.run("{three_pumps} {option}", () => {
     wait(12s)
     report(1, 1000)
     wait(timeout - 200ms)
@@ -183,7 +183,7 @@ test "a level stands for 30 seconds, or for as long as --sensor-timeout says" {
 
 test "a pump rests for as long as --min-off says" {
   min_off = each(2s, 25s)
-  site.run(main, three_pumps.replace("--min-off 10s", "--min-off {min_off}"), () => {
+  site.run(three_pumps.replace("--min-off 10s", "--min-off {min_off}"), () => {
     wait(min_off + 1s)
     report(1, 2000)
     report(2, 400)
@@ -194,7 +194,7 @@ test "a pump rests for as long as --min-off says" {
 }
 
 test "a line that isn't a command closes the connection" {
-  with_station(() => {
+  site.run(() => {
     reply = write_bytes("stranger", "hello\nstatus\n", 1s)
     expect reply.bytes() == "error unknown command\n" and reply.is_closed()
     expect ask("x".repeat(300)) == "error line too long\n"
@@ -202,7 +202,7 @@ test "a line that isn't a command closes the connection" {
 }
 
 test "a datagram or a console line can have 256 bytes, and no more" {
-  with_station(() => {
+  site.run(() => {
     send_datagram("LEVEL 1 10".pad_end(256))
     send_datagram("LEVEL 2 20".pad_end(257))
     expect ask("status".pad_end(256)).starts_with("level 10\nsequence 1\n")
@@ -211,7 +211,7 @@ test "a datagram or a console line can have 256 bytes, and no more" {
 }
 
 test "the console takes 64 operators, and turns the next away" {
-  with_station(() => {
+  site.run(() => {
     for i in 0..64 {
       expect write_bytes("{i}", "status\n", 1s).bytes().ends_with("ok\n")
     }
@@ -224,7 +224,7 @@ test "the console takes 64 operators, and turns the next away" {
 }
 
 test "the console closes a connection that's idle for ten minutes" {
-  with_station(() => {
+  site.run(() => {
     expect shows("ok\n")
     wait(595s)
     expect not write_bytes("operator", [], 1s).is_closed()
@@ -234,7 +234,7 @@ test "the console closes a connection that's idle for ten minutes" {
 }
 
 test "the high alarm is logged once, as it begins" {
-  with_station(() => {
+  site.run(() => {
     since = checkpoint()
     for i, level in [2400, 2500, 2600] { report(i, level) }
 
@@ -250,7 +250,7 @@ fn refusal(usual: Str, changed: Str) -> Text {
 }
 
 test "options that make no sense are refused" {
-  scenarios.run(main, autostart: false, () => {
+  scenarios.run(main.main, autostart: false, () => {
     two_more = " --panel 127.0.0.1:9004 --start 2100 --stop 1200".repeat(2)
     expect refusal("--stop 1100", "--stop 1100{two_more}").contains("two to four pumps")
     expect refusal(" --stop 1100", "").contains("once for each pump")
@@ -266,7 +266,7 @@ test "options that make no sense are refused" {
 }
 
 test "a second controller on the same data gives up, and sends no commands" {
-  with_station(() => {
+  site.run(() => {
     wait(12s)
     report(1, 1000)
     expect run_command(three_pumps.replace("\n", " ")).exit_code == 3
@@ -275,7 +275,7 @@ test "a second controller on the same data gives up, and sends no commands" {
 }
 
 test "a controller that can't listen leaves its data fit for the next build" {
-  with_station(() => {
+  site.run(() => {
     expect ask("out 1") == "ok\n"
     kill()
     udp_listen_at("squatter", 7000)
@@ -290,7 +290,7 @@ test "a controller that can't listen leaves its data fit for the next build" {
 }
 
 test "a shutdown stops the pumps, and doesn't wait for an idle operator" {
-  with_station(() => {
+  site.run(() => {
     wait(12s)
     report(1, 1500)
     expect shows("pump 2 lag running")
@@ -312,7 +312,7 @@ fn end_controller(ending: Ending) {
 }
 
 test "hours, roles and the sequence number survive a restart" {
-  with_station(() => {
+  site.run(() => {
     wait(12s)
     report(1, 1000)
     wait(20s)
@@ -340,7 +340,7 @@ test "hours, roles and the sequence number survive a restart" {
 }
 
 test "a restart stops a running pump for an off-time, and its cycle goes on" {
-  with_station(() => {
+  site.run(() => {
     wait(12500ms)
     report(1, 1000)
     wait(5500ms)  // A crash loses the time since the last tick, which came after 5 s of running.
@@ -374,7 +374,7 @@ fn run_uneven_cycle() {
 }
 
 test "a lead whose panel is left out hands over, and has its hours when it's back" {
-  with_station(() => {
+  site.run(() => {
     run_uneven_cycle()
     ending = each(Ending.all)
     end_controller(ending)
@@ -389,7 +389,7 @@ test "a lead whose panel is left out hands over, and has its hours when it's bac
 }
 
 test "a pump that's added has no hours, rests first, and leads after the next cycle" {
-  with_station(() => {
+  site.run(() => {
     run_uneven_cycle()
     expect ask("out 1") == "ok\n"
     end_controller(each(Ending.all))
@@ -406,7 +406,7 @@ test "a pump that's added has no hours, rests first, and leads after the next cy
 }
 
 test "a cycle that called for three pumps goes on with two, if a panel is left out" {
-  with_station(() => {
+  site.run(() => {
     wait(12s)
     report(1, 2000)
     expect shows("called-for 3\n")
@@ -419,7 +419,7 @@ test "a cycle that called for three pumps goes on with two, if a panel is left o
 }
 
 test "a station whose pumps are all out gives the lead to one that's added" {
-  with_station(() => {
+  site.run(() => {
     for pump in 1..=3 { expect ask("out {pump}") == "ok\n" }
 
     expect not shows("lead")
@@ -430,7 +430,7 @@ test "a station whose pumps are all out gives the lead to one that's added" {
 }
 
 test "pumping goes on while the disk fails, and the hours are saved once it's back" {
-  with_station(() => {
+  site.run(() => {
     wait(12s)
     since = checkpoint()
     set_disk_fault(each(:full, :error, :slow(20s)))
@@ -453,7 +453,7 @@ test "pumping goes on while the disk fails, and the hours are saved once it's ba
 }
 
 test "once the disk is known to be slow, reports don't wait for it" {
-  with_station(() => {
+  site.run(() => {
     wait(12300ms)
     set_disk_fault(:slow(20s))
     report(1, 1000)
@@ -470,7 +470,7 @@ test "once the disk is known to be slow, reports don't wait for it" {
 }
 
 test "an operator is told whether each command was saved" {
-  with_station(() => {
+  site.run(() => {
     report(7, 0)
     command = each("out 2", "reset-sequence")
     set_disk_fault(:slow(1s))
@@ -486,7 +486,7 @@ test "an operator is told whether each command was saved" {
 }
 
 test "a shutdown saves the hours since the last tick" {
-  with_station(() => {
+  site.run(() => {
     wait(12500ms)
     report(1, 1000)
     wait(5100ms)
@@ -498,7 +498,7 @@ test "a shutdown saves the hours since the last tick" {
 }
 
 test "data that's damaged is refused, and isn't replaced" {
-  with_station(() => {
+  site.run(() => {
     send_sigterm()
     files = ["data/state_machine.0", "data/state_machine.1"]
     junk = "junk\n".repeat(100)
@@ -510,7 +510,7 @@ test "data that's damaged is refused, and isn't replaced" {
 }
 
 test "a controller that restarts on a full disk still pumps" {
-  with_station(() => {
+  site.run(() => {
     expect ask("out 1") == "ok\n"
     kill()
     set_disk_fault(:full)
@@ -522,7 +522,7 @@ test "a controller that restarts on a full disk still pumps" {
 }
 
 test "the date has no effect on hours or off-times" {
-  with_station(() => {
+  site.run(() => {
     wait(12s)
     report(1, 2000)
     move_clock(each(-48h, 48h))

@@ -2,17 +2,20 @@
 import server/scenarios {
   becomes_true, checkpoint, consistently, kill, power_loss, send_sigterm, set_disk_fault, wait,
 }
-import ./link { BreakableUdp, Link, Outage }
-import ./main
-import ./site { FakePanels, Site, alarms, ask, report, restart, shows, three_pumps, trip }
+import ./helpers/fake_network { BreakableUdp, FakeNetwork, Network }
+import ./helpers/fake_panels { FakePanels, Site, trip }
+import ./helpers/site { alarms, ask, report, restart, shows, three_pumps }
 
 const options: Text = "{three_pumps} --confirm-time 3s"
 
-with scenarios, Site = FakePanels { do_reply: true }, Link = Outage {}, Udp = BreakableUdp {}
+with scenarios,
+  Site = FakePanels { do_reply: true },
+  Network = FakeNetwork {},
+  Udp = BreakableUdp {}
 
 // Begins the scene with pump 1 just started, and the others rested.
 fn with_lead_running(chosen: Str = options, scene: fn()) {
-  site.run(main.main, chosen, () => {
+  site.run(chosen, () => {
     wait(12300ms)
     report(1, 1000)
     expect Site.running() == [1]
@@ -50,9 +53,9 @@ test "`out` frees the place of a failed pump that moves no water, for another th
 }
 
 test "a pump whose START can't be sent fails too" {
-  site.run(main.main, options, () => {
+  site.run(options, () => {
     wait(12s)
-    Link.fail_next(1000, "START 1", :closed)
+    Network.fail_next(1000, "START 1", :closed)
     report(1, 1000)
     expect becomes_true(4s, () => Site.running() == [2]) and alarms() == ["no-panel 1", "failed 1"]
   })
@@ -214,7 +217,7 @@ test "a trip that's only heard of during a shutdown is saved" {
 
 test "a reply that's still in the socket when the next command is sent isn't lost" {
   with_lead_running(() => {
-    Link.stall_receivers(1m)
+    Network.stall_receivers(1m)
     wait(5s)
     expect alarms().is_empty()
     trip(1)
@@ -243,7 +246,7 @@ test "however bad the disk, no sound pump fails, and a trip is at most a second 
 
 test "a slow save doesn't shorten the confirm time that a panel sees" {
   Site.set_condition(1, :clogged)
-  site.run(main.main, options, () => {
+  site.run(options, () => {
     wait(12s + 100ms * each(0..10))
     set_disk_fault(:slow(400ms))
     report(1, 1000)
