@@ -6,17 +6,9 @@ import server/scenarios {
   udp_listen_at, wait,
 }
 import ./helpers/fake_panels { FakePanels, Site, trip_late }
-import ./helpers/site { ask, report, send_report, shows, states }
+import ./helpers/site { Options, ask, report, send_report, shows, states }
 
-const options = """
-  --sensors 127.0.0.1:7000 --console 8090 --data data
-  --high-alarm 2500 --min-off 6s --sensor-timeout 10m --confirm-time 3s
-  --panel 127.0.0.1:9001 --start 1000 --stop 400
-  --panel 127.0.0.1:9002 --start 1500 --stop 700
-  --panel 127.0.0.1:9003 --start 2000 --stop 900
-  """
-
-const command_line: Text = options.replace("\n", " ")
+const options: Options = Options { min_off: 6s, sensor_timeout: 10m, confirm_time: 3s }
 
 with scenarios, Site = FakePanels { min_off: 6s, do_reply: true }
 
@@ -27,9 +19,9 @@ fn end(run: HostProcess, signal: unix.SignalKind = :term) {
   set_disk_fault(:ok)
 }
 
-fn begin(chosen: Str = command_line) -> HostProcess {
+fn begin(chosen: Options = options) -> HostProcess {
   close("operator")
-  run = start_command(chosen)
+  run = start_command(chosen.command_line())
   wait(200ms)
   run
 }
@@ -62,7 +54,7 @@ fn end_runs_as_they_start(edit run: HostProcess) {
   for (signal, delay) in endings {
     end(run)
     if delay > 1s { set_disk_fault(:slow(400ms)) }
-    short_run = start_command(command_line)
+    short_run = start_command(options.command_line())
     wait(delay)
     end(short_run, signal)
     run = begin()
@@ -72,7 +64,7 @@ fn end_runs_as_they_start(edit run: HostProcess) {
 
 fn end_at_the_first_start(edit run: HostProcess) {
   end(run)
-  short_run = start_command(command_line)
+  short_run = start_command(options.command_line())
   for _ in 0..100 {
     if not Site.running().is_empty() { break }
     send_report(7, 1200)
@@ -88,10 +80,10 @@ fn end_at_the_first_start(edit run: HostProcess) {
 fn start_with_the_port_taken(edit run: HostProcess) {
   end(run)
   udp_listen_at("squatter", 7000)
-  expect run_command(command_line).exit_code == 1
+  expect run_command(options.command_line()).exit_code == 1
   close("squatter")
   run = begin()
-  expect are_all_ready() and run_command(command_line).exit_code == 3
+  expect are_all_ready() and run_command(options.command_line()).exit_code == 3
 }
 
 fn end_during_a_save(edit run: HostProcess) {
@@ -122,7 +114,7 @@ fn report_wildly(is_disk_slow: Bool) {
 
 fn count_from_one(edit run: HostProcess) {
   end(run)
-  run = begin(command_line.replace("10m", "2s"))
+  run = begin(Options { ..options, sensor_timeout: 2s })
   for sequence in 1..=8 {
     // The first two come within two seconds of the start, and the fourth is over three after it.
     alarms =
@@ -141,7 +133,7 @@ fn count_from_one(edit run: HostProcess) {
 test "a station keeps its trips and its rest, however its runs end" {
   is_disk_slow = each(false, true)
   site.run(options, autostart: false, () => {
-    var run = start_command(command_line)
+    var run = start_command(options.command_line())
     wait(200ms)
     report(3, 300)
     wait_until_all_ready()

@@ -3,7 +3,7 @@ import net
 import tasks
 import server/scenarios { becomes_true, power_loss, udp_connect_to, wait, write_bytes }
 import ./helpers/fake_panels { FakePanels, Site, trip }
-import ./helpers/site { ask, report, shows, three_pumps }
+import ./helpers/site { ask, confirming, report, shows }
 
 data WatchedUdp {}
 
@@ -138,8 +138,6 @@ test "reports that arrive together are each acted on, in order" {
     expect Site.changes() == ["START 1", "STOP 1", "START 2"]
   })
 }
-
-const confirming: Text = "{three_pumps} --confirm-time 3s"
 
 fn fail_one_pump_with_another_tripped(replay: Str = "") {
   site.run(confirming, () => {

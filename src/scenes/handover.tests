@@ -2,17 +2,9 @@
 // from the last.
 import server/scenarios { becomes_true, consistently, kill, run_command, wait }
 import ./helpers/fake_panels { FakePanels, Site, trip }
-import ./helpers/site { alarms, ask, report, restart, shows }
+import ./helpers/site { Options, alarms, ask, report, restart, shows }
 
-const old_options = """
-  --sensors 127.0.0.1:7000 --console 8090 --data data
-  --high-alarm 2500 --min-off 2s --sensor-timeout 10m
-  --panel 127.0.0.1:9001 --start 1000 --stop 400
-  --panel 127.0.0.1:9002 --start 1500 --stop 700
-  --panel 127.0.0.1:9003 --start 2000 --stop 900
-  """
-
-const options: Text = "{old_options} --confirm-time 3s"
+const options: Options = Options { min_off: 2s, sensor_timeout: 10m, confirm_time: 3s }
 
 with scenarios, Site = FakePanels { min_off: 2s, do_reply: true }
 
@@ -130,18 +122,19 @@ test "a station comes through a clog, a trip, a stuck contactor and lost replies
   })
 }
 
-test "without the new option, a restart keeps all that it had, and a TRIPPED changes nothing" {
-  site.run(old_options, () => {
+test "without --confirm-time, a restart keeps all that it had, and a TRIPPED changes nothing" {
+  unconfirmed = Options { min_off: 2s, sensor_timeout: 10m }
+  site.run(unconfirmed, () => {
     wait(3s)
     report(1, 1200)
     wait(5s)
     report(2, 300)
     wait(3s)
     before = ask("status").replace("level 300", "level unknown")
-    restart(old_options)
+    restart(unconfirmed)
     trip(1)
     wait(2s)
     expect ask("status") == before.replace("ok\n", "alarm no-level\nok\n")
-    expect run_command("{old_options.replace("\n", " ")} --confirm-time 2s").exit_code == 2
+    expect run_command(Options { confirm_time: 2s }.command_line()).exit_code == 2
   })
 }

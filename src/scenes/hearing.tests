@@ -4,9 +4,7 @@ import server/scenarios {
 }
 import ./helpers/fake_network { BreakableUdp, FakeNetwork, Network }
 import ./helpers/fake_panels { FakePanels, Site, trip }
-import ./helpers/site { alarms, ask, report, restart, shows, three_pumps }
-
-const options: Text = "{three_pumps} --confirm-time 3s"
+import ./helpers/site { Options, alarms, ask, confirming, report, restart, shows }
 
 with scenarios,
   Site = FakePanels { do_reply: true },
@@ -14,8 +12,8 @@ with scenarios,
   Udp = BreakableUdp {}
 
 // Begins the scene with pump 1 just started, and the others rested.
-fn with_lead_running(chosen: Str = options, scene: fn()) {
-  site.run(chosen, () => {
+fn with_lead_running(options: Options = confirming, scene: fn()) {
+  site.run(options, () => {
     wait(12300ms)
     report(1, 1000)
     expect Site.running() == [1]
@@ -33,7 +31,7 @@ test "a pump that moves water runs on" {
 test "a lead that's clogged or unheard fails after --confirm-time, and another takes its place" {
   confirm_time = each(3s, 8s)
   Site.set_condition(1, each(:clogged, :mute))
-  with_lead_running("{three_pumps} --confirm-time {confirm_time}", () => {
+  with_lead_running(Options { confirm_time }, () => {
     expect consistently(confirm_time - 100ms, () => Site.running() == [1])
     wait(1s)
     expect Site.changes() == ["START 1", "STOP 1", "START 2"] and alarms() == ["failed 1"]
@@ -53,7 +51,7 @@ test "`out` frees the place of a failed pump that moves no water, for another th
 }
 
 test "a pump whose START can't be sent fails too" {
-  site.run(options, () => {
+  site.run(confirming, () => {
     wait(12s)
     Network.fail_next(1000, "START 1", :closed)
     report(1, 1000)
@@ -87,7 +85,7 @@ test "a reply that doesn't fit changes nothing, and doesn't shut out the next" {
 
 test "without --confirm-time, no pump fails or trips" {
   Site.set_condition(1, :clogged)
-  with_lead_running(three_pumps, () => {
+  with_lead_running(Options {}, () => {
     trip(1)
     wait(20s)
     expect Site.changes() == ["START 1"] and alarms().is_empty()
@@ -106,7 +104,7 @@ test "failures and trips stand after any restart, with or without --confirm-time
       else => power_loss()
     }
 
-    restart(each(options, three_pumps))
+    restart(each(confirming, Options {}))
     report(2, 3000)
     wait(20s)
     expect Site.running() == [1, 2] and alarms() == ["high-level", "failed 1", "tripped 3"]
@@ -145,7 +143,7 @@ test "`clear` answers as `in` does, and is saved before it answers ok" {
     wait(1s)
     expect ask("clear 1") == "ok\n" and ask("clear 2") == "ok\n"
     power_loss()
-    restart(options)
+    restart(confirming)
     expect shows("pump 2 lag") and shows("pump 3 tripped")
 
     set_disk_fault(:full)
@@ -172,7 +170,7 @@ test "a pump that runs on for a confirm time after its stop raises an alarm, and
   })
 }
 
-test "the new alarms come last and in pump order, and each is logged as it begins and ends" {
+test "the pumps' alarms come last and in order, and each is logged as it begins and ends" {
   Site.set_condition(1, :clogged)
   with_lead_running(() => {
     since = checkpoint()
@@ -210,7 +208,7 @@ test "a trip that's only heard of during a shutdown is saved" {
     expect shows("pump 1 lead running")
     Site.reply_next(1, ["TRIPPED 1 SESSION COUNT"])
     send_sigterm()
-    restart(options)
+    restart(confirming)
     expect shows("pump 1 tripped") and shows("pump 2 lead")
   })
 }
@@ -246,7 +244,7 @@ test "however bad the disk, no sound pump fails, and a trip is at most a second 
 
 test "a slow save doesn't shorten the confirm time that a panel sees" {
   Site.set_condition(1, :clogged)
-  site.run(options, () => {
+  site.run(confirming, () => {
     wait(12s + 100ms * each(0..10))
     set_disk_fault(:slow(400ms))
     report(1, 1000)

@@ -6,9 +6,7 @@ import server/scenarios {
 }
 import /src/main
 import ./helpers/fake_panels { FakePanels, Site }
-import ./helpers/site {
-  ask, four_pumps, report, restart, send_datagram, shows, three_pumps, two_pumps,
-}
+import ./helpers/site { Options, ask, report, restart, send_datagram, shows }
 
 with scenarios, Site = FakePanels {}
 
@@ -149,10 +147,10 @@ type Beat = new_report | old_report | reset | nothing
 
 test "each silence of the sensors is logged once, as it passes the timeout, even the first" {
   beats = List.filled_by(3, _ => each(Beat.all))
-  site.run("{three_pumps} --sensor-timeout 2s", () => {
+  site.run(Options { sensor_timeout: 2s }, () => {
     report(500, 0)
     expect shows("sequence 500\n")
-    restart("{three_pumps} --sensor-timeout 2s")
+    restart(Options { sensor_timeout: 2s })
     since = checkpoint()
     var silent_beats = 0, silences = 0, is_reset = false
     for i, beat in beats {
@@ -170,8 +168,8 @@ test "each silence of the sensors is logged once, as it passes the timeout, even
 }
 
 test "a level stands for 30 seconds, or for as long as --sensor-timeout says" {
-  (option, timeout) = each(("", 30s), ("--sensor-timeout 4s", 4s), ("--sensor-timeout 45s", 45s))
-  site.run("{three_pumps} {option}", () => {
+  (sensor_timeout, timeout) = each<(Duration?, Duration)>((none, 30s), (4s, 4s), (45s, 45s))
+  site.run(Options { sensor_timeout }, () => {
     wait(12s)
     report(1, 1000)
     wait(timeout - 200ms)
@@ -183,7 +181,7 @@ test "a level stands for 30 seconds, or for as long as --sensor-timeout says" {
 
 test "a pump rests for as long as --min-off says" {
   min_off = each(2s, 25s)
-  site.run(three_pumps.replace("--min-off 10s", "--min-off {min_off}"), () => {
+  site.run(Options { min_off }, () => {
     wait(min_off + 1s)
     report(1, 2000)
     report(2, 400)
@@ -244,7 +242,7 @@ test "the high alarm is logged once, as it begins" {
 
 // Starts the program with one of its usual options changed, and returns why it refused.
 fn refusal(usual: Str, changed: Str) -> Text {
-  result = run_command(three_pumps.replace("\n", " ").replace(usual, changed))
+  result = run_command(Options {}.command_line().replace(usual, changed))
   expect result.exit_code == 2
   result.stderr
 }
@@ -269,7 +267,7 @@ test "a second controller on the same data gives up, and sends no commands" {
   site.run(() => {
     wait(12s)
     report(1, 1000)
-    expect run_command(three_pumps.replace("\n", " ")).exit_code == 3
+    expect run_command(Options {}.command_line()).exit_code == 3
     expect Site.changes() == ["START 1"]
   })
 }
@@ -279,7 +277,7 @@ test "a controller that can't listen leaves its data fit for the next build" {
     expect ask("out 1") == "ok\n"
     kill()
     udp_listen_at("squatter", 7000)
-    result = run_command(three_pumps.replace("\n", " "))
+    result = run_command(Options {}.command_line())
     expect result.exit_code == 1 and not result.stderr.contains("snapshot")
 
     close("squatter")
@@ -378,12 +376,12 @@ test "a lead whose panel is left out hands over, and has its hours when it's bac
     run_uneven_cycle()
     ending = each(Ending.all)
     end_controller(ending)
-    restart(two_pumps)
+    restart(Options { pumps: 2 })
     expect shows("pump 1 lag resting 0:00:09\npump 2 lead resting 0:00:06\nalarm no-level\n")
     expect ask("out 3") == "error no such pump\n"
 
     end_controller(ending)
-    restart(three_pumps)
+    restart()
     expect shows("pump 2 lead resting 0:00:06\npump 3 lag resting 0:00:03\n")
   })
 }
@@ -393,7 +391,7 @@ test "a pump that's added has no hours, rests first, and leads after the next cy
     run_uneven_cycle()
     expect ask("out 1") == "ok\n"
     end_controller(each(Ending.all))
-    restart(four_pumps)
+    restart(Options { pumps: 4 })
     expect shows("pump 1 out resting 0:00:09\npump 2 lag resting 0:00:06\n")
     expect shows("pump 3 lead resting 0:00:03\npump 4 lag resting 0:00:00\n")
 
@@ -410,7 +408,7 @@ test "a cycle that called for three pumps goes on with two, if a panel is left o
     wait(12s)
     report(1, 2000)
     expect shows("called-for 3\n")
-    restart(two_pumps)
+    restart(Options { pumps: 2 })
     wait(12s)
     expect shows("called-for 0\n") and Site.running().is_empty()
     report(2, 1200)
@@ -423,7 +421,7 @@ test "a station whose pumps are all out gives the lead to one that's added" {
     for pump in 1..=3 { expect ask("out {pump}") == "ok\n" }
 
     expect not shows("lead")
-    restart(four_pumps)
+    restart(Options { pumps: 4 })
     report(1, 3000)
     expect becomes_true(12s, () => Site.running() == [4]) and shows("pump 4 lead running")
   })
@@ -504,7 +502,7 @@ test "data that's damaged is refused, and isn't replaced" {
     junk = "junk\n".repeat(100)
     for file in files { write_file(file, junk) }
 
-    expect run_command(three_pumps.replace("\n", " ")).exit_code == 4
+    expect run_command(Options {}.command_line()).exit_code == 4
     expect files.all(file => read_file(file) == junk)
   })
 }

@@ -4,15 +4,9 @@ import unix
 import server/scenarios { HostProcess, close, consistently, start_command, wait }
 import ./helpers/fake_network { BreakableUdp, FakeNetwork, Lookup, Network }
 import ./helpers/fake_panels { FakePanels, Site, trip }
-import ./helpers/site { alarms, ask, report, shows, states }
+import ./helpers/site { Options, alarms, ask, report, shows, states }
 
-const options = """
-  --sensors 127.0.0.1:7000 --console 8090 --data data
-  --high-alarm 2500 --min-off 6s --sensor-timeout 10m --confirm-time 3s
-  --panel 127.0.0.1:9001 --start 1000 --stop 400
-  --panel 127.0.0.1:9002 --start 1500 --stop 700
-  --panel 127.0.0.1:9003 --start 2000 --stop 900
-  """
+const options: Options = Options { min_off: 6s, sensor_timeout: 10m, confirm_time: 3s }
 
 with scenarios,
   Site = FakePanels { min_off: 6s, do_reply: true },
@@ -21,13 +15,18 @@ with scenarios,
 
 type Run { process: HostProcess, began_at: MonotonicTime }
 
-fn Run.new(chosen: Str = options) -> Run {
-  run = Run { began_at: Clock.monotonic(), process: start_command(chosen.replace("\n", " ")) }
+fn Run.new(chosen: Options = options) -> Run {
+  run = Run { began_at: Clock.monotonic(), process: start_command(chosen.command_line()) }
   wait(100ms)
   run
 }
 
-fn Run.restart(edit self, signal: unix.SignalKind, pause: Duration = 0s, chosen: Str = options) {
+fn Run.restart(
+  edit self,
+  signal: unix.SignalKind,
+  pause: Duration = 0s,
+  chosen: Options = options,
+) {
   _ = ask("status")
   close("operator")
   @process.signal(signal)
@@ -85,7 +84,7 @@ fn restart_with_pumps_out_and_tripped(edit run: Run) {
 
 fn restart_without_a_panel(edit run: Run) {
   Network.set_lookup(3, Lookup { end: :refused(:no_such_host) })
-  run.restart(:term, chosen: options.replace("127.0.0.1:9003", "panel3.invalid:9003"))
+  run.restart(:term, chosen: Options { ..options, misnamed_panel: 3 })
   expect consistently(8s, () => states() == "ready ready resting")
   expect alarms() == ["no-level", "no-panel 3"]
 

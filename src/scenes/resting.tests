@@ -6,7 +6,7 @@ import server/scenarios {
 }
 import ./helpers/fake_network { BreakableUdp, FakeNetwork, Lookup, Network }
 import ./helpers/fake_panels { FakePanels, Site, trip }
-import ./helpers/site { alarms, ask, report, restart, shows, states, three_pumps, two_pumps }
+import ./helpers/site { Options, alarms, ask, confirming, report, restart, shows, states }
 
 with scenarios,
   Site = FakePanels { do_reply: true },
@@ -14,7 +14,7 @@ with scenarios,
   Udp = BreakableUdp {}
 
 // Begins the scene with every pump rested.
-fn with_rested_pumps(options: Str = three_pumps, scene: fn()) {
+fn with_rested_pumps(options: Options = Options {}, scene: fn()) {
   site.run(options, () => {
     wait(12s)
     expect states() == "ready ready ready"
@@ -94,7 +94,7 @@ test "a pump that the last run didn't have, or couldn't send a stop to, rests af
     }
 
     if reason == "unsent" { Network.fail_next(1000, "STOP 3", :closed) }
-    restart(if reason == "left out" { two_pumps } else { three_pumps })
+    restart(Options { pumps: if reason == "left out" { 2 } else { 3 } })
     wait(20s)
     expect shows("pump 2 lag ready")
     send_sigterm()
@@ -109,9 +109,8 @@ test "a pump that the last run didn't have, or couldn't send a stop to, rests af
 }
 
 test "pumps that are out, failed or tripped carry their rest, which counts toward still-running" {
-  options = "{three_pumps} --confirm-time 3s"
   Site.set_condition(1, :clogged)
-  with_rested_pumps(options, () => {
+  with_rested_pumps(confirming, () => {
     report(1, 1000)
     wait(4s)
     report(2, 400)
@@ -119,7 +118,7 @@ test "pumps that are out, failed or tripped carry their rest, which counts towar
     trip(3)
     wait(10s)
     Site.set_condition(2, :stuck)
-    restart(options)
+    restart(confirming)
     expect shows("pump 1 failed ready") and shows("pump 2 out ready")
     expect shows("pump 3 tripped ready")
     expect alarms() == ["no-level", "failed 1", "tripped 3", "still-running 2"]
@@ -210,7 +209,7 @@ test "a start that can't cancel the rest at all runs no pump, and leaves the res
     send_sigterm()
     jam_the_marker()
     set_disk_fault(:full)
-    result = run_command(three_pumps.replace("\n", " "))
+    result = run_command(Options {}.command_line())
     expect result.exit_code == 1 and result.stderr.contains("orderly-shutdown")
 
     set_disk_fault(:ok)

@@ -6,9 +6,7 @@ import server/scenarios {
 }
 import ./helpers/fake_network { BreakableUdp, FakeNetwork, Lookup, Network }
 import ./helpers/fake_panels { FakePanels, Site, trip_late }
-import ./helpers/site { report, restart, send_report, shows, states, three_pumps }
-
-const options: Text = "{three_pumps} --confirm-time 3s"
+import ./helpers/site { Options, confirming, report, restart, send_report, shows, states }
 
 with scenarios,
   Site = FakePanels { do_reply: true },
@@ -17,9 +15,9 @@ with scenarios,
 
 // Begins the scene with every pump rested, in a controller that it can send signals to.
 fn with_rested_pumps(scene: fn(HostProcess)) {
-  site.run(options, () => {
+  site.run(confirming, () => {
     wait(11s)
-    controller = site.restart_in_terminal(options)
+    controller = site.restart_in_terminal(confirming)
     wait(1s)
     expect states() == "ready ready ready"
     scene(controller)
@@ -79,7 +77,7 @@ fn expect_rest_unless_started() {
   set_disk_fault(:ok)
   Network.delay_writes(0s)
   Network.set_lookup(3, Lookup {})
-  restart(options)
+  restart(confirming)
   expect states()
     == [1, 2, 3].map(pump => if was_told_to_start(pump) { "resting" } else { "ready" }).join(" ")
 }
@@ -92,7 +90,7 @@ test "a shutdown during the save before a start leaves the pumps their rest" {
     controller.signal(:term)
     expect controller.wait_for_exit(10s) == 0 and not [1, 2, 3].any(pump => was_told_to_start(pump))
     set_disk_fault(:ok)
-    restart(options)
+    restart(confirming)
     report(2, 2600)
     expect Site.running() == [1, 2, 3]
   })
@@ -131,7 +129,7 @@ test "a lag that's let go before it's told gains no hours, so it doesn't lose a 
     controller.signal(:term)
     expect controller.wait_for_exit(10s) == 0 and not was_told_to_start(2)
     set_disk_fault(:ok)
-    restart(options)
+    restart(confirming)
     report(3, 300)
     expect shows("pump 2 lead")
   })
@@ -155,7 +153,7 @@ test "a START that couldn't be sent still ends a pump's rest" {
     } else {
       controller.signal(:term)
       expect controller.wait_for_exit(1s) == 0
-      restart(options)
+      restart(confirming)
     }
 
     expect not was_told_to_start(1) and states() == "resting ready ready"
@@ -172,11 +170,9 @@ test "however a shutdown is timed, a pump loses its rest just if it's told to st
 
 // ## Short runs
 
-const command_line: Text = options.replace("\n", " ")
-
 // Begins the scene with the controller down, and every pump's rest saved.
 fn with_saved_rest(scene: fn()) {
-  site.run(options, () => {
+  site.run(confirming, () => {
     wait(11s)
     expect states() == "ready ready ready"
     send_sigterm()
@@ -186,11 +182,11 @@ fn with_saved_rest(scene: fn()) {
 
 test "a signal just after a start loses no rest" {
   with_saved_rest(() => {
-    controller = start_command(command_line)
+    controller = start_command(confirming.command_line())
     wait(50ms)
     controller.signal(:term)
     expect controller.wait_for_exit(1s) == 0
-    restart(options)
+    restart(confirming)
     expect states() == "ready ready ready"
   })
 }
@@ -203,7 +199,7 @@ test "however soon a signal comes, each start is followed by a stop, and no othe
   with_saved_rest(() => {
     if sync_time > 0s { set_disk_fault(:slow(sync_time)) }
     Network.set_lookup(3, Lookup { time: lookup_time })
-    controller = start_command(command_line)
+    controller = start_command(confirming.command_line())
     signal_at = Clock.monotonic() + delay
     while Clock.monotonic() < signal_at {
       if has_reports { send_report(1, 1200) }
@@ -220,10 +216,10 @@ test "however soon a signal comes, each start is followed by a stop, and no othe
 test "a start that can't open the sensors' port loses no rest" {
   with_saved_rest(() => {
     udp_listen_at("squatter", 7000)
-    result = run_command(command_line)
+    result = run_command(confirming.command_line())
     expect result.exit_code == 1 and result.stderr.contains("7000")
     close("squatter")
-    restart(options)
+    restart(confirming)
     expect states() == "ready ready ready"
   })
 }
@@ -239,7 +235,7 @@ test "a trip that comes 0.6 seconds into a shutdown on a slow disk is logged and
     expect controller.wait_for_exit(10s) == 0
     expect controller.stderr().contains("alarm: pump 1 has tripped")
     set_disk_fault(:ok)
-    restart(options)
+    restart(confirming)
     report(2, 1200)
     expect shows("pump 1 tripped") and Site.running() == [2]
   })
@@ -253,7 +249,7 @@ test "however a run ends, each trip within a second of its last stop is logged a
   with_saved_rest(() => {
     if is_port_taken { udp_listen_at("squatter", 7000) }
     since = checkpoint()
-    controller = start_command(command_line)
+    controller = start_command(confirming.command_line())
     if not is_port_taken {
       wait(200ms)
       report(1, 1200)
@@ -269,26 +265,26 @@ test "however a run ends, each trip within a second of its last stop is logged a
 
     if is_port_taken { close("squatter") }
     set_disk_fault(:ok)
-    restart(options)
+    restart(confirming)
     expect site.alarms() == ["no-level"] + tripped.map(pump => "tripped {pump}")
   })
 }
 
 test "a shutdown only waits for a panel that owes it a reply, and then for a second" {
-  (chosen, is_mute) = each((options, false), (options, true), (three_pumps, true))
-  site.run(chosen, () => {
+  (options, is_mute) = each((confirming, false), (confirming, true), (Options {}, true))
+  site.run(options, () => {
     wait(1500ms)
     if is_mute { Site.set_condition(2, :mute) }
     signaled_at = Clock.monotonic()
     send_sigterm()
     stops_and_save = 350ms
     expect Clock.monotonic() - signaled_at
-      <= stops_and_save + if is_mute and chosen == options { 1s } else { 0s }
+      <= stops_and_save + if is_mute and options == confirming { 1s } else { 0s }
   })
 }
 
 test "a shutdown that outlasts the sensor timeout doesn't blame the sensors" {
-  site.run("{options} --sensor-timeout 2s", () => {
+  site.run(Options { ..confirming, sensor_timeout: 2s }, () => {
     since = checkpoint()
     if each(false, true) { report(1, 0) }
     wait(1500ms)

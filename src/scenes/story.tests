@@ -2,15 +2,9 @@
 import server/scenarios { HostProcess, becomes_true, checkpoint, consistently, send_sigterm, wait }
 import ./helpers/fake_network { BreakableUdp, FakeNetwork, Lookup, Network }
 import ./helpers/fake_panels { FakePanels, Site }
-import ./helpers/site { alarms, ask, report, restart, shows }
+import ./helpers/site { Options, alarms, ask, report, restart, shows }
 
-const options = """
-  --sensors 127.0.0.1:7000 --console 8090 --data data
-  --high-alarm 2500 --min-off 2s --sensor-timeout 10m
-  --panel 127.0.0.1:9001 --start 1000 --stop 400
-  --panel 127.0.0.1:9002 --start 1500 --stop 700
-  --panel 127.0.0.1:9003 --start 2000 --stop 900
-  """
+const options: Options = Options { min_off: 2s, sensor_timeout: 10m }
 
 with scenarios, Site = FakePanels { min_off: 2s }, Network = FakeNetwork {}, Udp = BreakableUdp {}
 
@@ -44,7 +38,7 @@ fn hang_up(controller: HostProcess) {
 
 fn start_without_the_lead() {
   Network.set_lookup(3, Lookup { end: :refused(:no_such_host) })
-  restart(options.replace("127.0.0.1:9003", "panel3.invalid:9003"))
+  restart(Options { ..options, misnamed_panel: 3 })
   wait(3s)
   report(6, 600)
   expect Site.running() == [1] and shows("called-for 1\n")

@@ -5,20 +5,38 @@ import server/scenarios {
 import /src/main
 import ./fake_panels
 
-pub const two_pumps = """
-  --sensors 127.0.0.1:7000 --console 8090 --data data --high-alarm 2500 --min-off 10s
-  --panel 127.0.0.1:9001 --start 1000 --stop 400
-  --panel 127.0.0.1:9002 --start 1500 --stop 700
-  """
+// The --start and --stop of the lead, and then of each lag.
+const stages = [(1000, 400), (1500, 700), (2000, 1100), (2200, 1200)]
 
-pub const three_pumps: Text = "{two_pumps} --panel 127.0.0.1:9003 --start 2000 --stop 1100"
-pub const four_pumps: Text = "{three_pumps} --panel 127.0.0.1:9004 --start 2200 --stop 1200"
+// The ways in which one scene's command line differs from another's.
+pub data Options {
+  pumps: Int = 3,
+  min_off: Duration = 10s,
+  sensor_timeout: Duration? = none,
+  confirm_time: Duration? = none,
+  misnamed_panel: Int? = none,  // the pump whose panel is given by a name that doesn't exist
+}
 
-pub fn run(options: Str = three_pumps, autostart: Bool = true, scene: fn()) {
+pub const confirming: Options = Options { confirm_time: 3s }
+
+pub fn Options.command_line(self) -> Text {
+  var line = "--sensors 127.0.0.1:7000 --console 8090 --data data --high-alarm 2500"
+  line.add(" --min-off {@min_off}")
+  if @sensor_timeout is some(time) { line.add(" --sensor-timeout {time}") }
+  if @confirm_time is some(time) { line.add(" --confirm-time {time}") }
+  for i, stage in stages[..@pumps] {
+    host = if @misnamed_panel == i + 1 { "panel.invalid" } else { "127.0.0.1" }
+    line.add(" --panel {host}:{9001 + i} --start {stage.0} --stop {stage.1}")
+  }
+
+  line
+}
+
+pub fn run(options: Options = Options {}, autostart: Bool = true, scene: fn()) {
   scenarios.run(
     main.main,
     autostart: autostart,
-    settings: options.words().list(),
+    settings: options.command_line().words().list(),
     beside: fake_panels.run_panels,
     () => {
       udp_connect_to("sensor", 7000)
@@ -43,15 +61,15 @@ pub fn send_report(sequence: Int, level: Int) {
 pub fn ask(line: Str) -> Text { write_bytes("operator", "{line}\n", 2s).bytes().utf8_lossy() }
 
 // Starts the controller again, with a new connection to its console.
-pub fn restart(options: Str = three_pumps) {
+pub fn restart(options: Options = Options {}) {
   close("operator")
-  start(options.words().map(word => "{word}"))
+  start(options.command_line().words().map(word => "{word}"))
 }
 
 // Starts the controller again, as a process that a test can send signals to.
-pub fn restart_in_terminal(options: Str = three_pumps) -> HostProcess {
+pub fn restart_in_terminal(options: Options = Options {}) -> HostProcess {
   send_sigterm()
-  start_command(options.replace("\n", " "), has_terminal: true)
+  start_command(options.command_line(), has_terminal: true)
 }
 
 pub fn shows(text: Str) -> Bool { ask("status").contains(text) }
