@@ -1,12 +1,14 @@
 // Runs the real main where a command can't be sent or a save is slow, and watches the panels.
-import server/scenarios {
-  becomes_true, power_loss, send_sigterm, set_disk_fault, start, wait, write_bytes,
-}
+import server/scenarios { becomes_true, set_disk_fault, wait, write_bytes }
 import ./helpers/fake_network { BreakableUdp, FakeNetwork, Network }
 import ./helpers/fake_panels { FakePanels, Site }
-import ./helpers/site { ask, report, shows }
+import ./helpers/site { RunList, Runs, ask, end, report, restart, shows, shut_down }
 
-with scenarios, Site = FakePanels {}, Network = FakeNetwork {}, Udp = BreakableUdp {}
+with scenarios,
+  Runs = RunList {},
+  Site = FakePanels {},
+  Network = FakeNetwork {},
+  Udp = BreakableUdp {}
 
 test "a stop that can't be sent begins no off-time"
     with Site = FakePanels { max_silence: forever } {
@@ -60,7 +62,7 @@ test "a shutdown stops a pump even if its first two stops are lost" {
     wait(12300ms)
     report(1, 1000)
     Network.fail_next(2, "STOP 1", :sent)
-    send_sigterm()
+    shut_down()
     expect Site.changes() == ["START 1", "STOP 1"]
   })
 }
@@ -76,9 +78,9 @@ test "a change is on the disk by the time that a panel hears of it" {
     }
 
     expect Site.running() == [1]
-    power_loss()
+    end(:power_cut)
     set_disk_fault(:ok)
-    start([])
+    restart()
     expect shows("sequence 1\n")
   })
 }

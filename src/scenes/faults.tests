@@ -1,9 +1,11 @@
 // Runs the real main under crashes, disk faults and races, and watches what the panels are told.
 import net
 import tasks
-import server/scenarios { becomes_true, power_loss, udp_connect_to, wait, write_bytes }
+import server/scenarios {
+  becomes_true, close, power_loss, start, udp_connect_to, wait, write_bytes,
+}
 import ./helpers/fake_panels { FakePanels, Site, trip }
-import ./helpers/site { ask, confirming, report, shows }
+import ./helpers/site { Options, RunList, Runs, ask, confirming, operator, report, shows }
 
 data WatchedUdp {}
 
@@ -21,7 +23,17 @@ WatchedUdp is Udp {
   }
 }
 
-with scenarios, Site = FakePanels {}, Udp = WatchedUdp {}
+with scenarios, Runs = RunList {}, Site = FakePanels {}, Udp = WatchedUdp {}
+
+fn supervise(options: Options = Options {}, scene: fn()) {
+  site.run_on_machine(options, is_supervised: true, scene)
+}
+
+// Unlike `site.restart`, this works whatever faults `simulate` puts in its way.
+fn restart_supervised() {
+  close(operator())
+  start([])
+}
 
 fn rules_hold() -> Bool {
   Site.shortest_rest() >= 10s and Site.told_to_run().size <= Site.most_pumps_allowed()
@@ -36,7 +48,7 @@ fn move_level(sequence: Int, level: Int, pumps: Int) {
 }
 
 fn empty_and_flood_the_well(replay: Str = "") {
-  site.run(() => {
+  supervise(() => {
     wait(11s)
     always(rules_hold, () => {
       move_level(1, 1500, pumps: 2)
@@ -69,14 +81,14 @@ test "a pump whose stop is lost rests from when that stop was sent" {
 }
 
 test "whatever fails, what an operator was told is still true after a power cut" {
-  site.run(() => {
+  supervise(() => {
     wait(11s)
     report(1, 1000)
     wait(2s)
     reply = simulate(() => ask("out 1"))
 
     power_loss()
-    site.restart()
+    restart_supervised()
     expect shows("sequence 1\n") and not shows("0:00:00\npump 2")
     if reply == "ok\n" { expect shows("pump 1 out") and shows("pump 2 lead") }
   })
@@ -84,14 +96,14 @@ test "whatever fails, what an operator was told is still true after a power cut"
 
 test "whatever fails in one orderly restart after another, no pump starts early" {
   set_time_limit(120s)
-  site.run(() => {
+  supervise(() => {
     wait(11s)
     always(rules_hold, () => {
       move_level(1, 1000, pumps: 1)
       simulate(() => {
-        site.restart()
+        restart_supervised()
         move_level(2, 3000, pumps: 3)  // The lags start on their carried rest.
-        site.restart()
+        restart_supervised()
         move_level(3, 3000, pumps: 3)
       })
 
@@ -102,7 +114,7 @@ test "whatever fails in one orderly restart after another, no pump starts early"
 }
 
 test "sensors and operators that act at once are taken one at a time" {
-  site.run(() => {
+  supervise(() => {
     wait(11s)
     for name in ["0", "1", "2"] { udp_connect_to(name, 7000) }
 
@@ -120,7 +132,7 @@ test "sensors and operators that act at once are taken one at a time" {
 }
 
 test "reports that arrive together are each acted on, in order" {
-  site.run(() => {
+  supervise(() => {
     wait(11s)
     report(0, 1000)
     wait(2s)
@@ -140,7 +152,7 @@ test "reports that arrive together are each acted on, in order" {
 }
 
 fn fail_one_pump_with_another_tripped(replay: Str = "") {
-  site.run(confirming, () => {
+  supervise(confirming, () => {
     wait(11s)
     trip(2)
     Site.set_condition(1, :clogged)
@@ -178,7 +190,7 @@ test "a failed pump whose stop is lost rests from when that stop was sent"
 
 test "panels, sensors and operators that act at once leave the right pumps running"
     with Site = FakePanels { do_reply: true }, Udp = WatchedUdp {} {
-  site.run(confirming, () => {
+  supervise(confirming, () => {
     wait(11s)
     trip(3)
     move_level(1, 1000, pumps: 1)

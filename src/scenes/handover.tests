@@ -1,12 +1,14 @@
 // Follows one station through a clog, a trip, a stuck contactor and lost replies. Each step goes on
 // from the last.
-import server/scenarios { becomes_true, consistently, kill, run_command, wait }
+import server/scenarios { becomes_true, consistently, wait }
 import ./helpers/fake_panels { FakePanels, Site, trip }
-import ./helpers/site { Options, alarms, ask, report, restart, shows }
+import ./helpers/site {
+  Options, RunList, Runs, alarms, ask, end, report, restart, shows, try_to_start,
+}
 
 const options: Options = Options { min_off: 2s, sensor_timeout: 10m, confirm_time: 3s }
 
-with scenarios, Site = FakePanels { min_off: 2s, do_reply: true }
+with scenarios, Runs = RunList {}, Site = FakePanels { min_off: 2s, do_reply: true }
 
 // What the panels did meanwhile.
 fn changes_in(act: fn()) -> List<Text> {
@@ -58,7 +60,7 @@ fn trip_the_lead() {
 
 fn crash_and_clear() {
   session_before = Site.heard(3)[0].session
-  kill()
+  end(:crash)
   restart(options)
   wait(3s)
   expect changes_in(() => report(6, 2600)) == ["START 3", "START 1"]
@@ -135,6 +137,6 @@ test "without --confirm-time, a restart keeps all that it had, and a TRIPPED cha
     trip(1)
     wait(2s)
     expect ask("status") == before.replace("ok\n", "alarm no-level\nok\n")
-    expect run_command(Options { confirm_time: 2s }.command_line()).exit_code == 2
+    expect try_to_start(Options { confirm_time: 2s }).exit_code == 2
   })
 }

@@ -1,12 +1,13 @@
 // Runs the real main with panels that reply, and watches the pumps and the console.
-import server/scenarios {
-  becomes_true, checkpoint, consistently, kill, power_loss, send_sigterm, set_disk_fault, wait,
-}
+import server/scenarios { becomes_true, checkpoint, consistently, set_disk_fault, wait }
 import ./helpers/fake_network { BreakableUdp, FakeNetwork, Network }
 import ./helpers/fake_panels { FakePanels, Site, trip }
-import ./helpers/site { Options, alarms, ask, confirming, report, restart, shows }
+import ./helpers/site {
+  Ending, Options, RunList, Runs, alarms, ask, confirming, end, report, restart, shows, shut_down,
+}
 
 with scenarios,
+  Runs = RunList {},
   Site = FakePanels { do_reply: true },
   Network = FakeNetwork {},
   Udp = BreakableUdp {}
@@ -98,12 +99,7 @@ test "failures and trips stand after any restart, with or without --confirm-time
     wait(4s)
     trip(3)
     expect alarms() == ["failed 1", "tripped 3"]
-    match each("signal", "crash", "power cut") {
-      "signal" => send_sigterm()
-      "crash" => kill()
-      else => power_loss()
-    }
-
+    end(each(Ending.all))
     restart(each(confirming, Options {}))
     report(2, 3000)
     wait(20s)
@@ -142,7 +138,7 @@ test "`clear` answers as `in` does, and is saved before it answers ok" {
     Site.set_listening(2, false)
     wait(1s)
     expect ask("clear 1") == "ok\n" and ask("clear 2") == "ok\n"
-    power_loss()
+    end(:power_cut)
     restart(confirming)
     expect shows("pump 2 lag") and shows("pump 3 tripped")
 
@@ -207,7 +203,7 @@ test "a trip that's only heard of during a shutdown is saved" {
   with_lead_running(() => {
     expect shows("pump 1 lead running")
     Site.reply_next(1, ["TRIPPED 1 SESSION COUNT"])
-    send_sigterm()
+    shut_down()
     restart(confirming)
     expect shows("pump 1 tripped") and shows("pump 2 lead")
   })

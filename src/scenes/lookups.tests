@@ -1,10 +1,14 @@
 // Runs the real main where a panel's name can't be looked up, or it has no route.
-import server/scenarios { becomes_true, checkpoint, send_sigterm, wait }
+import server/scenarios { becomes_true, checkpoint, wait }
 import ./helpers/fake_network { BreakableUdp, FakeNetwork, Lookup, LookupEnd, Network }
 import ./helpers/fake_panels { FakePanels, Site }
-import ./helpers/site { alarms, ask, report, shows }
+import ./helpers/site { RunList, Runs, alarms, ask, report, shows, shut_down }
 
-with scenarios, Site = FakePanels {}, Network = FakeNetwork {}, Udp = BreakableUdp {}
+with scenarios,
+  Runs = RunList {},
+  Site = FakePanels {},
+  Network = FakeNetwork {},
+  Udp = BreakableUdp {}
 
 test "a lag pumps while the lead's panel can't be looked up" {
   Network.set_lookup(1, Lookup { end: :refused(:no_such_host) })
@@ -83,9 +87,7 @@ test "a shutdown doesn't wait for a lookup" {
   site.run(() => {
     wait(13s)
     report(1, 3000)
-    since = checkpoint()
-    send_sigterm()
-    expect since.exit_codes() == [0] and checkpoint().at - since.at < 1000
+    shut_down(limit: 999ms)
     expect Site.changes() == ["START 2", "START 3", "STOP 3", "STOP 2"]
   })
 }

@@ -1,14 +1,16 @@
 // These tests run the real main on a simulated network, disk and clock.
 import server/scenarios {
-  becomes_true, checkpoint, close, consistently, kill, move_clock, power_loss, read_file,
-  run_command, send_sigterm, set_disk_fault, start_build, udp_listen_at, wait, write_bytes,
-  write_file,
+  becomes_true, checkpoint, close, consistently, move_clock, read_file, run_command, set_disk_fault,
+  start_build, udp_listen_at, wait, write_bytes, write_file,
 }
 import /src/main
 import ./helpers/fake_panels { FakePanels, Site }
-import ./helpers/site { Options, ask, report, restart, send_datagram, shows }
+import ./helpers/site {
+  Ending, Options, RunList, Runs, ask, end, operator, report, restart, send_datagram, shows,
+  shut_down, try_to_start,
+}
 
-with scenarios, Site = FakePanels {}
+with scenarios, Runs = RunList {}, Site = FakePanels {}
 
 test "a new station has no hours, and pump 1 leads" {
   site.run(() => {
@@ -225,9 +227,9 @@ test "the console closes a connection that's idle for ten minutes" {
   site.run(() => {
     expect shows("ok\n")
     wait(595s)
-    expect not write_bytes("operator", [], 1s).is_closed()
+    expect not write_bytes(operator(), [], 1s).is_closed()
     wait(10s)
-    expect write_bytes("operator", [], 1s).is_closed()
+    expect write_bytes(operator(), [], 1s).is_closed()
   })
 }
 
@@ -267,7 +269,7 @@ test "a second controller on the same data gives up, and sends no commands" {
   site.run(() => {
     wait(12s)
     report(1, 1000)
-    expect run_command(Options {}.command_line()).exit_code == 3
+    expect try_to_start().exit_code == 3
     expect Site.changes() == ["START 1"]
   })
 }
@@ -275,13 +277,13 @@ test "a second controller on the same data gives up, and sends no commands" {
 test "a controller that can't listen leaves its data fit for the next build" {
   site.run(() => {
     expect ask("out 1") == "ok\n"
-    kill()
+    end(:crash)
     udp_listen_at("squatter", 7000)
-    result = run_command(Options {}.command_line())
+    result = try_to_start()
     expect result.exit_code == 1 and not result.stderr.contains("snapshot")
 
     close("squatter")
-    close("operator")
+    close(operator())
     start_build(1, [])
     expect shows("pump 1 out")
   })
@@ -292,21 +294,9 @@ test "a shutdown stops the pumps, and doesn't wait for an idle operator" {
     wait(12s)
     report(1, 1500)
     expect shows("pump 2 lag running")
-    since = checkpoint()
-    send_sigterm()
-    expect since.exit_codes() == [0] and checkpoint().at - since.at < 1000
+    shut_down(limit: 999ms)
     expect Site.running().is_empty()
   })
-}
-
-type Ending = signal | crash | power_cut
-
-fn end_controller(ending: Ending) {
-  match ending {
-    :signal => send_sigterm()
-    :crash => kill()
-    :power_cut => power_loss()
-  }
 }
 
 test "hours, roles and the sequence number survive a restart" {
@@ -318,7 +308,7 @@ test "hours, roles and the sequence number survive a restart" {
     expect ask("out 2") == "ok\n"
 
     ending = each(Ending.all)
-    end_controller(ending)
+    end(ending)
     wait(1h)
     restart()
     report(2, 3000)
@@ -344,7 +334,7 @@ test "a restart stops a running pump for an off-time, and its cycle goes on" {
     wait(5500ms)  // A crash loses the time since the last tick, which came after 5 s of running.
     expect shows("pump 1 lead running")
     ending = each(Ending.all)
-    end_controller(ending)
+    end(ending)
     restart()
     expect shows("pump 1 lead resting 0:00:05\n")
 
@@ -375,12 +365,12 @@ test "a lead whose panel is left out hands over, and has its hours when it's bac
   site.run(() => {
     run_uneven_cycle()
     ending = each(Ending.all)
-    end_controller(ending)
+    end(ending)
     restart(Options { pumps: 2 })
     expect shows("pump 1 lag resting 0:00:09\npump 2 lead resting 0:00:06\nalarm no-level\n")
     expect ask("out 3") == "error no such pump\n"
 
-    end_controller(ending)
+    end(ending)
     restart()
     expect shows("pump 2 lead resting 0:00:06\npump 3 lag resting 0:00:03\n")
   })
@@ -390,7 +380,7 @@ test "a pump that's added has no hours, rests first, and leads after the next cy
   site.run(() => {
     run_uneven_cycle()
     expect ask("out 1") == "ok\n"
-    end_controller(each(Ending.all))
+    end(each(Ending.all))
     restart(Options { pumps: 4 })
     expect shows("pump 1 out resting 0:00:09\npump 2 lag resting 0:00:06\n")
     expect shows("pump 3 lead resting 0:00:03\npump 4 lag resting 0:00:00\n")
@@ -444,7 +434,7 @@ test "pumping goes on while the disk fails, and the hours are saved once it's ba
     wait(1m)
     before = ask("status")
     expect not before.contains("not-saved") and not before.contains("pump 1 lag ready 0:00:00")
-    power_loss()
+    end(:power_cut)
     restart()
     expect ask("status") == before.replace("ready", "resting")
   })
@@ -477,7 +467,7 @@ test "an operator is told whether each command was saved" {
     wait(3s)
     expect ask(command) == "ok\n"
 
-    power_loss()
+    end(:power_cut)
     restart()
     expect shows(if command == "out 2" { "pump 2 out" } else { "sequence none\n" })
   })
@@ -489,7 +479,7 @@ test "a shutdown saves the hours since the last tick" {
     report(1, 1000)
     wait(5100ms)
     expect shows("pump 1 lead running 0:00:04\n")
-    send_sigterm()
+    shut_down()
     restart()
     expect shows("pump 1 lead resting 0:00:05\n")
   })
@@ -497,12 +487,12 @@ test "a shutdown saves the hours since the last tick" {
 
 test "data that's damaged is refused, and isn't replaced" {
   site.run(() => {
-    send_sigterm()
+    shut_down()
     files = ["data/state_machine.0", "data/state_machine.1"]
     junk = "junk\n".repeat(100)
     for file in files { write_file(file, junk) }
 
-    expect run_command(Options {}.command_line()).exit_code == 4
+    expect try_to_start().exit_code == 4
     expect files.all(file => read_file(file) == junk)
   })
 }
@@ -510,7 +500,7 @@ test "data that's damaged is refused, and isn't replaced" {
 test "a controller that restarts on a full disk still pumps" {
   site.run(() => {
     expect ask("out 1") == "ok\n"
-    kill()
+    end(:crash)
     set_disk_fault(:full)
     restart()
     wait(12s)

@@ -1,36 +1,27 @@
 // Runs the real main through restarts, and watches which pumps have to rest again.
 import unix
 import server/scenarios {
-  becomes_true, checkpoint, consistently, kill, power_loss, remove_file, run_command, send_sigterm,
-  set_disk_fault, wait, write_file,
+  becomes_true, checkpoint, consistently, remove_file, set_disk_fault, wait, write_file,
 }
 import ./helpers/fake_network { BreakableUdp, FakeNetwork, Lookup, Network }
 import ./helpers/fake_panels { FakePanels, Site, trip }
-import ./helpers/site { Options, alarms, ask, confirming, report, restart, shows, states }
+import ./helpers/site {
+  Ending, Options, RunList, Runs, alarms, ask, confirming, end, report, restart, shows, shut_down,
+  states, try_to_start, with_rested_pumps, with_saved_rest,
+}
 
 with scenarios,
+  Runs = RunList {},
   Site = FakePanels { do_reply: true },
   Network = FakeNetwork {},
   Udp = BreakableUdp {}
 
-// Begins the scene with every pump rested.
-fn with_rested_pumps(options: Options = Options {}, scene: fn()) {
-  site.run(options, () => {
-    wait(12s)
-    expect states() == "ready ready ready"
-    scene()
-  })
-}
-
 test "after any signal to end, rested pumps start at the first report, even after a power cut" {
   signal: unix.SignalKind = each(:term, :int, :hup)
   with_rested_pumps(() => {
-    controller = site.restart_in_terminal()
-    wait(1s)
     report(1, 1000)
-    controller.signal(signal)
-    expect controller.wait_for_exit(1s) == 0
-    if each(false, true) { power_loss() }
+    shut_down(signal, 1s)
+    if each(false, true) { end(:power_cut) }
     wait(1h)
     restart()
     expect states() == "resting ready ready" and Site.running().is_empty()
@@ -45,7 +36,7 @@ test "rest adds up over restarts, and the time between them doesn't count" {
     for _ in 0..3 {
       expect states() == "resting resting resting"
       wait(2s)
-      send_sigterm()
+      shut_down()
       wait(1m)
       restart()
     }
@@ -65,7 +56,7 @@ test "saved rest serves one start, so a crash after it costs a whole off-time" {
   with_rested_pumps(() => {
     restart()
     expect states() == "ready ready ready"
-    if each(false, true) { kill() } else { power_loss() }
+    end(each(:crash, :power_cut))
     restart()
     report(1, 3000)
     expect consistently(9500ms, () => Site.running().is_empty())
@@ -74,8 +65,7 @@ test "saved rest serves one start, so a crash after it costs a whole off-time" {
 }
 
 test "a pump is resting until its stop has been sent, and no longer than that" {
-  with_rested_pumps(() => {
-    send_sigterm()
+  with_saved_rest(() => {
     Network.fail_next(1000, "STOP 1", :closed)
     restart()
     report(1, 3000)
@@ -86,8 +76,7 @@ test "a pump is resting until its stop has been sent, and no longer than that" {
 }
 
 test "a pump that the last run didn't have, or couldn't send a stop to, rests afresh" {
-  with_rested_pumps(() => {
-    send_sigterm()
+  with_saved_rest(() => {
     reason = each("left out", "not found", "unsent")
     if reason == "not found" {
       Network.set_lookup(3, Lookup { end: :refused(:no_such_host) })
@@ -97,7 +86,7 @@ test "a pump that the last run didn't have, or couldn't send a stop to, rests af
     restart(Options { pumps: if reason == "left out" { 2 } else { 3 } })
     wait(20s)
     expect shows("pump 2 lag ready")
-    send_sigterm()
+    shut_down()
 
     Network.set_lookup(3, Lookup {})
     Network.fail_next(0, "", :sent)
@@ -128,8 +117,7 @@ test "pumps that are out, failed or tripped carry their rest, which counts towar
 // ## Bad disks
 
 test "a run on a full disk uses the saved rest, and leaves none that a later start could trust" {
-  with_rested_pumps(() => {
-    send_sigterm()
+  with_saved_rest(() => {
     set_disk_fault(:full)
     restart()
     report(1, 3000)
@@ -137,14 +125,9 @@ test "a run on a full disk uses the saved rest, and leaves none that a later sta
     report(2, 400)
 
     since = checkpoint()
-    match each("signal", "crash", "power cut") {
-      "signal" => {
-        send_sigterm()
-        expect since.exit_codes() == [0] and since.was_logged("rest couldn't be saved")
-      }
-      "crash" => kill()
-      else => power_loss()
-    }
+    ending = each(Ending.all)
+    end(ending)
+    if ending is :signal { expect since.was_logged("rest couldn't be saved") }
 
     set_disk_fault(:ok)
     restart()
@@ -160,8 +143,8 @@ test "a shutdown on a failing disk still ends, and the next start keeps every of
     report(1, 3000)
     expect becomes_true(1s, () => Site.running() == [1, 2, 3])
     since = checkpoint()
-    send_sigterm()
-    expect since.exit_codes() == [0] and since.was_logged("rest couldn't be saved")
+    shut_down()
+    expect since.was_logged("rest couldn't be saved")
 
     set_disk_fault(:ok)
     restart()
@@ -172,12 +155,9 @@ test "a shutdown on a failing disk still ends, and the next start keeps every of
 test "a slow disk loses no rest, at the shutdown or at the start" {
   delay = each(300ms, 2s, 20s)
   with_rested_pumps(() => {
-    controller = site.restart_in_terminal()
-    wait(1s)
     set_disk_fault(:slow(delay))
     report(1, 0)
-    controller.signal(:term)
-    expect controller.wait_for_exit(delay * 20) == 0
+    shut_down(limit: delay * 20)
 
     // A scene only waits ten seconds for a start.
     set_disk_fault(:slow(min(delay, 2s)))
@@ -193,23 +173,21 @@ fn jam_the_marker() {
 }
 
 test "a start that can't remove the marker cancels the rest by saving" {
-  with_rested_pumps(() => {
-    send_sigterm()
+  with_saved_rest(() => {
     jam_the_marker()
     restart()
     expect states() == "ready ready ready"
-    power_loss()
+    end(:power_cut)
     restart()
     expect states() == "resting resting resting"
   })
 }
 
 test "a start that can't cancel the rest at all runs no pump, and leaves the rest for the next" {
-  with_rested_pumps(() => {
-    send_sigterm()
+  with_saved_rest(() => {
     jam_the_marker()
     set_disk_fault(:full)
-    result = run_command(Options {}.command_line())
+    result = try_to_start()
     expect result.exit_code == 1 and result.stderr.contains("orderly-shutdown")
 
     set_disk_fault(:ok)
@@ -221,7 +199,7 @@ test "a start that can't cancel the rest at all runs no pump, and leaves the res
 test "data without its marker keeps its roles, and has no rest" {
   with_rested_pumps(() => {
     expect ask("out 1") == "ok\n"
-    send_sigterm()
+    shut_down()
     remove_file("data/orderly-shutdown")
     restart()
     expect shows("pump 1 out") and states() == "resting resting resting"

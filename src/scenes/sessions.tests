@@ -1,11 +1,11 @@
 // Gives the simulated panels commands from a session that has ended.
-import server/scenarios { becomes_true, consistently, kill, wait }
+import server/scenarios { becomes_true, consistently, wait }
 import /src/panels { Order }
 import ./helpers/fake_panels { FakePanels, Site }
-import ./helpers/site { report, restart, shows }
+import ./helpers/site { RunList, Runs, end, report, restart, shows }
 
 test "a very late stop from the session before stops a pump for one off-time"
-    with scenarios, Site = FakePanels {} {
+    with scenarios, Runs = RunList {}, Site = FakePanels {} {
   site.run(() => {
     expect shows("ok\n")
     before = Site.heard(1)[0].session
@@ -59,7 +59,7 @@ test "whatever comes from the session before, a panel rests and then obeys the l
 }
 
 test "a stop from a session that a panel never heard idles its pump, but not for good"
-    with scenarios, Site = FakePanels { min_off: 2s } {
+    with scenarios, Runs = RunList {}, Site = FakePanels { min_off: 2s } {
   site.run(() => {
     wait(12s)
     report(1, 1000)
@@ -70,11 +70,11 @@ test "a stop from a session that a panel never heard idles its pump, but not for
 }
 
 test "a panel stops its pump five seconds after the controller dies"
-    with scenarios, Site = FakePanels {} {
+    with scenarios, Runs = RunList {}, Site = FakePanels {} {
   site.run(() => {
     wait(12300ms)
     report(1, 1000)
-    kill()
+    end(:crash)
     expect consistently(4800ms, () => Site.running() == [1])
     expect becomes_true(300ms, () => Site.running().is_empty())
   })

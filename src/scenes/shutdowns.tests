@@ -1,32 +1,24 @@
 // Runs the real main, and ends it at awkward moments.
 import unix
-import server/scenarios {
-  HostProcess, checkpoint, close, run_command, send_sigterm, set_disk_fault, start_command,
-  udp_listen_at, wait,
-}
+import server/scenarios { checkpoint, close, set_disk_fault, udp_listen_at, wait }
 import ./helpers/fake_network { BreakableUdp, FakeNetwork, Lookup, Network }
 import ./helpers/fake_panels { FakePanels, Site, trip_late }
-import ./helpers/site { Options, confirming, report, restart, send_report, shows, states }
+import ./helpers/site {
+  Options, RunList, Runs, confirming, controller, launch, logged, report, restart, send_report,
+  shows, shut_down, states, try_to_start, with_rested_pumps, with_saved_rest,
+}
 
 with scenarios,
+  Runs = RunList {},
   Site = FakePanels { do_reply: true },
   Network = FakeNetwork {},
   Udp = BreakableUdp {}
 
-// Begins the scene with every pump rested, in a controller that it can send signals to.
-fn with_rested_pumps(scene: fn(HostProcess)) {
-  site.run(confirming, () => {
-    wait(11s)
-    controller = site.restart_in_terminal(confirming)
-    wait(1s)
-    expect states() == "ready ready ready"
-    scene(controller)
-  })
-}
-
-// Tries every mix of disk, socket, reports that come back to back, and time until a signal. Returns
-// once the signal has been sent.
-fn signal_at_any_moment(controller: HostProcess) {
+// Tries every mix of disk, socket, reports that come back to back, and time since those, in a run
+// whose pumps have carried their rest. The caller then sends the signal.
+fn reach_any_moment() {
+  restart(confirming)
+  wait(900ms)
   (sync_time, write_time) = each((0s, 0s), (0s, 60ms), (20ms, 0s), (400ms, 60ms), (700ms, 0s))
   levels = each<List<Int>>([], [1200], [2600], [2600, 650], [0, 2600, 300])
   delay = each(0ms, 10ms, 100ms, 450ms, 600ms, 900ms)
@@ -35,35 +27,27 @@ fn signal_at_any_moment(controller: HostProcess) {
   for i, level in levels { send_report(i + 1, level) }
 
   wait(delay)
-  controller.signal(:term)
 }
 
 // ## What the log says of the panels
 
-fn panel_lines(controller: HostProcess) -> List<Text> {
-  controller.stderr()
-    .lines()
-    .filter_map(line => if line.contains("panel") { "{line}" } else { none })
-}
-
 test "a shutdown during a save calls no sound panel unreachable" {
-  with_rested_pumps(controller => {
+  with_rested_pumps(confirming, () => {
     set_disk_fault(:slow(400ms))
     send_report(1, 2600)
     wait(150ms)
-    controller.signal(:term)
-    expect controller.wait_for_exit(10s) == 0
-    expect panel_lines(controller) == []
+    shut_down(limit: 10s)
+    expect logged("panel") == []
   })
 }
 
 test "however a shutdown is timed, the log names just the panels that are unreachable" {
   is_one_dead = each(false, true)
-  with_rested_pumps(controller => {
-    signal_at_any_moment(controller)
+  with_rested_pumps(confirming, () => {
+    reach_any_moment()
     if is_one_dead { Site.set_listening(2, false) }
-    expect controller.wait_for_exit(20s) == 0
-    expect panel_lines(controller).join("\n")
+    shut_down(limit: 20s)
+    expect logged("panel").join("\n")
       == if is_one_dead { "alarm: the panel of pump 2 is unreachable" } else { "" }
   })
 }
@@ -83,12 +67,12 @@ fn expect_rest_unless_started() {
 }
 
 test "a shutdown during the save before a start leaves the pumps their rest" {
-  with_rested_pumps(controller => {
+  with_rested_pumps(confirming, () => {
     set_disk_fault(:slow(400ms))
     send_report(1, 2600)
     wait(150ms)
-    controller.signal(:term)
-    expect controller.wait_for_exit(10s) == 0 and not [1, 2, 3].any(pump => was_told_to_start(pump))
+    shut_down(limit: 10s)
+    expect not [1, 2, 3].any(pump => was_told_to_start(pump))
     set_disk_fault(:ok)
     restart(confirming)
     report(2, 2600)
@@ -106,28 +90,28 @@ fn report_together(levels: [Int]) {
 }
 
 test "lags that are called for and let go before they're told stay ready" {
-  with_rested_pumps(_ => {
+  with_rested_pumps(confirming, () => {
     report_together([2600, 650])
     expect Site.changes() == ["START 1"] and states() == "running ready ready"
   })
 }
 
 test "a pump that's called for, let go and called for again starts at once" {
-  with_rested_pumps(_ => {
+  with_rested_pumps(confirming, () => {
     report_together([2600, 650, 2600])
     expect Site.changes() == ["START 1", "START 2", "START 3"]
   })
 }
 
 test "a lag that's let go before it's told gains no hours, so it doesn't lose a tie" {
-  with_rested_pumps(controller => {
+  with_rested_pumps(confirming, () => {
     report(1, 1200)
     wait(2s)
     set_disk_fault(:slow(400ms))
     send_report(2, 1600)
     wait(150ms)
-    controller.signal(:term)
-    expect controller.wait_for_exit(10s) == 0 and not was_told_to_start(2)
+    shut_down(limit: 10s)
+    expect not was_told_to_start(2)
     set_disk_fault(:ok)
     restart(confirming)
     report(3, 300)
@@ -137,22 +121,21 @@ test "a lag that's let go before it's told gains no hours, so it doesn't lose a 
 
 test "a pump that's let go before it's told is still running against its command" {
   Site.set_condition(2, :stuck)
-  with_rested_pumps(controller => {
+  with_rested_pumps(confirming, () => {
     report_together([2600, 650])
-    expect shows("alarm still-running 2") and not controller.stderr().contains("no longer")
+    expect shows("alarm still-running 2") and logged("no longer") == []
   })
 }
 
 test "a START that couldn't be sent still ends a pump's rest" {
-  with_rested_pumps(controller => {
+  with_rested_pumps(confirming, () => {
     Network.fail_next(1, "START 1", each(:closed, :malformed, :timed_out))
     send_report(1, 1200)
     wait(50ms)
     if each(false, true) {
       report(2, 300)
     } else {
-      controller.signal(:term)
-      expect controller.wait_for_exit(1s) == 0
+      shut_down(limit: 1s)
       restart(confirming)
     }
 
@@ -161,31 +144,21 @@ test "a START that couldn't be sent still ends a pump's rest" {
 }
 
 test "however a shutdown is timed, a pump loses its rest just if it's told to start" {
-  with_rested_pumps(controller => {
-    signal_at_any_moment(controller)
-    expect controller.wait_for_exit(20s) == 0 and Site.running().is_empty()
+  with_rested_pumps(confirming, () => {
+    reach_any_moment()
+    shut_down(limit: 20s)
+    expect Site.running().is_empty()
     expect_rest_unless_started()
   })
 }
 
 // ## Short runs
 
-// Begins the scene with the controller down, and every pump's rest saved.
-fn with_saved_rest(scene: fn()) {
-  site.run(confirming, () => {
-    wait(11s)
-    expect states() == "ready ready ready"
-    send_sigterm()
-    scene()
-  })
-}
-
 test "a signal just after a start loses no rest" {
-  with_saved_rest(() => {
-    controller = start_command(confirming.command_line())
+  with_saved_rest(confirming, () => {
+    launch(confirming)
     wait(50ms)
-    controller.signal(:term)
-    expect controller.wait_for_exit(1s) == 0
+    shut_down(limit: 1s)
     restart(confirming)
     expect states() == "ready ready ready"
   })
@@ -196,27 +169,27 @@ test "however soon a signal comes, each start is followed by a stop, and no othe
   (sync_time, lookup_time) = each((0s, 0s), (0s, 800ms), (400ms, 0s), (400ms, 3s))
   delay = each(1ms, 5ms, 50ms, 150ms, 500ms, 900ms, 1500ms, 1700ms)
   has_reports = each(false, true)
-  with_saved_rest(() => {
+  with_saved_rest(confirming, () => {
     if sync_time > 0s { set_disk_fault(:slow(sync_time)) }
     Network.set_lookup(3, Lookup { time: lookup_time })
-    controller = start_command(confirming.command_line())
+    launch(confirming)
     signal_at = Clock.monotonic() + delay
     while Clock.monotonic() < signal_at {
       if has_reports { send_report(1, 1200) }
       wait(min(20ms, signal_at - Clock.monotonic()))
     }
 
-    controller.signal(signal)
-    expect controller.wait_for_exit(20s) == 0 and Site.running().is_empty()
-    expect panel_lines(controller) == []
+    shut_down(signal, 20s)
+    expect Site.running().is_empty()
+    expect logged("panel") == []
     expect_rest_unless_started()
   })
 }
 
 test "a start that can't open the sensors' port loses no rest" {
-  with_saved_rest(() => {
+  with_saved_rest(confirming, () => {
     udp_listen_at("squatter", 7000)
-    result = run_command(confirming.command_line())
+    result = try_to_start(confirming)
     expect result.exit_code == 1 and result.stderr.contains("7000")
     close("squatter")
     restart(confirming)
@@ -227,13 +200,12 @@ test "a start that can't open the sensors' port loses no rest" {
 // ## Late trips
 
 test "a trip that comes 0.6 seconds into a shutdown on a slow disk is logged and kept" {
-  with_rested_pumps(controller => {
+  with_rested_pumps(confirming, () => {
     report(1, 1200)
     set_disk_fault(:slow(400ms))
     trip_late(1, 400ms)
-    controller.signal(:term)
-    expect controller.wait_for_exit(10s) == 0
-    expect controller.stderr().contains("alarm: pump 1 has tripped")
+    shut_down(limit: 10s)
+    expect logged("tripped") == ["alarm: pump 1 has tripped"]
     set_disk_fault(:ok)
     restart(confirming)
     report(2, 1200)
@@ -246,10 +218,10 @@ test "however a run ends, each trip within a second of its last stop is logged a
   lateness = each(20ms, 150ms, 600ms, 1s)
   tripped = each<List<Int>>([1], [3], [1, 2, 3])
   is_port_taken = each(false, true)
-  with_saved_rest(() => {
+  with_saved_rest(confirming, () => {
     if is_port_taken { udp_listen_at("squatter", 7000) }
     since = checkpoint()
-    controller = start_command(confirming.command_line())
+    launch(confirming)
     if not is_port_taken {
       wait(200ms)
       report(1, 1200)
@@ -258,8 +230,8 @@ test "however a run ends, each trip within a second of its last stop is logged a
     if sync_time > 0s { set_disk_fault(:slow(sync_time)) }
     for pump in tripped { trip_late(pump, lateness / pump) }
 
-    if not is_port_taken { controller.signal(:term) }
-    expect controller.wait_for_exit(2m) == if is_port_taken { 1 } else { 0 }
+    if not is_port_taken { controller().signal(:term) }
+    expect controller().wait_for_exit(2m) == if is_port_taken { 1 } else { 0 }
     expect since.log_lines().filter(line => line.contains("tripped")).sorted()
       == tripped.map(pump => "alarm: pump {pump} has tripped")
 
@@ -276,7 +248,7 @@ test "a shutdown only waits for a panel that owes it a reply, and then for a sec
     wait(1500ms)
     if is_mute { Site.set_condition(2, :mute) }
     signaled_at = Clock.monotonic()
-    send_sigterm()
+    shut_down()
     stops_and_save = 350ms
     expect Clock.monotonic() - signaled_at
       <= stops_and_save + if is_mute and options == confirming { 1s } else { 0s }
@@ -289,7 +261,7 @@ test "a shutdown that outlasts the sensor timeout doesn't blame the sensors" {
     if each(false, true) { report(1, 0) }
     wait(1500ms)
     trip_late(1, 900ms)
-    send_sigterm()
+    shut_down()
     expect since.log_lines() == ["alarm: pump 1 has tripped"]
   })
 }

@@ -1,10 +1,12 @@
 // Runs the real main, stops several pumps at once, and watches the panels.
 import unix
-import server/scenarios { kill, power_loss, send_sigterm, set_disk_fault, wait, write_bytes }
+import server/scenarios { set_disk_fault, wait, write_bytes }
 import ./helpers/fake_panels { FakePanels, Site }
-import ./helpers/site { ask, report, restart, shows }
+import ./helpers/site {
+  Ending, RunList, Runs, ask, controller, end, launch, operator, report, restart, shows, shut_down,
+}
 
-with scenarios, Site = FakePanels {}
+with scenarios, Runs = RunList {}, Site = FakePanels {}
 
 test "one low report stops three pumps in reverse order" {
   site.run(() => {
@@ -15,23 +17,18 @@ test "one low report stops three pumps in reverse order" {
   })
 }
 
-type Reason = lags_not_needed | well_is_down | silent_sensors | shutdown | crash | power_cut
+type Reason = lags_not_needed | well_is_down | silent_sensors | run_ends(Ending)
 
 fn stop_pumps(reason: Reason) {
   match reason {
     :lags_not_needed => report(2, 700)
     :well_is_down => report(2, 400)
     :silent_sensors => wait(32s)
-    :shutdown => send_sigterm()
+    :run_ends(ending) => {
+      end(ending)
 
-    // The pumps run on until the next controller stops them.
-    :crash => {
-      kill()
-      restart()
-    }
-    :power_cut => {
-      power_loss()
-      restart()
+      // Without a shutdown, the pumps run on until the next controller stops them.
+      if ending is not :signal { restart() }
     }
   }
 
@@ -40,7 +37,14 @@ fn stop_pumps(reason: Reason) {
 
 test "whatever order pumps start in, and whyever they stop, the last to start is told first" {
   order = each([1, 2, 3], [1, 3, 2], [2, 1, 3], [2, 3, 1], [3, 1, 2], [3, 2, 1])
-  reason = each(Reason.all)
+  reason = each(
+    Reason.lags_not_needed,
+    :well_is_down,
+    :silent_sensors,
+    :run_ends(:signal),
+    :run_ends(:crash),
+    :run_ends(:power_cut),
+  )
   site.run(() => {
     wait(11s)
     for pump in order { expect ask("out {pump}") == "ok\n" }
@@ -55,14 +59,12 @@ test "whatever order pumps start in, and whyever they stop, the last to start is
 }
 
 test "closing the terminal stops the pumps" {
-  site.run(() => {
-    controller = site.restart_in_terminal()
+  site.run_on_machine(() => {
+    launch(has_terminal: true)
     wait(12s)
     report(1, 1600)
-    controller.signal(:hup)
-    wait(1s)
+    shut_down(:hup, 1s)
     expect Site.changes() == ["START 1", "START 2", "STOP 2", "STOP 1"]
-    expect controller.exit_code() == 0
   })
 }
 
@@ -70,23 +72,22 @@ test "every signal to end answers the operators, stops the pumps and saves the h
   signal: unix.SignalKind = each(:term, :int, :hup)
   (times, disk_delay) = each((1, 0s), (3, 0s), (1, 300ms))
   site.run(() => {
-    controller = site.restart_in_terminal()
-    wait(12500ms)
+    wait(12400ms)
     report(1, 1600)
     wait(5s)
     if disk_delay > 0s { set_disk_fault(:slow(disk_delay)) }
-    early = write_bytes("operator", "out 3\n", 10ms).bytes().utf8_lossy()
+    early = write_bytes(operator(), "out 3\n", 10ms).bytes().utf8_lossy()
     for _ in 0..times {
-      controller.signal(signal)
+      controller().signal(signal)
       wait(50ms)
     }
 
-    expect early + write_bytes("operator", [], 1s).bytes().utf8_lossy() == "ok\n"
+    expect early + write_bytes(operator(), [], 1s).bytes().utf8_lossy() == "ok\n"
     wait(1s)
     expect Site.changes() == ["START 1", "START 2", "STOP 2", "STOP 1"]
 
     // The storage syncs several times as it closes.
-    expect controller.wait_for_exit(10s) == 0
+    expect controller().wait_for_exit(10s) == 0
     set_disk_fault(:ok)
 
     restart()

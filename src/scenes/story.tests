@@ -1,12 +1,16 @@
 // Follows one station through a hang-up, restarts and lost panels. Each step goes on from the last.
-import server/scenarios { HostProcess, becomes_true, checkpoint, consistently, send_sigterm, wait }
+import server/scenarios { becomes_true, checkpoint, consistently, wait }
 import ./helpers/fake_network { BreakableUdp, FakeNetwork, Lookup, Network }
 import ./helpers/fake_panels { FakePanels, Site }
-import ./helpers/site { Options, alarms, ask, report, restart, shows }
+import ./helpers/site { Options, RunList, Runs, alarms, ask, report, restart, shows, shut_down }
 
 const options: Options = Options { min_off: 2s, sensor_timeout: 10m }
 
-with scenarios, Site = FakePanels { min_off: 2s }, Network = FakeNetwork {}, Udp = BreakableUdp {}
+with scenarios,
+  Runs = RunList {},
+  Site = FakePanels { min_off: 2s },
+  Network = FakeNetwork {},
+  Udp = BreakableUdp {}
 
 // The count of the stop that followed the pump's last start.
 fn stop_count(pump: Int) -> Int {
@@ -26,12 +30,11 @@ fn stop_three_together() {
   expect stop_count(3) < stop_count(2) < stop_count(1) and shows("pump 3 lead")
 }
 
-fn hang_up(controller: HostProcess) {
+fn hang_up() {
   wait(3s)
   report(5, 1600)
   wait(3s)
-  controller.signal(:hup)
-  expect controller.wait_for_exit(1s) == 0
+  shut_down(:hup, 1s)
   expect Site.changes()[6..] == ["START 3", "START 2", "STOP 2", "STOP 3"]
   expect stop_count(2) < stop_count(3)
 }
@@ -50,7 +53,7 @@ fn start_without_the_lead() {
 }
 
 fn start_with_two_dead_panels() {
-  send_sigterm()
+  shut_down()
   Network.set_lookup(3, Lookup {})
   for pump in [1, 2] { Site.set_listening(pump, false) }
 
@@ -92,9 +95,8 @@ fn deliver_a_late_stop(session: Str) {
 
 test "a station comes through a hang-up, lost panels and a late stop" {
   site.run(options, () => {
-    controller = site.restart_in_terminal(options)
     stop_three_together()
-    hang_up(controller)
+    hang_up()
     start_without_the_lead()
     start_with_two_dead_panels()
     session_before = Site.heard(2).last()?.session else panic("pump 2's panel is listening")

@@ -3,9 +3,13 @@ import tasks
 import server/scenarios { checkpoint, set_disk_fault, wait, write_bytes }
 import ./helpers/fake_network { BreakableUdp, FakeNetwork, Network }
 import ./helpers/fake_panels { FakePanels, Site }
-import ./helpers/site { alarms, ask, report, shows }
+import ./helpers/site { RunList, Runs, alarms, ask, report, shows }
 
-with scenarios, Site = FakePanels {}, Network = FakeNetwork {}, Udp = BreakableUdp {}
+with scenarios,
+  Runs = RunList {},
+  Site = FakePanels {},
+  Network = FakeNetwork {},
+  Udp = BreakableUdp {}
 
 test "a dead panel raises an alarm, and `out` says so" {
   site.run(() => {
