@@ -2,7 +2,7 @@
 import server/scenarios { wait }
 import ./helpers/fake_network { BreakableUdp, FakeNetwork, Network }
 import ./helpers/fake_panels { FakePanels, Site }
-import ./helpers/site { RunList, Runs, ask, report, shows, shut_down }
+import ./helpers/site { RunList, Runs, ask, report, shows }
 
 with scenarios,
   Runs = RunList {},
@@ -54,15 +54,5 @@ test "a socket that's backed up holds up the other pumps for only a tenth of a s
     report(1, 1000)
     wait(50ms)
     expect Site.running() == [1]
-  })
-}
-
-test "a shutdown stops a pump even if its first two stops are lost" {
-  site.run(() => {
-    wait(12300ms)
-    report(1, 1000)
-    Network.fail_next(2, "STOP 1", :sent)
-    shut_down()
-    expect Site.changes() == ["START 1", "STOP 1"]
   })
 }

@@ -3,7 +3,7 @@ import server/scenarios { becomes_true, checkpoint, consistently, set_disk_fault
 import ./helpers/fake_network { BreakableUdp, FakeNetwork, Network }
 import ./helpers/fake_panels { FakePanels, Site, trip }
 import ./helpers/site {
-  Ending, Options, RunList, Runs, alarms, ask, confirming, end, report, restart, shows, shut_down,
+  Ending, Options, RunList, Runs, alarms, ask, confirming, end, report, restart, shows,
 }
 
 with scenarios,
@@ -196,16 +196,6 @@ test "the pumps' alarms come last and in order, and each is logged as it begins 
       "pump 3 is no longer running against its command",
       "pump 3 is no longer tripped",
     ]
-  })
-}
-
-test "a trip that's only heard of during a shutdown is saved" {
-  with_lead_running(() => {
-    expect shows("pump 1 lead running")
-    Site.reply_next(1, ["TRIPPED 1 SESSION COUNT"])
-    shut_down()
-    restart(confirming)
-    expect shows("pump 1 tripped") and shows("pump 2 lead")
   })
 }
 

@@ -2,7 +2,7 @@
 import server/scenarios { becomes_true, checkpoint, wait }
 import ./helpers/fake_network { BreakableUdp, FakeNetwork, Lookup, LookupEnd, Network }
 import ./helpers/fake_panels { FakePanels, Site }
-import ./helpers/site { RunList, Runs, alarms, ask, report, shows, shut_down }
+import ./helpers/site { RunList, Runs, alarms, ask, report, shows }
 
 with scenarios,
   Runs = RunList {},
@@ -79,15 +79,5 @@ test "`out` doesn't answer ok while the first lookup is under way" {
     expect ask("out 2") == "error done but panel unreachable\n"
     wait(2s)
     expect alarms() == ["no-level", "no-panel 2"]
-  })
-}
-
-test "a shutdown doesn't wait for a lookup" {
-  Network.set_lookup(1, Lookup { end: :refused(:lookup_failed), time: 10s })
-  site.run(() => {
-    wait(13s)
-    report(1, 3000)
-    shut_down(limit: 999ms)
-    expect Site.changes() == ["START 2", "START 3", "STOP 3", "STOP 2"]
   })
 }

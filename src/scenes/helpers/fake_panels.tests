@@ -198,6 +198,10 @@ pub fn FakePanels.heard(self, number: Int) -> List<Heard> {
   @commands.filter(command => command.number == number)
 }
 
+pub fn was_told_to_start(pump: Int) -> Bool {
+  Site.heard(pump).any(command => command.word == "START")
+}
+
 // The least time that any pump has been off between a stop and a start.
 pub fn FakePanels.shortest_rest(self) -> Duration { @rests.min() else forever }
 

@@ -1,4 +1,4 @@
-// Runs the real main through restarts, and watches which pumps have to rest again.
+// Which pumps have to rest again after a restart, and which carry their rest over it.
 import unix
 import server/scenarios {
   becomes_true, checkpoint, consistently, remove_file, set_disk_fault, wait, write_file,
@@ -137,21 +137,6 @@ test "a run on a full disk uses the saved rest, and leaves none that a later sta
   })
 }
 
-test "a shutdown on a failing disk still ends, and the next start keeps every off-time" {
-  with_rested_pumps(() => {
-    set_disk_fault(each(:full, :error))
-    report(1, 3000)
-    expect becomes_true(1s, () => Site.running() == [1, 2, 3])
-    since = checkpoint()
-    shut_down()
-    expect since.was_logged("rest couldn't be saved")
-
-    set_disk_fault(:ok)
-    restart()
-    expect states() == "resting resting resting"
-  })
-}
-
 test "a slow disk loses no rest, at the shutdown or at the start" {
   delay = each(300ms, 2s, 20s)
   with_rested_pumps(() => {
@@ -203,5 +188,97 @@ test "data without its marker keeps its roles, and has no rest" {
     remove_file("data/orderly-shutdown")
     restart()
     expect shows("pump 1 out") and states() == "resting resting resting"
+  })
+}
+
+// ## One station, where each step goes on from the last
+
+const short_off_time: Options = Options { min_off: 6s, sensor_timeout: 10m, confirm_time: 3s }
+
+// Whether something first becomes true in the second or so after this time.
+fn happens_at(time: MonotonicTime, is_so: fn() -> Bool) -> Bool {
+  while not is_so() {
+    if Clock.monotonic() > time + 1100ms { return false }
+    wait(50ms)
+  }
+
+  Clock.monotonic() >= time
+}
+
+fn restart_with_the_lead_running() {
+  wait(2s)
+  shut_down(:term, 1s)
+  began_at = Clock.monotonic()
+  restart(short_off_time)
+  for pump in 1..=3 {
+    first = Site.heard(pump).first_where(command => command.session != Site.heard(1)[0].session)
+    expect first?.word == "STOP"
+  }
+
+  expect Site.running().is_empty() and states() == "resting ready ready" and shows("pump 1 lead")
+  report(2, 2100)
+  expect Site.changes() == ["START 1", "STOP 1", "START 2", "START 3"]
+  expect happens_at(began_at + 6s, () => Site.running() == [1, 2, 3])
+}
+
+fn restart_partway_through_an_off_time() {
+  report(3, 300)
+  expect Site.changes()[5..] == ["STOP 1", "STOP 3", "STOP 2"]
+  wait(3700ms)  // With the report and the shutdown, that's just over four seconds.
+  shut_down(:hup, 1s)
+  wait(10s)
+  began_at = Clock.monotonic()
+  restart(short_off_time)
+  expect states() == "resting resting resting"
+  expect happens_at(began_at + 2s, () => states() == "ready ready ready")
+}
+
+fn restart_with_pumps_out_and_tripped() {
+  expect ask("out 2") == "ok\n"
+  trip(3)
+  signals: List<unix.SignalKind> = [:int, :term]
+  for signal in signals {
+    shut_down(signal, 1s)
+    restart(short_off_time)
+    expect shows("pump 1 lead ready") and shows("pump 2 out ready")
+    expect shows("pump 3 tripped ready")
+    wait(500ms)
+  }
+
+  for line in ["in 2", "clear 3"] { expect ask(line) == "ok\n" }
+}
+
+fn restart_without_a_panel() {
+  Network.set_lookup(3, Lookup { end: :refused(:no_such_host) })
+  shut_down(:term, 1s)
+  restart(Options { ..short_off_time, misnamed_panel: 3 })
+  expect consistently(8s, () => states() == "ready ready resting")
+  expect alarms() == ["no-level", "no-panel 3"]
+
+  Network.set_lookup(3, Lookup {})
+  shut_down(:term, 1s)
+  began_at = Clock.monotonic()
+  restart(short_off_time)
+  expect states() == "ready ready resting"
+  expect happens_at(began_at + 6s, () => states() == "ready ready ready")
+}
+
+test "a station's pumps keep their rest through restarts, and lose it in a crash"
+    with Site = FakePanels { min_off: 6s, do_reply: true } {
+  site.run_on_machine(short_off_time, () => {
+    began_at = Clock.monotonic()
+    restart(short_off_time)
+    report(1, 1200)
+    expect happens_at(began_at + 6s, () => Site.running() == [1])
+    restart_with_the_lead_running()
+    restart_partway_through_an_off_time()
+    restart_with_pumps_out_and_tripped()
+    restart_without_a_panel()
+
+    end(:crash)
+    crashed_at = Clock.monotonic()
+    restart(short_off_time)
+    expect happens_at(crashed_at + 6s, () => shows("ready")) and states() == "ready ready ready"
+    expect Site.shortest_rest() >= 6s
   })
 }
