@@ -1,4 +1,4 @@
-// Runs the real main under crashes, disk faults and races, and watches what the panels are told.
+// The rules that must hold at every step, under generated crashes, disk faults and races.
 import net
 import tasks
 import server/scenarios {

@@ -1,4 +1,4 @@
-// Runs the real main where a panel's name can't be looked up, or it has no route.
+// Panels whose names can't be looked up, or that have no route.
 import server/scenarios { becomes_true, checkpoint, wait }
 import ./helpers/fake_network { BreakableUdp, FakeNetwork, Lookup, LookupEnd, Network }
 import ./helpers/fake_panels { FakePanels, Site }

@@ -1,11 +1,12 @@
-// Gives the simulated panels commands from a session that has ended.
+// What the fake panels do with commands from a session that has ended, or with none at all.
 import server/scenarios { becomes_true, consistently, wait }
 import /src/panels { Order }
 import ./helpers/fake_panels { FakePanels, Site }
 import ./helpers/site { RunList, Runs, end, report, restart, shows }
 
-test "a very late stop from the session before stops a pump for one off-time"
-    with scenarios, Runs = RunList {}, Site = FakePanels {} {
+with scenarios, Runs = RunList {}, Site = FakePanels {}
+
+test "a very late stop from the session before stops a pump for one off-time" {
   site.run(() => {
     expect shows("ok\n")
     before = Site.heard(1)[0].session
@@ -59,7 +60,7 @@ test "whatever comes from the session before, a panel rests and then obeys the l
 }
 
 test "a stop from a session that a panel never heard idles its pump, but not for good"
-    with scenarios, Runs = RunList {}, Site = FakePanels { min_off: 2s } {
+    with Site = FakePanels { min_off: 2s } {
   site.run(() => {
     wait(12s)
     report(1, 1000)
@@ -69,8 +70,7 @@ test "a stop from a session that a panel never heard idles its pump, but not for
   })
 }
 
-test "a panel stops its pump five seconds after the controller dies"
-    with scenarios, Runs = RunList {}, Site = FakePanels {} {
+test "a panel stops its pump five seconds after the controller dies" {
   site.run(() => {
     wait(12300ms)
     report(1, 1000)
