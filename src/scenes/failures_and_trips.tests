@@ -3,8 +3,8 @@ import server/scenarios { becomes_true, checkpoint, consistently, set_disk_fault
 import ./helpers/fake_network { BreakableUdp, FakeNetwork, Network }
 import ./helpers/fake_panels { FakePanels, Site, trip }
 import ./helpers/site {
-  Ending, Options, RunList, Runs, alarms, ask, confirming, end, report, restart, shows,
-  try_to_start,
+  Ending, Options, RunList, Runs, alarms, ask, confirming, end, logged, report, restart, shows,
+  try_to_start, with_rested_pumps,
 }
 
 with scenarios,
@@ -21,6 +21,14 @@ fn with_lead_running(options: Options = confirming, scene: fn()) {
     expect Site.running() == [1]
     scene()
   })
+}
+
+// From the first START that a panel heard, until the STOP after it.
+fn time_told_to_run(pump: Int, since: MonotonicTime = MonotonicTime.distant_past()) -> Duration {
+  heard = Site.heard(pump).filter(command => command.at >= since)
+  start = heard.find_where(command => command.word == "START") else panic("it has run")
+  stop = heard[start..].first_where(command => command.word == "STOP") else panic("it has stopped")
+  stop.at - heard[start].at
 }
 
 test "a pump that moves water runs on" {
@@ -82,6 +90,20 @@ test "a reply that doesn't fit changes nothing, and doesn't shut out the next" {
     ])
     wait(6s)
     expect Site.changes() == ["START 1"] and alarms().is_empty()
+  })
+}
+
+test "a late RUNNING that answers a STOP doesn't give the next run more time" {
+  with_rested_pumps(confirming, () => {
+    Site.set_condition(1, :mute)
+    wait(2s)
+    last_stop = Site.heard(1).last()?.count else panic("it's told to stop every second")
+    report(1, 1200)
+    wait(1s)
+    Site.reply_next(1, ["RUNNING 1 SESSION {last_stop}"])  // This goes two seconds into the run.
+    wait(6s)
+    expect 3s <= time_told_to_run(1) <= 4100ms
+    expect Site.running() == [2] and alarms() == ["failed 1"]
   })
 }
 
@@ -164,6 +186,23 @@ test "a pump that runs on for a confirm time after its stop raises an alarm, and
     expect alarms() == ["still-running 1"]
     wait(2s)
     expect shows("pump 1 lag running") and alarms().is_empty()
+  })
+}
+
+test "a START ends the alarm of a pump that's still running, with one line in the log" {
+  with_rested_pumps(confirming, () => {
+    Site.set_condition(2, :stuck)
+    wait(1100ms)
+    expect logged("pump 2") == ["alarm: pump 2 is still running"]
+
+    report(1, 2100)
+    both_lines: List<Text> = [
+      "alarm: pump 2 is still running",
+      "pump 2 is no longer running against its command",
+    ]
+    expect Site.running() == [1, 2, 3] and logged("pump 2") == both_lines
+    wait(5s)
+    expect alarms().is_empty() and logged("pump 2") == both_lines
   })
 }
 
@@ -258,10 +297,7 @@ test "a slow save doesn't shorten the confirm time that a panel sees" {
     wait(350ms)
     set_disk_fault(:ok)
     wait(6s)
-    heard = Site.heard(1)
-    first = heard.find_where(command => command.word == "START") else panic("it has run")
-    stop = heard[first..].first_where(command => command.word == "STOP") else panic("it failed")
-    expect 3s <= stop.at - heard[first].at <= 4100ms
+    expect 3s <= time_told_to_run(1) <= 4100ms
   })
 }
 
@@ -356,12 +392,7 @@ fn lose_every_reply() {
   since = Clock.monotonic()
   report(8, 1200)
   expect changes_in(() => wait(12s)) == ["STOP 3", "START 1", "STOP 1", "START 2"]
-  for pump in [3, 1] {
-    heard = Site.heard(pump).filter(command => command.at >= since)
-    start = heard.find_where(command => command.word == "START") else panic("it has run")
-    stop = heard[start..].first_where(command => command.word == "STOP") else panic("it failed")
-    expect 3s <= stop.at - heard[start].at <= 4100ms
-  }
+  for pump in [3, 1] { expect 3s <= time_told_to_run(pump, since) <= 4100ms }
 
   expect changes_in(() => wait(10s)).is_empty() and shows("pump 2 failed running")
   expect not shows("lead") and alarms() == ["failed 1", "failed 2", "failed 3"]

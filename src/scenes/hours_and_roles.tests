@@ -1,7 +1,10 @@
 // The hours and roles that a restart keeps, even if it changes the number of pumps.
 import server/scenarios { becomes_true, consistently, wait }
-import ./helpers/fake_panels { FakePanels, Site }
-import ./helpers/site { Ending, Options, RunList, Runs, ask, end, report, restart, shows }
+import ./helpers/fake_panels { FakePanels, Site, trip }
+import ./helpers/site {
+  Ending, Options, RunList, Runs, alarms, ask, confirming, end, report, restart, shows,
+  with_rested_pumps,
+}
 
 with scenarios, Runs = RunList {}, Site = FakePanels {}
 
@@ -81,6 +84,26 @@ test "a lead whose panel is left out hands over, and has its hours when it's bac
     end(ending)
     restart()
     expect shows("pump 2 lead resting 0:00:06\npump 3 lag resting 0:00:03\n")
+  })
+}
+
+test "a tripped pump whose panel is left out shows no alarm, and is still tripped when it's back"
+    with Site = FakePanels { do_reply: true } {
+  with_rested_pumps(confirming, () => {
+    report(10, 300)
+    expect ask("out 2") == "ok\n"
+    trip(3)
+    restart(confirming)
+    expect shows("sequence 10\n") and shows("pump 1 lead ready") and shows("pump 2 out ready")
+    expect shows("pump 3 tripped ready")
+
+    restart(Options { ..confirming, pumps: 2 })
+    expect alarms() == ["no-level"] and ask("clear 3") == "error no such pump\n"
+
+    restart(confirming)
+    expect alarms() == ["no-level", "tripped 3"]
+    expect consistently(9500ms, () => shows("pump 3 tripped resting"))
+    expect becomes_true(1600ms, () => shows("pump 3 tripped ready"))
   })
 }
 

@@ -26,6 +26,20 @@ test "a shutdown stops the pumps, and doesn't wait for an idle operator" {
   })
 }
 
+test "a half-sent console line holds up a shutdown for about four seconds, as pumping goes on" {
+  with_rested_pumps(confirming, () => {
+    report(1, 1200)
+    _ = write_bytes("slow typist", "sta", 100ms)
+    controller().signal(:term)
+    expect consistently(3s, () => Site.running() == [1])
+    expect controller().wait_for_exit(2s) == 0 and Site.running().is_empty()
+
+    restart(confirming)
+    expect consistently(9s, () => states() == "resting ready ready")
+    expect becomes_true(2s, () => states() == "ready ready ready")
+  })
+}
+
 test "closing the terminal stops the pumps" {
   site.run_on_machine(() => {
     launch(has_terminal: true)
