@@ -7,16 +7,12 @@ thread. The log goes to a file on the same disk.
 import glob
 import os
 import shutil
-import socket
 import subprocess
 import sys
 import tempfile
-import threading
 import time
 
-from run import (
-    HOST, PORT, ask, connect, play_panels, report, running, saved_state, sensor, start, wait_until,
-)
+from harness import Controller, Panels, ask, connect, report, saved_state, send_datagram, wait_until
 
 # This is longer than `wait_until` waits, so it lasts until strace ends.
 HANG = "delay_enter=100s"
@@ -35,8 +31,8 @@ def skip(reason):
     sys.exit()
 
 
-def check_pumping(controller, faults):
-    command = ["strace", "-f", "-o", os.devnull, "-p", str(controller.pid)]
+def check_pumping(controller, panels, faults):
+    command = ["strace", "-f", "-o", os.devnull, "-p", str(controller.process.pid)]
     command += [f"--inject={fault}" for fault in faults]
     command += [f"--trace-path={os.path.abspath(path)}" for path in ["log", *glob.glob("data/*")]]
     tracer = subprocess.Popen(command, stderr=subprocess.PIPE)
@@ -45,23 +41,23 @@ def check_pumping(controller, faults):
             skip("strace can't attach to a process here")
 
         # Stet's runtime and its listener have things of their own to log.
-        sensor.sendto(b"x" * 65507, (HOST, PORT))
+        send_datagram(b"x" * 65507)
         crowd = [connect() for _ in range(70)]
         time.sleep(1)
         for connection in crowd:
             connection.close()
 
         report(1, 2000)
-        wait_until(lambda: running == {1, 2})
+        wait_until(lambda: panels.running == {1, 2})
         assert "alarm not-saved" in ask("status")
         assert ask("out 1") == "error done but not saved\n"
-        wait_until(lambda: running == {2, 3})
+        wait_until(lambda: panels.running == {2, 3})
 
         # This gives the storage time to give up.
         time.sleep(3)
-        assert running == {2, 3}
+        assert panels.running == {2, 3}
         report(2, 0)
-        wait_until(lambda: not running)
+        wait_until(lambda: not panels.running)
     finally:
         tracer.kill()
         tracer.wait()
@@ -69,31 +65,25 @@ def check_pumping(controller, faults):
 
 def check_case(faults):
     os.chdir(tempfile.mkdtemp(dir="."))
-    controller = start(PORT + 1, log=open("log", "w"))
-    try:
-        wait_until(lambda: ask("status").count(" ready ") == 4)
-        check_pumping(controller, faults)
+    panels = Panels()
+    with Controller(panels.addresses(), stderr=open("log", "w")) as controller:
+        controller.wait_until_ready()
+        check_pumping(controller, panels, faults)
 
         # Once the disk is back, what happened meanwhile is saved and logged.
         wait_until(lambda: "pump 1 is out for service" in open("log").read())
         state = saved_state()
         assert state[0] == ["sequence", "2"] and state[1][:3] == ["pump", "1", "out"], state
-        controller.kill()
-        controller.wait()
-        controller = start(PORT + 1)
+
+    with Controller(panels.addresses()) as controller:
+        controller.wait_for_console()
         assert saved_state() == state
-    finally:
-        controller.kill()
-        controller.wait()
-        os.chdir("..")
+    os.chdir("..")
 
 
 def main():
     if not shutil.which("strace"):
         skip("strace isn't installed")
-    panels = socket.socket(type=socket.SOCK_DGRAM)
-    panels.bind((HOST, PORT + 1))
-    threading.Thread(target=play_panels, args=(panels,), daemon=True).start()
     for faults in CASES:
         print(faults, flush=True)
         check_case(faults)

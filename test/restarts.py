@@ -1,12 +1,14 @@
 #!/usr/bin/env python3
 """Restarts the built controller with four pumps, on a real disk that's sometimes unwritable."""
+import contextlib
 import resource
 import signal
-import socket
 import subprocess
 import time
 
-from run import HOST, MIN_OFF, PORT, ask, command_line, report, wait_until
+from harness import (
+    MIN_OFF, PATIENCE, PORT, PUMPS, Controller, Panels, ask, count, report, udp_socket, wait_until,
+)
 
 
 def forbid_writes():
@@ -14,90 +16,61 @@ def forbid_writes():
     resource.setrlimit(resource.RLIMIT_FSIZE, (0, 0))
 
 
-class Run:
-    """Begins once each panel has had its first command, which has to be a stop."""
-
-    def __init__(self, prepare=None):
-        self.panels = socket.socket(type=socket.SOCK_DGRAM)
-        self.panels.bind((HOST, 0))
-        self.panels.settimeout(30)
-        self.began_at = time.monotonic()
-        self.controller = subprocess.Popen(
-            command_line([f"{HOST}:{self.panels.getsockname()[1]}"] * 4),
-            stdout=subprocess.PIPE, stderr=subprocess.PIPE, preexec_fn=prepare,
-        )
-
-    def __enter__(self):
-        assert self.controller.stdout.readline().startswith(b"console on")
-        stopped = set()
-        while len(stopped) < 4:
-            word, pump, _session, _count = self.panels.recv(256).split()
-            assert word == b"STOP"
-            stopped.add(pump)
-        return self
-
-    def __exit__(self, *_):
-        self.controller.kill()
-        self.controller.wait()
-
-    def end(self, signal_number):
-        self.controller.send_signal(signal_number)
-        assert self.controller.wait(30) == 0
-
-    def wait_out_an_off_time(self):
-        wait_until(lambda: count("ready") > 0)
-        assert time.monotonic() - self.began_at >= MIN_OFF
-        wait_until(lambda: count("ready") == 4)
-        time.sleep(1)  # A `status` goes by the last tick, which may come before the first stops.
+@contextlib.contextmanager
+def after_first_stops(**arguments):
+    """A run with new panels, once each has had its first command. Those all have to be stops."""
+    panels = Panels()
+    with Controller(panels.addresses(), **arguments) as controller:
+        controller.wait_for_console()
+        wait_until(lambda: all(panels.heard(pump) for pump in PUMPS))
+        assert not panels.changes
+        yield controller, panels
 
 
-def count(state):
-    return ask("status").count(f" {state} ")
+def wait_out_an_off_time(controller):
+    wait_until(lambda: count("ready") > 0)
+    assert time.monotonic() - controller.began_at >= MIN_OFF
+    wait_until(lambda: count("ready") == 4)
+    time.sleep(1)  # A `status` goes by the last tick, which may come before the first stops.
 
 
 def end_at_the_first_command(signal_number):
     """That comes a tenth of a second before the console is up."""
-    run = Run()
-    try:
-        run.panels.recv(256)
-        run.end(signal_number)
-    finally:
-        run.controller.kill()
+    panels = Panels()
+    with Controller(panels.addresses()) as controller:
+        assert panels.has_heard.wait(PATIENCE)
+        controller.shut_down(signal_number)
 
 
 def start_with_the_sensors_port_taken():
-    with socket.socket(type=socket.SOCK_DGRAM) as squatter:
-        squatter.bind((HOST, PORT))
-        run = Run()
-        assert run.controller.wait(30) == 1
+    with udp_socket(PORT), Controller(Panels().addresses()) as controller:
+        assert controller.exit_code() == 1
 
 
 def main():
-    signal.signal(signal.SIGHUP, signal.SIG_DFL)  # The controller would inherit a nohup.
-    signal.signal(signal.SIGINT, signal.default_int_handler)
-    with Run() as run:
-        run.wait_out_an_off_time()
-        run.end(signal.SIGTERM)
+    with after_first_stops() as (controller, _):
+        wait_out_an_off_time(controller)
+        controller.shut_down()
 
     for signal_number in [signal.SIGTERM, signal.SIGINT, signal.SIGHUP]:
         end_at_the_first_command(signal_number)
     start_with_the_sensors_port_taken()
 
     for signal_number in [signal.SIGINT, signal.SIGHUP]:
-        with Run() as run:
+        with after_first_stops() as (controller, _):
             assert count("ready") == 4
-            run.end(signal_number)
+            controller.shut_down(signal_number)
 
-    # This run uses the rest, and can't save that its pumps have run.
-    with Run(forbid_writes) as run:
+    # This run uses the rest, and can't save that its pumps have run. Nor could it log to a file.
+    with after_first_stops(preexec_fn=forbid_writes, stderr=subprocess.PIPE) as (controller, _):
         assert count("ready") == 4
         report(1, 4000)
         wait_until(lambda: count("running") == 4)
         assert "alarm not-saved" in ask("status")
-        run.end(signal.SIGTERM)
+        controller.shut_down()
 
-    with Run() as run:
-        run.wait_out_an_off_time()
+    with after_first_stops() as (controller, _):
+        wait_out_an_off_time(controller)
 
 
 main()
