@@ -1,6 +1,7 @@
 #!/usr/bin/env python3
 """Restarts the built controller with four pumps, on a real disk that's sometimes unwritable."""
 import contextlib
+import os
 import resource
 import signal
 import subprocess
@@ -47,6 +48,28 @@ def start_with_the_sensors_port_taken():
         assert controller.exit_code() == 1
 
 
+def start_only_on_data_that_is_there():
+    insisting = dict(os.environ, DATA_THERE="1")
+    panels = Panels()
+    with Controller(panels.addresses(), data="mistyped", env=insisting) as controller:
+        assert controller.exit_code() == 2
+    assert not panels.has_heard.wait(0.5)
+
+    with after_first_stops(env=insisting) as (controller, _):
+        assert count("ready") == 4
+        controller.shut_down()
+
+
+def hang_up_under_nohup():
+    with after_first_stops(launcher=["nohup"]) as (controller, panels):
+        report(1, 1000)
+        wait_until(lambda: panels.running)
+        controller.process.send_signal(signal.SIGHUP)
+        time.sleep(2)
+        assert count("running") == 1 and panels.describe_changes() == ["START 1"]
+        controller.shut_down()
+
+
 def main():
     with after_first_stops() as (controller, _):
         wait_out_an_off_time(controller)
@@ -61,6 +84,8 @@ def main():
             assert count("ready") == 4
             controller.shut_down(signal_number)
 
+    start_only_on_data_that_is_there()
+
     # This run uses the rest, and can't save that its pumps have run. Nor could it log to a file.
     with after_first_stops(preexec_fn=forbid_writes, stderr=subprocess.PIPE) as (controller, _):
         assert count("ready") == 4
@@ -71,6 +96,9 @@ def main():
 
     with after_first_stops() as (controller, _):
         wait_out_an_off_time(controller)
+        controller.shut_down()
+
+    hang_up_under_nohup()
 
 
 main()
