@@ -113,9 +113,7 @@ fn describe_status(status: Status) -> Text {
   }
 
   for pump in 0..station.roster.pump_count {
-    if station.watch.is_still_running[pump] {
-      lines.add("alarm still-running {roster.number(pump)}\n")
-    }
+    if station.is_still_running[pump] { lines.add("alarm still-running {roster.number(pump)}\n") }
   }
 
   lines
@@ -134,7 +132,7 @@ fn describe_role(pumps: Roster, pump: Pump) -> Str {
 }
 
 fn describe_motor(station: Station, pump: Pump) -> Str {
-  if station.motors.running.has(pump) { return "running" }
+  if station.motors.chosen.has(pump) { return "running" }
   if station.motors.is_rested(pump, station.now) { "ready" } else { "resting" }
 }
 

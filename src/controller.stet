@@ -144,7 +144,7 @@ fn Controller.handle(edit self, events: [Event]) {
   // **Rules 1 and 12.** A pump's rest ends when its START is tried, and at no other time.
   claim every pump in 0..max_pumps {
     if Panels.send(pump: pump, order: :start) called {
-      @station.motors.stopped_at[pump] is none
+      @station.motors.phases[pump] is :started(_)
     } else {
       keeps_rest((old @station).motors, @station.motors, pump)
     }
@@ -166,7 +166,7 @@ fn Controller.handle(edit self, events: [Event]) {
   // A confirm time begins once the pump's first START has been tried, whether or not it left.
   claim before Station.note_starts_tried(_, _) { Controller.send_commands called }
   claim if Controller.send_commands called {
-    every pump in @station.motors.running { @station.watch.counted_from[pump] is not none }
+    every pump in @station.motors.chosen { @station.motors.phases[pump] is :started(_) }
   }
 
   // **Rules 4 and 5.** However many events there are, the pumps wait for the disk only once.
@@ -179,7 +179,7 @@ fn Controller.handle(edit self, events: [Event]) {
   }
 
   claim Station.handle.calls.size == events.size
-  claim if events.has(:tick) or @station.motors.running != (old @station).motors.running {
+  claim if events.has(:tick) or @station.motors.chosen != (old @station).motors.chosen {
     Controller.send_commands called or is_told_to_shut_down returned true
   }
 
@@ -200,12 +200,16 @@ fn Controller.handle(edit self, events: [Event]) {
   for event in events {
     // A pump that has run can't start again until its stop is sent, so it keeps its place.
     invariant motors.reverses_told(@station.motors.stop_order, motors_before)
+    invariant every pump in 0..max_pumps {
+      @station.motors.phases[pump].rest_began_at() == motors_before.phases[pump].rest_began_at()
+    }
 
     apply(edit @station, event)
   }
 
   // Most replies change nothing but the hours, which can wait for the next tick.
-  is_unchanged = @station.motors == motors_before and @station.roster.faults() == faults_before
+  is_unchanged =
+    @station.motors.has_same_choice(motors_before) and @station.roster.faults() == faults_before
   if is_unchanged and events.all(event => event is :reply(_)) { return }
 
   // While the disk is failing, reports and replies don't wait for it.
@@ -217,7 +221,7 @@ fn Controller.handle(edit self, events: [Event]) {
   // Datagrams get lost, so every tick repeats the commands. So does taking a pump out, to find
   // whether its stop can be sent.
   is_repeat_due = events.any(event => event is :tick | :set_out_for_service(_, true))
-  if is_repeat_due or @station.motors != motors_before {
+  if is_repeat_due or not @station.motors.has_same_choice(motors_before) {
     @send_commands()
     before = alarms(@station)
     @station.note_starts_tried(Clock.monotonic())
@@ -226,7 +230,8 @@ fn Controller.handle(edit self, events: [Event]) {
 }
 
 spec fn keeps_rest(before: Motors, after: Motors, pump: Pump) -> Bool {
-  before.stopped_at[pump] is none or after.stopped_at[pump] == before.stopped_at[pump]
+  began_at = before.phases[pump].rest_began_at() else return true
+  after.phases[pump].rest_began_at() == began_at
 }
 
 fn apply(edit station: Station, event: Event) {
@@ -242,7 +247,7 @@ pub fn Controller.shut_down(edit self) {
 
   // **Rule 10.**
   claim before Controller.send_commands(controller) {
-    motors.reverses(controller.station.motors.stop_order, (old @station).motors.running)
+    motors.reverses(controller.station.motors.stop_order, (old @station).motors.chosen)
   }
 
   // **Rule 12.**
@@ -299,7 +304,7 @@ fn Controller.send_commands(edit self) {
   // **Rules 1, 4 and 6.** A panel is only told what the station has decided, and the stops go
   // first.
   claim before Panels.send(_, pump, order) {
-    (order is :start) == (old @station).motors.running.has(pump)
+    (order is :start) == (old @station).motors.chosen.has(pump)
   }
 
   claim before Panels.send(_, _, order) { order is :start or not Panels.send(order: :start) called }
@@ -328,34 +333,34 @@ fn Controller.send_commands(edit self) {
       and after Panels.send returned _ { Clock.monotonic returned time }
   }
 
-  // **Rule 12.** Just the running pumps have a START tried, and no stop disturbs a rest.
+  // **Rule 12.** Just the chosen pumps have a START tried, and no stop disturbs a rest.
   claim every pump in 0..max_pumps {
-    Panels.send(pump: pump, order: :start) called == @station.motors.running.has(pump)
+    Panels.send(pump: pump, order: :start) called == @station.motors.chosen.has(pump)
   }
 
   claim every pump in 0..max_pumps { keeps_rest((old @station).motors, @station.motors, pump) }
 
   // **Rule 5.** It does begin then.
   claim every Panels.send(_, pump, order) returned has_left {
-    if has_left and order is :stop { @station.motors.stopped_at[pump] is not none }
+    if has_left and order is :stop { @station.motors.phases[pump] is :resting(_) }
   }
 
-  running = @station.motors.running
+  chosen = @station.motors.chosen
   stop_order = @station.motors.stop_order
   for i, pump in stop_order {
     invariant every done in 0..@station.roster.pump_count {
       Panels.send(pump: done) called
-        == (motors.place(stop_order, done) < i and not running.has(done))
+        == (motors.place(stop_order, done) < i and not chosen.has(done))
     }
 
     // Sending to one panel doesn't change what's known of another.
     invariant is_each_failure_known(@panels)
 
-    if pump >= @station.roster.pump_count or running.has(pump) { continue }
+    if pump >= @station.roster.pump_count or chosen.has(pump) { continue }
     if @panels.send(pump, :stop) { @station.note_stop_sent(pump, Clock.monotonic()) }
   }
 
-  for pump in running {
+  for pump in chosen {
     // Nor does a start change what's known of the stops.
     invariant is_each_failure_known(@panels)
 
@@ -383,7 +388,7 @@ fn alarms(station: Station) -> Alarms {
     has_lost_level: station.has_lost_level(),
     high_level: station.is_at_high_alarm(),
     faults: station.roster.faults(),
-    is_still_running: station.watch.is_still_running,
+    is_still_running: station.is_still_running,
   }
 }
 

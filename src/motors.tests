@@ -10,8 +10,8 @@ fn stopped_motors() -> Motors {
 
 fn Motors.running_for(edit self, wanted: Demand, time: Duration) -> List<Pump> {
   @follow(wanted, Roster.new(3), at(time))
-  @note_starts_tried()
-  @running
+  @note_starts_tried(at(time))
+  @chosen
 }
 
 test "a pump starts once its off-time is over, and not a moment before" {
@@ -60,7 +60,7 @@ test "a running pump that's taken out for service is replaced" {
   expect motors.running_for(2, 1m) == [0, 1]
   roster.set_out_for_service(0, true)
   motors.follow(2, roster, at(2m))
-  expect motors.running == [1, 2]
+  expect motors.chosen == [1, 2]
 }
 
 // Four pumps, of which `started` are running and the others have rested by the first minute.
@@ -71,7 +71,7 @@ fn motors_running(started: [Pump]) -> Motors {
     motors.follow(i + 1, Roster.new(4), at(1m))
   }
 
-  motors.note_starts_tried()
+  motors.note_starts_tried(at(1m))
   for pump in 0..4 { motors.note_stop_sent(pump, at(0s)) }
 
   motors
@@ -89,17 +89,17 @@ fn roster_with(failed: [Pump], tripped: [Pump] = []) -> Roster {
 test "a tripped pump stops, and doesn't run even if no other can" {
   var motors = motors_running([0, 1])
   motors.follow(2, roster_with([], tripped: [0, 3]), at(1m))
-  expect motors.running == [1, 2]
+  expect motors.chosen == [1, 2]
   motors.note_stop_sent(0, at(1m))
   motors.follow(4, roster_with([], tripped: [0, 3]), at(1h))
-  expect motors.running == [1, 2]
+  expect motors.chosen == [1, 2]
 }
 
 test "failed pumps start last, by fewest hours and then by lowest number" {
   var motors = motors_running([]), roster = roster_with([0, 1, 2])
   roster.add_run_time([0, 3], 1h)
   motors.follow(4, roster, at(1m))
-  expect motors.running == [3, 1, 2, 0]
+  expect motors.chosen == [3, 1, 2, 0]
 }
 
 test "a failed pump runs on until an available one has rested, and no failed one replaces it" {
@@ -108,21 +108,21 @@ test "a failed pump runs on until an available one has rested, and no failed one
   motors.follow(1, Roster.new(4), at(1m))
   motors.note_stop_sent(3, at(1m))
   motors.follow(1, roster, at(2m - 1us))
-  expect motors.running == [0]
+  expect motors.chosen == [0]
   motors.follow(1, roster, at(2m))
-  expect motors.running == [3]
+  expect motors.chosen == [3]
 }
 
 test "failed pumps stop before the others, and the last of them to start goes first" {
   var motors = motors_running([2, 0, 3, 1])
   for (wanted, running) in [(3, "[2, 3, 1]"), (2, "[3, 1]"), (1, "[3]")] {
     motors.follow(wanted, roster_with([0, 2]), at(1m))
-    expect "{motors.running}" == running
+    expect "{motors.chosen}" == running
   }
 }
 
 test "the last failed pump to start gives way first" {
   var motors = motors_running([2, 0, 3])
   motors.follow(3, roster_with([0, 2]), at(1m))
-  expect motors.running == [2, 3, 1]
+  expect motors.chosen == [2, 3, 1]
 }

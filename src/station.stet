@@ -4,7 +4,7 @@ import ./motors { Motors, Rests, StopOrder }
 import ./replies { Reply }
 import ./roster { Fault, Pump, Roster, max_pumps }
 import ./set_points { Demand, Level, SetPoints }
-import ./watch { Watch }
+import ./watch
 
 pub data Settings {
   set_points: SetPoints,
@@ -45,7 +45,7 @@ pub type Station {
   pub readonly settings: Settings,
   pub readonly roster: Roster,
   pub readonly motors: Motors,
-  pub readonly watch: Watch = Watch.new(),
+  pub readonly is_still_running: [Bool; max_pumps] = [false; max_pumps],  // against its command
   pub readonly now: MonotonicTime,  // the time of the latest event
   pub readonly last_sequence: u64? = none,
   pub readonly level: Level? = none,  // none unless it was reported within the sensor timeout
@@ -57,9 +57,9 @@ pub type Station {
 }
   claim @motors.min_off == @settings.min_off
 
-  // **Rule 4.** No more pumps run than the level calls for. Whatever came before, that's no
+  // **Rule 4.** No more pumps are chosen than the level calls for. Whatever came before, that's no
   // more than the stages whose stop points it's above, and no fewer than those that it has reached.
-  claim @motors.running.size <= if @level is none { 0 } else { @demand }
+  claim @motors.chosen.size <= if @level is none { 0 } else { @demand }
   claim if @level is some(level) {
     every i, stage in @settings.set_points.stages {
       if i < @demand { level > stage.stop } else { level < stage.start }
@@ -70,28 +70,24 @@ pub type Station {
   claim if @waiting_since is some(time) { @now - time <= @settings.sensor_timeout }
 
   // **Rules 6 and 11.**
-  claim every pump in @motors.running {
+  claim every pump in @motors.chosen {
     not @roster.records[pump].is_out_for_service and @roster.fault(pump) != :tripped
   }
 
-  // Nor does one that has no panel.
-  claim every pump in @motors.running { pump < @settings.set_points.stages.size }
+  // Nor is a pump chosen that has no panel.
+  claim every pump in @motors.chosen { pump < @settings.set_points.stages.size }
   claim @roster.pump_count == @settings.set_points.stages.size
 
-  // Only a pump that's told to run can fail, and only one that isn't can be still running.
+  // A pump that has been told to start isn't running against its command.
   claim every pump in 0..max_pumps {
-    if @motors.running.has(pump) {
-      @motors.stopped_at[pump] is not none or not @watch.is_still_running[pump]
-    } else {
-      @watch.counted_from[pump] is none
-    }
+    if @motors.phases[pump] is :started(_) { not @is_still_running[pump] }
   }
 
   // **Rule 1.**
   claim every method {
-    every pump in @motors.running {
-      (old @motors).running.has(pump)
-        or ((old @motors).stopped_at[pump] is some(time) and @now - time >= @settings.min_off)
+    every pump in @motors.chosen {
+      (old @motors).chosen.has(pump)
+        or ((old @motors).phases[pump] is :resting(since) and @now - since >= @settings.min_off)
     }
   }
 
@@ -118,12 +114,11 @@ pub fn Station.new(settings: Settings, memory: Memory, now: MonotonicTime) -> St
 
   claim result.settings == settings and result.level is none
 
-  // **Rule 1.** No pump is rested until its stop has been sent.
-  claim result.motors.running.is_empty()
-  claim every pump in 0..max_pumps { result.motors.stopped_at[pump] is none }
-
-  // **Rules 1 and 12.**
-  claim result.motors.carried == memory.rests
+  // **Rules 1 and 12.** Each pump carries its rest, but isn't rested until its stop has been sent.
+  claim result.motors.chosen.is_empty()
+  claim every pump in 0..max_pumps {
+    result.motors.phases[pump] == :owed_first_stop(memory.rests[pump])
+  }
 
   var roster = memory.roster
   roster.set_pump_count(settings.set_points.pump_count())
@@ -157,7 +152,7 @@ pub fn Station.final_memory(self, now: MonotonicTime, unreachable: [Pump]) -> Me
   var rests = @motors.rests(now)
   for pump in 0..max_pumps {
     is_cut_off = pump >= @roster.pump_count or unreachable.has(pump)
-    if is_cut_off and @motors.stopped_at[pump] is none { rests[pump] = 0s }
+    if is_cut_off and @motors.phases[pump] is :owed_first_stop(_) { rests[pump] = 0s }
   }
 
   Memory { ..@memory(), rests }
@@ -183,7 +178,7 @@ pub proof fn restart_keeps_hours_and_roles(
   claim after.last_sequence == before.last_sequence and after.demand == before.demand
 
   // **Rule 10.**
-  claim motors.reverses(after.motors.stop_order, before.motors.running)
+  claim motors.reverses(after.motors.stop_order, before.motors.chosen)
 
   // **Rule 3.** The lead only passes if its panel was left out, or there was no lead.
   claim if before.roster.lead is some(lead) and lead < settings.set_points.stages.size {
@@ -217,10 +212,10 @@ pub proof fn restart_keeps_rest(
   sent_at: MonotonicTime,
   now: MonotonicTime,
 ) {
-  spec had = if before.motors.stopped_at[pump] is some(time) {
+  spec had = if before.motors.phases[pump].rest_began_at() is some(time) {
     shut_down_at - time
   } else if pump < before.roster.pump_count and not unreachable.has(pump) {
-    before.motors.carried[pump]
+    before.motors.phases[pump].unused_carried_rest()
   } else {
     0s
   }
@@ -255,7 +250,7 @@ spec fn reply_from(before: Station, event: Event, pump: Pump) -> Reply? {
 spec fn confirms_run(before: Station, reply: Reply) -> Bool {
   reply.state is :running
     and reply.answers_start
-    and before.watch.counted_from[reply.pump] is not none
+    and before.motors.phases[reply.pump] is :started(_)
 }
 
 spec fn fault_after(before: Station, event: Event, pump: Pump, now: MonotonicTime) -> Fault? {
@@ -266,7 +261,7 @@ spec fn fault_after(before: Station, event: Event, pump: Pump, now: MonotonicTim
   }
 
   is_overdue = before.settings.confirm_time is some(confirm_time)
-    and before.watch.counted_from[pump] is some(time)
+    and before.motors.phases[pump] is :started(time)
     and now - time >= confirm_time
   if event is :tick and is_overdue { :failed } else { before.roster.fault(pump) }
 }
@@ -278,7 +273,7 @@ spec fn confirm_start_after(
   pump: Pump,
   now: MonotonicTime,
 ) -> MonotonicTime? {
-  time = try before.watch.counted_from[pump]
+  time = try before.motors.phases[pump].confirm_began_at()
   if event == :clear(pump) and before.roster.fault(pump) is not none { return max(time, now) }
   reply = reply_from(before, event, pump) else return time
   if confirms_run(before, reply) { max(time, reply.arrived_at) } else { time }
@@ -286,10 +281,10 @@ spec fn confirm_start_after(
 
 // Whether the pump's latest reply was a RUNNING that came a confirm time into its off-time.
 spec fn is_heard_running_late(before: Station, event: Event, pump: Pump) -> Bool {
-  reply = reply_from(before, event, pump) else return before.watch.is_still_running[pump]
+  reply = reply_from(before, event, pump) else return before.is_still_running[pump]
   reply.state is :running
     and before.settings.confirm_time is some(confirm_time)
-    and before.motors.stopped_at[pump] is some(time)
+    and before.motors.phases[pump].rest_began_at() is some(time)
     and reply.arrived_at - time >= confirm_time
 }
 
@@ -331,8 +326,7 @@ pub fn Station.handle(edit self, event: Event, now: MonotonicTime) {
 
   // A pump's hours grow by just the time that it has been told to run.
   claim is_stale or every pump in 0..max_pumps {
-    spec was_told = (old @motors).running.has(pump) and (old @motors).stopped_at[pump] is none
-    spec gained = if was_told { now - old @now } else { 0s }
+    spec gained = if (old @motors).phases[pump] is :started(_) { now - old @now } else { 0s }
     @roster.records[pump].run_time == (old @roster).records[pump].run_time + gained
   }
 
@@ -348,7 +342,7 @@ pub fn Station.handle(edit self, event: Event, now: MonotonicTime) {
   // **Rule 11.** Nothing else ends a trip.
   claim every pump in 0..max_pumps {
     if (old @roster).fault(pump) == :tripped and event != :clear(pump) {
-      @roster.fault(pump) == :tripped and not @motors.running.has(pump)
+      @roster.fault(pump) == :tripped and not @motors.chosen.has(pump)
     }
   }
 
@@ -357,23 +351,25 @@ pub fn Station.handle(edit self, event: Event, now: MonotonicTime) {
   }
 
   claim every pump in 0..max_pumps {
-    not @motors.running.has(pump)
-      or @watch.counted_from[pump] == confirm_start_after(old self, event, pump, now)
+    not @motors.chosen.has(pump)
+      or @motors.phases[pump].confirm_began_at() == confirm_start_after(old self, event, pump, now)
   }
 
   claim every pump in 0..max_pumps {
-    @watch.is_still_running[pump] == is_heard_running_late(old self, event, pump)
+    @is_still_running[pump] == is_heard_running_late(old self, event, pump)
   }
 
-  // **Rules 1 and 12.** No event moves the time of a stop, or forgets it.
-  claim @motors.stopped_at == (old @motors).stopped_at
+  // **Rules 1 and 12.** No event moves the time of a stop, or forgets it, or changes the rest that
+  // a pump has carried.
+  claim every pump in 0..max_pumps {
+    spec was = (old @motors).phases[pump]
+    @motors.phases[pump].rest_began_at() == was.rest_began_at()
+      and @motors.phases[pump].unused_carried_rest() == was.unused_carried_rest()
+  }
 
-  // **Rules 1 and 12.** Nor does one change the rest that a pump has carried.
-  claim @motors.carried == (old @motors).carried
-
-  // **Rule 5.** Fewer pumps run than are called for only if no other can start.
+  // **Rule 5.** Fewer pumps are chosen than are called for only if no other can start.
   claim is_stale
-    or @motors.running.size == @pumps_called_for()
+    or @motors.chosen.size == @pumps_called_for()
     or every pump in 0..max_pumps { not (@roster.may_run(pump) and @motors.is_rested(pump, now)) }
 
   claim is_stale or motors.runs_failed_pumps_last(@motors, @roster, now)
@@ -382,7 +378,7 @@ pub fn Station.handle(edit self, event: Event, now: MonotonicTime) {
     return
   }
 
-  @roster.add_run_time(@motors.told_to_run(), now - @now)
+  @roster.add_run_time(@motors.started(), now - @now)
   @now = now
   if now - @reported_at > @settings.sensor_timeout { @level = none }
   if @waiting_since is some(time)
@@ -401,62 +397,67 @@ pub fn Station.handle(edit self, event: Event, now: MonotonicTime) {
     }
     :reply(reply) => if @settings.confirm_time is some(confirm_time) {
       if reply.state is :tripped { @roster.set_fault(reply.pump, :tripped) }
-      if @watch.is_confirmed_by(reply) { @roster.set_fault(reply.pump, none) }
-      @watch.hear(reply, @motors, confirm_time)
+      if watch.shows_water_moving(reply, @motors) {
+        @roster.set_fault(reply.pump, none)
+        @motors.restart_confirm_time(reply.pump, reply.arrived_at)
+      }
+
+      @is_still_running[reply.pump] = watch.shows_still_running(reply, @motors, confirm_time)
     }
 
     // At any other event, a reply that would spare the pump might be next in line.
     :tick => if @settings.confirm_time is some(confirm_time) {
-      @watch.fail_overdue(edit @roster, confirm_time, now)
+      watch.fail_overdue(edit @roster, @motors, confirm_time, now)
     }
     :set_out_for_service(pump, is_out) => @roster.set_out_for_service(pump, is_out)
     :clear(pump) => if @roster.fault(pump) is not none {
       @roster.set_fault(pump, none)
-      @watch.restart(pump, now)
+      @motors.restart_confirm_time(pump, now)
     }
     :reset_sequence => @last_sequence = none
     :shut_down => @level = none
   }
 
   @motors.follow(if @level is none { 0 } else { @demand }, @roster, now)
-  @watch.follow(@motors.running)
 }
 
 // Ends the rest of each pump that has just been told to start, and begins its confirm time.
 pub fn Station.note_starts_tried(edit self, now: MonotonicTime) {
-  claim every pump in @motors.running {
-    @watch.counted_from[pump] == ((old @watch).counted_from[pump] else now)
-  }
-
-  claim every pump in 0..max_pumps {
-    @watch.is_still_running[pump]
-      == ((old @watch).is_still_running[pump] and not @motors.running.has(pump))
-  }
-
-  claim identical(self, Station { ..old self, motors: @motors, watch: @watch })
-  claim @motors.running == (old @motors).running and @motors.carried == (old @motors).carried
-
   // **Rules 1 and 12.**
   claim every pump in 0..max_pumps {
-    @motors.stopped_at[pump]
-      == if @motors.running.has(pump) { none } else { (old @motors).stopped_at[pump] }
+    spec was = (old @motors).phases[pump]
+    @motors.phases[pump] == if was is :owed_start(_) { :started(now) } else { was }
   }
 
-  @motors.note_starts_tried()
-  @watch.note_starts_tried(@motors.running, now)
+  claim every pump in 0..max_pumps {
+    @is_still_running[pump] == ((old @is_still_running)[pump] and not @motors.chosen.has(pump))
+  }
+
+  claim @motors.chosen == (old @motors).chosen
+  claim identical(self, Station {
+    ..old self,
+    motors: @motors,
+    is_still_running: @is_still_running,
+  })
+
+  @motors.note_starts_tried(now)
+  for pump in 0..max_pumps {
+    if @motors.chosen.has(pump) { @is_still_running[pump] = false }
+  }
 }
 
 pub fn Station.note_stop_sent(edit self, pump: Pump, now: MonotonicTime) {
   // **Rule 1.** An off-time can only begin now, less the rest that the pump carried.
   claim every other in 0..max_pumps {
-    @motors.stopped_at[other] == (old @motors).stopped_at[other]
-      or (other == pump and @motors.stopped_at[other] == now - (old @motors).carried[pump])
+    spec phase = @motors.phases[other]
+    spec was = (old @motors).phases[other]
+    if other == pump { phase.is_after_stop(was, now) } else { phase == was }
   }
 
-  // **Rule 5.** It does begin, unless the pump is running.
-  claim @motors.running.has(pump) or @motors.stopped_at[pump] is not none
+  // **Rule 5.** It does begin, unless the pump is chosen.
+  claim @motors.chosen.has(pump) or @motors.phases[pump] is :resting(_)
 
-  claim @motors.running == (old @motors).running
+  claim @motors.chosen == (old @motors).chosen
   claim identical(self, Station { ..old self, motors: @motors })
 
   @motors.note_stop_sent(pump, now)

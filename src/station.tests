@@ -23,7 +23,7 @@ fn Station.after(edit self, delay: Duration, event: Event) {
 // Reports a level, and returns the pumps that then run.
 fn Station.see(edit self, level: Level, delay: Duration = 5s) -> List<Pump> {
   @after(delay, :report(Report { sequence: (@last_sequence else 0) + 1, level }))
-  @motors.running
+  @motors.chosen
 }
 
 fn rested_station(confirm_time: Duration? = none) -> Station {
@@ -67,7 +67,7 @@ test "the high alarm doesn't cut an off-time short" {
   for _ in 0..58 { expect station.see(9000, 1s) == [2] }
 
   station.after(1s, :tick)
-  expect station.motors.running == [2, 0, 1]
+  expect station.motors.chosen == [2, 0, 1]
 }
 
 test "the high alarm begins at its level" {
@@ -89,14 +89,14 @@ test "a repeated or late report changes nothing" {
 test "the first report is accepted, whatever its number" {
   var station = rested_station()
   station.after(1s, :report(Report { sequence: each(0, u64.max_value()), level: 1000 }))
-  expect station.motors.running == [0]
+  expect station.motors.chosen == [0]
 }
 
 test "a lead that's taken out for service hands over at once" {
   var station = rested_station()
   _ = station.see(1000)
   station.after(1s, :set_out_for_service(0, true))
-  expect station.roster.lead == 1 and station.motors.running == [1]
+  expect station.roster.lead == 1 and station.motors.chosen == [1]
   expect station.see(2500) == [1, 2]
 }
 
@@ -104,7 +104,7 @@ test "the lead keeps its role when a lag is taken out, or it's put back though i
   var station = rested_station()
   _ = station.see(1000)
   station.after(1s, each(:set_out_for_service(2, true), :set_out_for_service(0, false)))
-  expect station.roster.lead == 0 and station.motors.running == [0]
+  expect station.roster.lead == 0 and station.motors.chosen == [0]
 }
 
 test "taking out a running pump stops no other, and the rest still stop in reverse order" {
@@ -112,7 +112,7 @@ test "taking out a running pump stops no other, and the rest still stop in rever
   expect station.see(2000) == [0, 1, 2]
   taken: Pump = each(0, 1, 2)
   station.after(1s, :set_out_for_service(taken, true))
-  others = station.motors.running
+  others = station.motors.chosen
   expect "{others}" == ["[1, 2]", "[0, 2]", "[0, 1]"][taken]
   expect station.see(1100) == others
   expect station.see(700) == [others[0]]
@@ -122,9 +122,9 @@ test "pumps stop when the level is too old, and the cycle goes on when it's back
   var station = rested_station()
   _ = station.see(1000)
   station.after(30s, :tick)
-  expect station.motors.running == [0]
+  expect station.motors.chosen == [0]
   station.after(1us, :tick)
-  expect station.motors.running.is_empty() and station.level is none
+  expect station.motors.chosen.is_empty() and station.level is none
   expect station.see(800, 5m) == [0]
 }
 
@@ -133,12 +133,12 @@ test "after a reset, any sequence number is accepted" {
   station.after(1s, :report(Report { sequence: u64.max_value(), level: 0 }))
   station.after(1s, :reset_sequence)
   station.after(1s, :report(Report { sequence: 0, level: 1000 }))
-  expect station.motors.running == [0] and station.last_sequence == 0
+  expect station.motors.chosen == [0] and station.last_sequence == 0
 }
 
 // A reply to the pump's latest command arrives after a delay.
 fn Station.hear(edit self, delay: Duration, pump: Pump, state: State) {
-  answers_start = @motors.running.has(pump)
+  answers_start = @motors.chosen.has(pump)
   @after(delay, :reply(Reply { pump, state, answers_start, arrived_at: @now + delay }))
 }
 
@@ -149,7 +149,7 @@ fn station_with_failure() -> Station {
   for pump in [1, 2] { station.hear(1s, pump, :running) }
 
   station.after(1s, :tick)
-  expect station.roster.fault(0) == :failed and station.motors.running == [0, 1, 2]
+  expect station.roster.fault(0) == :failed and station.motors.chosen == [0, 1, 2]
   station
 }
 
@@ -159,9 +159,9 @@ test "a pump fails a confirm time after its start or its last RUNNING, and hands
   if each(false, true) { station.hear(2s, 0, :running) }
   station.hear(1s, 0, :stopped)
   station.after(2s - 1us, :tick)
-  expect station.motors.running == [0] and station.roster.fault(0) is none
+  expect station.motors.chosen == [0] and station.roster.fault(0) is none
   station.after(1us, :tick)
-  expect station.motors.running == [1] and station.roster.fault(0) == :failed
+  expect station.motors.chosen == [1] and station.roster.fault(0) == :failed
   expect station.roster.lead == 1
 }
 
@@ -182,20 +182,20 @@ test "a RUNNING ends a failure, and the pump runs on as a lag" {
   var station = station_with_failure()
   station.hear(1s, 0, :running)
   expect station.roster.fault(0) is none and station.roster.lead == 1
-  expect station.motors.running == [0, 1, 2]
+  expect station.motors.chosen == [0, 1, 2]
 }
 
 test "a trip replaces a failure, and only `clear` ends it" {
   var station = station_with_failure()
   station.hear(0s, 0, :tripped)
-  expect station.motors.running == [1, 2]
+  expect station.motors.chosen == [1, 2]
   for state in State.all { station.hear(1m, 0, state) }
 
   for is_out in [true, false] { station.after(1s, :set_out_for_service(0, is_out)) }
 
   expect station.see(2500) == [1, 2] and station.roster.fault(0) == :tripped
   station.after(0s, :clear(0))
-  expect station.motors.running == [1, 2, 0] and station.roster.fault(0) is none
+  expect station.motors.chosen == [1, 2, 0] and station.roster.fault(0) is none
 }
 
 test "`clear` restarts the confirm time of a failed pump, and of no other" {
@@ -215,14 +215,14 @@ test "a pump is still running from a confirm time after its stop, until another 
   _ = station.see(1000)
   _ = station.see(400)
   station.hear(3s - 1us, 0, :running)
-  expect not station.watch.is_still_running[0]
+  expect not station.is_still_running[0]
   station.hear(1us, 0, :running)
   station.after(1m, :tick)
-  expect station.watch.is_still_running[0] and station.roster.fault(0) is none
+  expect station.is_still_running[0] and station.roster.fault(0) is none
 
   ending = each<State?>(none, :stopped, :tripped)
   if ending is some(state) { station.hear(1s, 0, state) } else { _ = station.see(2000) }
-  expect not station.watch.is_still_running[0]
+  expect not station.is_still_running[0]
 }
 
 test "without a confirm time, replies are ignored, and a saved fault stands" {
@@ -236,7 +236,7 @@ test "without a confirm time, replies are ignored, and a saved fault stands" {
   station.hear(1s, 1, :tripped)
   station.after(20s, :tick)
   expect station.roster.records[..3].map(record => record.fault) == [fault, none, none]
-  expect not station.watch.is_still_running[0]
+  expect not station.is_still_running[0]
 }
 
 // Shuts the station down after a delay, and starts another an hour later. No stop has been sent.
@@ -258,7 +258,7 @@ test "a pump's rest adds up over restarts, and it starts once that makes an off-
 
   expect station.see(2000, 20s - 1us).is_empty()
   station.after(1us, :tick)
-  expect station.motors.running == [0, 1, 2]
+  expect station.motors.chosen == [0, 1, 2]
 }
 
 test "carried rest waits for the stop, and a rested lag then starts in place of a resting lead" {
@@ -266,12 +266,12 @@ test "carried rest waits for the stop, and a rested lag then starts in place of 
   _ = station.see(1000)
   station.restart(1s)
   station.handle(:report(Report { sequence: 2, level: 1000 }), station.now + 1s)
-  expect station.rested().is_empty() and station.motors.running.is_empty()
+  expect station.rested().is_empty() and station.motors.chosen.is_empty()
 
   station.after(0s, :tick)
   expect station.rested() == [1, 2]
   station.after(0s, :tick)
-  expect station.motors.running == [1] and station.roster.lead == 0
+  expect station.motors.chosen == [1] and station.roster.lead == 0
 }
 
 test "a pump that has run since the restart rests for a whole off-time" {
@@ -312,7 +312,7 @@ test "carried rest counts toward a pump's being still running" {
   station.restart(2s)
   station.after(0s, :tick)
   station.hear(1s - 1us, 0, :running)
-  expect not station.watch.is_still_running[0]
+  expect not station.is_still_running[0]
   station.hear(1us, 0, :running)
-  expect station.watch.is_still_running[0]
+  expect station.is_still_running[0]
 }
