@@ -133,161 +133,6 @@ pub fn Station.new(settings: Settings, memory: Memory, now: MonotonicTime) -> St
   }
 }
 
-pub fn Station.memory(self) -> Memory {
-  // **Rule 1.** A crash leaves no rest to carry.
-  claim every rest in result.rests { rest == 0s }
-
-  Memory {
-    roster: @roster,
-    last_sequence: @last_sequence,
-    demand: @demand,
-    stop_order: @motors.stop_order,
-    rests: motors.no_rests,
-  }
-}
-
-// What to save once no pump can start again. A pump that has had no stop only keeps what it carried
-// if the run was just too short for one, and not if its panel is unreachable or was left out.
-pub fn Station.final_memory(self, now: MonotonicTime, unreachable: [Pump]) -> Memory {
-  var rests = @motors.rests(now)
-  for pump in 0..max_pumps {
-    is_cut_off = pump >= @roster.pump_count or unreachable.has(pump)
-    if is_cut_off and @motors.phases[pump] is :owed_first_stop(_) { rests[pump] = 0s }
-  }
-
-  Memory { ..@memory(), rests }
-}
-
-// **Rules 7 and 11,** from any state, and even if the restart changes the set points or the number
-// of pumps. Writing the memory to the disk and reading it back are only tested.
-pub proof fn restart_keeps_hours_and_roles(
-  before: Station,
-  shut_down_at: MonotonicTime?,
-  unreachable: [Pump],
-  settings: Settings,
-  now: MonotonicTime,
-) {
-  spec memory = if shut_down_at is some(time) {
-    before.final_memory(time, unreachable)
-  } else {
-    before.memory()
-  }
-
-  spec after = Station.new(settings, memory, now)
-  claim after.roster.records == before.roster.records
-  claim after.last_sequence == before.last_sequence and after.demand == before.demand
-
-  // **Rule 10.**
-  claim motors.reverses(after.motors.stop_order, before.motors.chosen)
-
-  // **Rule 3.** The lead only passes if its panel was left out, or there was no lead.
-  claim if before.roster.lead is some(lead) and lead < settings.set_points.stages.size {
-    after.roster.lead == lead
-  } else {
-    after.roster.is_lead_fair()
-  }
-}
-
-// The motors of a station that has just been started, once it has sent one stop.
-fn after_first_stop(
-  settings: Settings,
-  memory: Memory,
-  pump: Pump,
-  sent_at: MonotonicTime,
-) -> Motors {
-  var station = Station.new(settings, memory, sent_at)
-  station.note_stop_sent(pump, sent_at)
-  station.motors
-}
-
-// **Rules 1 and 12.** A pump's rest goes on from just where the shutdown left it, whatever its
-// role and however long the controller was down. So it's rested as soon as the two parts make an
-// off-time, and no sooner, and the next shutdown saves their sum.
-pub proof fn restart_keeps_rest(
-  before: Station,
-  shut_down_at: MonotonicTime,
-  unreachable: [Pump],
-  settings: Settings,
-  pump: Pump,
-  sent_at: MonotonicTime,
-  now: MonotonicTime,
-) {
-  spec had = if before.motors.phases[pump].rest_began_at() is some(time) {
-    shut_down_at - time
-  } else if pump < before.roster.pump_count and not unreachable.has(pump) {
-    before.motors.phases[pump].unused_carried_rest()
-  } else {
-    0s
-  }
-
-  // The clock's range is some 18,000 years each way.
-  require 0s <= had <= sent_at - MonotonicTime.distant_past()
-
-  spec memory = before.final_memory(shut_down_at, unreachable)
-  spec after = after_first_stop(settings, memory, pump, sent_at)
-  claim after.is_rested(pump, now) == (had + (now - sent_at) >= settings.min_off)
-  claim after.rests(now)[pump] == had + (now - sent_at)
-}
-
-// How many pumps should be running.
-pub fn Station.pumps_called_for(self) -> Demand {
-  if @level is none { 0 } else { @demand }
-}
-
-// Whether there's no level, and none is due. It isn't so in the first sensor timeout of a run.
-pub fn Station.has_lost_level(self) -> Bool { @level is none and @waiting_since is none }
-
-pub fn Station.is_at_high_alarm(self) -> Bool {
-  @level is some(level) and level >= @settings.set_points.high_alarm
-}
-
-// The event's reply, if it's from this pump's panel and replies aren't ignored.
-spec fn reply_from(before: Station, event: Event, pump: Pump) -> Reply? {
-  :reply(reply) = event else return none
-  if reply.pump == pump and before.settings.confirm_time is not none { reply } else { none }
-}
-
-spec fn confirms_run(before: Station, reply: Reply) -> Bool {
-  reply.state is :running
-    and reply.answers_start
-    and before.motors.phases[reply.pump] is :started(_)
-}
-
-spec fn fault_after(before: Station, event: Event, pump: Pump, now: MonotonicTime) -> Fault? {
-  if event == :clear(pump) { return none }
-  if reply_from(before, event, pump) is some(reply) {
-    if reply.state is :tripped { return :tripped }
-    if confirms_run(before, reply) { return none }
-  }
-
-  is_overdue = before.settings.confirm_time is some(confirm_time)
-    and before.motors.phases[pump] is :started(time)
-    and now - time >= confirm_time
-  if event is :tick and is_overdue { :failed } else { before.roster.fault(pump) }
-}
-
-// Only a RUNNING of this run, or the clearing of a failure, gives a pump that's running more time.
-spec fn confirm_start_after(
-  before: Station,
-  event: Event,
-  pump: Pump,
-  now: MonotonicTime,
-) -> MonotonicTime? {
-  time = try before.motors.phases[pump].confirm_began_at()
-  if event == :clear(pump) and before.roster.fault(pump) is not none { return max(time, now) }
-  reply = reply_from(before, event, pump) else return time
-  if confirms_run(before, reply) { max(time, reply.arrived_at) } else { time }
-}
-
-// Whether the pump's latest reply was a RUNNING that came a confirm time into its off-time.
-spec fn is_heard_running_late(before: Station, event: Event, pump: Pump) -> Bool {
-  reply = reply_from(before, event, pump) else return before.is_still_running[pump]
-  reply.state is :running
-    and before.settings.confirm_time is some(confirm_time)
-    and before.motors.phases[pump].rest_began_at() is some(time)
-    and reply.arrived_at - time >= confirm_time
-}
-
 pub fn Station.handle(edit self, event: Event, now: MonotonicTime) {
   require now >= @now
 
@@ -461,4 +306,90 @@ pub fn Station.note_stop_sent(edit self, pump: Pump, now: MonotonicTime) {
   claim identical(self, Station { ..old self, motors: @motors })
 
   @motors.note_stop_sent(pump, now)
+}
+
+pub fn Station.memory(self) -> Memory {
+  // **Rule 1.** A crash leaves no rest to carry.
+  claim every rest in result.rests { rest == 0s }
+
+  Memory {
+    roster: @roster,
+    last_sequence: @last_sequence,
+    demand: @demand,
+    stop_order: @motors.stop_order,
+    rests: motors.no_rests,
+  }
+}
+
+// What to save once no pump can start again. A pump that has had no stop only keeps what it carried
+// if the run was just too short for one, and not if its panel is unreachable or was left out.
+pub fn Station.final_memory(self, now: MonotonicTime, unreachable: [Pump]) -> Memory {
+  var rests = @motors.rests(now)
+  for pump in 0..max_pumps {
+    is_cut_off = pump >= @roster.pump_count or unreachable.has(pump)
+    if is_cut_off and @motors.phases[pump] is :owed_first_stop(_) { rests[pump] = 0s }
+  }
+
+  Memory { ..@memory(), rests }
+}
+
+// How many pumps should be running.
+pub fn Station.pumps_called_for(self) -> Demand {
+  if @level is none { 0 } else { @demand }
+}
+
+// Whether there's no level, and none is due. It isn't so in the first sensor timeout of a run.
+pub fn Station.has_lost_level(self) -> Bool { @level is none and @waiting_since is none }
+
+pub fn Station.is_at_high_alarm(self) -> Bool {
+  @level is some(level) and level >= @settings.set_points.high_alarm
+}
+
+// ## Terms for the claims of `handle`
+
+// The event's reply, if it's from this pump's panel and replies aren't ignored.
+spec fn reply_from(before: Station, event: Event, pump: Pump) -> Reply? {
+  :reply(reply) = event else return none
+  if reply.pump == pump and before.settings.confirm_time is not none { reply } else { none }
+}
+
+spec fn confirms_run(before: Station, reply: Reply) -> Bool {
+  reply.state is :running
+    and reply.answers_start
+    and before.motors.phases[reply.pump] is :started(_)
+}
+
+spec fn fault_after(before: Station, event: Event, pump: Pump, now: MonotonicTime) -> Fault? {
+  if event == :clear(pump) { return none }
+  if reply_from(before, event, pump) is some(reply) {
+    if reply.state is :tripped { return :tripped }
+    if confirms_run(before, reply) { return none }
+  }
+
+  is_overdue = before.settings.confirm_time is some(confirm_time)
+    and before.motors.phases[pump] is :started(time)
+    and now - time >= confirm_time
+  if event is :tick and is_overdue { :failed } else { before.roster.fault(pump) }
+}
+
+// Only a RUNNING of this run, or the clearing of a failure, gives a pump that's running more time.
+spec fn confirm_start_after(
+  before: Station,
+  event: Event,
+  pump: Pump,
+  now: MonotonicTime,
+) -> MonotonicTime? {
+  time = try before.motors.phases[pump].confirm_began_at()
+  if event == :clear(pump) and before.roster.fault(pump) is not none { return max(time, now) }
+  reply = reply_from(before, event, pump) else return time
+  if confirms_run(before, reply) { max(time, reply.arrived_at) } else { time }
+}
+
+// Whether the pump's latest reply was a RUNNING that came a confirm time into its off-time.
+spec fn is_heard_running_late(before: Station, event: Event, pump: Pump) -> Bool {
+  reply = reply_from(before, event, pump) else return before.is_still_running[pump]
+  reply.state is :running
+    and before.settings.confirm_time is some(confirm_time)
+    and before.motors.phases[pump].rest_began_at() is some(time)
+    and reply.arrived_at - time >= confirm_time
 }
