@@ -96,13 +96,13 @@ pub fn send_goodbye(socket: net.Conn, reason: listener.EndReason) {
 
 fn describe_status(status: Status) -> Text {
   station = status.station
-  level = if station.level is some(known) { "{known}" } else { "unknown" }
+  level = if station.level() is some(known) { "{known}" } else { "unknown" }
   sequence = if station.last_sequence is some(last) { "{last}" } else { "none" }
   var lines = "level {level}\nsequence {sequence}\ncalled-for {station.pumps_called_for()}\n"
   for pump in 0..station.roster.pump_count { lines.add("{describe_pump(station, pump)}\n") }
 
   if station.is_at_high_alarm() { lines.add("alarm high-level\n") }
-  if station.level is none { lines.add("alarm no-level\n") }
+  if station.level() is none { lines.add("alarm no-level\n") }
   if not status.is_saved { lines.add("alarm not-saved\n") }
   for pump in status.unreachable { lines.add("alarm no-panel {roster.number(pump)}\n") }
 

@@ -385,7 +385,7 @@ data Alarms {
 
 fn alarms(station: Station) -> Alarms {
   Alarms {
-    has_lost_level: station.has_lost_level(),
+    has_lost_level: station.reading is :lost,
     high_level: station.is_at_high_alarm(),
     faults: station.roster.faults(),
     is_still_running: station.is_still_running,

@@ -24,6 +24,13 @@ pub type Event =
   | reset_sequence  // An operator says that the sensors have begun to count again.
   | shut_down       // Nobody will be watching the level, so no pump can be left running.
 
+// What's known of the level. The sensors' silence is counted from `since`.
+pub type Reading =
+  | awaited(since: MonotonicTime)  // The station has just started, and has accepted no report yet.
+  | known(level: Level, since: MonotonicTime)
+  | lost       // The silence has outlasted the sensor timeout.
+  | unwatched  // The controller is shutting down, which is no fault of the sensors.
+
 // What outlasts a restart. The level doesn't, since anything may have happened while the controller
 // was down. The demand does, so that a cycle goes on where it left off. So does the order of stops,
 // since a crash leaves the pumps for the next controller to stop.
@@ -48,26 +55,23 @@ pub type Station {
   pub readonly is_still_running: [Bool; max_pumps] = [false; max_pumps],  // against its command
   pub readonly now: MonotonicTime,  // the time of the latest event
   pub readonly last_sequence: u64? = none,
-  pub readonly level: Level? = none,  // none unless it was reported within the sensor timeout
-  pub readonly reported_at: MonotonicTime = MonotonicTime.distant_past(),
+  pub readonly reading: Reading,
   pub readonly demand: Demand = 0,  // what the latest level called for
-
-  // When the station started, for as long as its first report may still come in time.
-  pub readonly waiting_since: MonotonicTime?,
 }
   claim @motors.min_off == @settings.min_off
 
   // **Rule 4.** No more pumps are chosen than the level calls for. Whatever came before, that's no
   // more than the stages whose stop points it's above, and no fewer than those that it has reached.
-  claim @motors.chosen.size <= if @level is none { 0 } else { @demand }
-  claim if @level is some(level) {
+  claim @motors.chosen.size <= if @reading is :known(_, _) { @demand } else { 0 }
+  claim if @reading is :known(level, _) {
     every i, stage in @settings.set_points.stages {
       if i < @demand { level > stage.stop } else { level < stage.start }
     }
   }
-  claim if @level is not none { @demand <= @settings.set_points.stages.size }
-  claim @level is none or @now - @reported_at <= @settings.sensor_timeout
-  claim if @waiting_since is some(time) { @now - time <= @settings.sensor_timeout }
+  claim if @reading is :known(_, _) { @demand <= @settings.set_points.stages.size }
+  claim if @reading is :awaited(since) | :known(_, since) {
+    @now - since <= @settings.sensor_timeout
+  }
 
   // **Rules 6 and 11.**
   claim every pump in @motors.chosen {
@@ -112,7 +116,7 @@ pub fn Station.new(settings: Settings, memory: Memory, now: MonotonicTime) -> St
     result.memory() == memory.without_rests()
   }
 
-  claim result.settings == settings and result.level is none
+  claim result.settings == settings and result.reading == :awaited(now)
 
   // **Rules 1 and 12.** Each pump carries its rest, but isn't rested until its stop has been sent.
   claim result.motors.chosen.is_empty()
@@ -127,7 +131,7 @@ pub fn Station.new(settings: Settings, memory: Memory, now: MonotonicTime) -> St
     roster,
     motors: Motors.new(settings.min_off, memory.stop_order, memory.rests),
     now,
-    waiting_since: now,
+    reading: :awaited(now),
     last_sequence: memory.last_sequence,
     demand: memory.demand,
   }
@@ -142,7 +146,7 @@ pub fn Station.handle(edit self, event: Event, now: MonotonicTime) {
 
   claim if is_stale { identical(self, old self) } else { @now == now }
   claim if event is :report(sent) and not is_stale {
-    @last_sequence == sent.sequence and @level == sent.level and @reported_at == now
+    @last_sequence == sent.sequence and @reading == :known(sent.level, now)
   }
 
   claim if event is not :report(_) | :reset_sequence { @last_sequence == old @last_sequence }
@@ -158,8 +162,10 @@ pub fn Station.handle(edit self, event: Event, now: MonotonicTime) {
 
   // A level stands until it's too old, or the controller shuts down.
   claim if event is not :report(_) {
-    spec is_lost = event is :shut_down or now - old @reported_at > @settings.sensor_timeout
-    @level == (if is_lost { none } else { old @level }) and @reported_at == old @reported_at
+    spec is_too_old =
+      old @reading is :awaited(since) | :known(_, since) and now - since > @settings.sensor_timeout
+    @reading
+      == if event is :shut_down { :unwatched } else if is_too_old { :lost } else { old @reading }
   }
 
   // **Rule 3.** The lead passes at the end of every cycle, and otherwise only if it's unavailable.
@@ -225,10 +231,8 @@ pub fn Station.handle(edit self, event: Event, now: MonotonicTime) {
 
   @roster.add_run_time(@motors.started(), now - @now)
   @now = now
-  if now - @reported_at > @settings.sensor_timeout { @level = none }
-  if @waiting_since is some(time)
-      and (now - time > @settings.sensor_timeout or event is :report(_) | :shut_down) {
-    @waiting_since = none
+  if @reading is :awaited(since) | :known(_, since) and now - since > @settings.sensor_timeout {
+    @reading = :lost
   }
 
   match event {
@@ -236,8 +240,7 @@ pub fn Station.handle(edit self, event: Event, now: MonotonicTime) {
       demand = @settings.set_points.demand(report.level, before: @demand)
       if @demand > 0 and demand == 0 { @roster.pass_lead() }
       @demand = demand
-      @level = report.level
-      @reported_at = now
+      @reading = :known(report.level, now)
       @last_sequence = report.sequence
     }
     :reply(reply) => if @settings.confirm_time is some(confirm_time) {
@@ -260,10 +263,10 @@ pub fn Station.handle(edit self, event: Event, now: MonotonicTime) {
       @motors.restart_confirm_time(pump, now)
     }
     :reset_sequence => @last_sequence = none
-    :shut_down => @level = none
+    :shut_down => @reading = :unwatched
   }
 
-  @motors.follow(if @level is none { 0 } else { @demand }, @roster, now)
+  @motors.follow(if @reading is :known(_, _) { @demand } else { 0 }, @roster, now)
 }
 
 // Ends the rest of each pump that has just been told to start, and begins its confirm time.
@@ -335,14 +338,15 @@ pub fn Station.final_memory(self, now: MonotonicTime, unreachable: [Pump]) -> Me
 
 // How many pumps should be running.
 pub fn Station.pumps_called_for(self) -> Demand {
-  if @level is none { 0 } else { @demand }
+  if @reading is :known(_, _) { @demand } else { 0 }
 }
 
-// Whether there's no level, and none is due. It isn't so in the first sensor timeout of a run.
-pub fn Station.has_lost_level(self) -> Bool { @level is none and @waiting_since is none }
+pub fn Station.level(self) -> Level? {
+  if @reading is :known(level, _) { level } else { none }
+}
 
 pub fn Station.is_at_high_alarm(self) -> Bool {
-  @level is some(level) and level >= @settings.set_points.high_alarm
+  @level() is some(level) and level >= @settings.set_points.high_alarm
 }
 
 // ## Terms for the claims of `handle`

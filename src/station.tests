@@ -124,7 +124,7 @@ test "pumps stop when the level is too old, and the cycle goes on when it's back
   station.after(30s, :tick)
   expect station.motors.chosen == [0]
   station.after(1us, :tick)
-  expect station.motors.chosen.is_empty() and station.level is none
+  expect station.motors.chosen.is_empty() and station.reading is :lost
   expect station.see(800, 5m) == [0]
 }
 
