@@ -3,11 +3,12 @@
 import queue
 import tasks
 import server/mailbox
+import ./alarm_log { AlarmLog }
 import ./links { Links }
 import ./motors { Motors }
 import ./output
 import ./panels { Panels }
-import ./roster { Fault, Pump, max_pumps }
+import ./roster { Pump, max_pumps }
 import ./station { Event, Memory, Report, Settings, Station }
 import ./storage
 
@@ -58,6 +59,7 @@ pub fn queue_report(report: Report) -> Bool { queue.put(waiting_reports, report)
 pub type Controller {
   station: Station,
   panels: Panels,
+  alarms: AlarmLog,
   saved: Memory?,  // what's on the disk, or none if the last save failed
 }
 
@@ -66,8 +68,10 @@ pub fn Controller.load(settings: Settings) -> Controller {
   claim before Station.new(_, memory, _) { storage.load returned memory }
 
   saved = storage.load()
+  station = Station.new(settings, saved, Clock.monotonic())
   Controller {
-    station: Station.new(settings, saved, Clock.monotonic()),
+    alarms: AlarmLog.new(station),
+    station,
     panels: Panels.new(),
     saved: saved.without_rests(),  // Loading them has canceled them on the disk.
   }
@@ -129,10 +133,13 @@ fn Controller.answer(edit self, requests: [Request]) -> Status {
     + queue.drain(waiting_reports).map(report => Event.report(report))
     + requests.filter_map(request => if request is :handle(event) { event } else { none })
   if not events.is_empty() { @handle(events) }
+  unreachable = links.unreachable_pumps()
+  @alarms.note_station(@station)
+  @alarms.note_panels(unreachable)
   Status {
     station: @station,
     is_saved: @saved is not none,
-    unreachable: @panels.check_alarms(),
+    unreachable,
     is_unsent: @panels.is_unsent,
   }
 }
@@ -204,7 +211,7 @@ fn Controller.handle(edit self, events: [Event]) {
       @station.motors.phases[pump].rest_began_at() == motors_before.phases[pump].rest_began_at()
     }
 
-    apply(edit @station, event)
+    @apply(event)
   }
 
   // Most replies change nothing but the hours, which can wait for the next tick.
@@ -223,9 +230,7 @@ fn Controller.handle(edit self, events: [Event]) {
   is_repeat_due = events.any(event => event is :tick | :set_out_for_service(_, true))
   if is_repeat_due or not @station.motors.has_same_choice(motors_before) {
     @send_commands()
-    before = alarms(@station)
     @station.note_starts_tried(Clock.monotonic())
-    log_alarms(before, alarms(@station))
   }
 }
 
@@ -234,10 +239,10 @@ spec fn keeps_rest(before: Motors, after: Motors, pump: Pump) -> Bool {
   after.phases[pump].rest_began_at() == began_at
 }
 
-fn apply(edit station: Station, event: Event) {
-  before = alarms(station)
-  station.handle(event, Clock.monotonic())
-  log_alarms(before, alarms(station))
+// An alarm may begin and end among events that are handled together, and is still logged.
+fn Controller.apply(edit self, event: Event) {
+  @station.handle(event, Clock.monotonic())
+  @alarms.note_station(@station)
 }
 
 pub fn Controller.shut_down(edit self) {
@@ -261,7 +266,7 @@ pub fn Controller.shut_down(edit self) {
 
   // If the controller never ran, the panels' tasks are still waiting for it.
   Requests.close()
-  @station.handle(:shut_down, Clock.monotonic())
+  @apply(:shut_down)
 
   // There will be no more ticks to repeat them.
   for _ in 0..final_stop_count {
@@ -271,9 +276,10 @@ pub fn Controller.shut_down(edit self) {
 
   // **Rule 11.** A panel may only say once that its pump has tripped.
   if @station.settings.confirm_time is not none { links.wait_for_every_answer(final_answer_limit) }
-  for reply in Links.take_replies() { apply(edit @station, :reply(reply)) }
+  for reply in Links.take_replies() { @apply(:reply(reply)) }
 
-  unreachable = @panels.check_alarms()
+  unreachable = links.unreachable_pumps()
+  @alarms.note_panels(unreachable)
   memory = @station.final_memory(Clock.monotonic(), unreachable)
   @save()
   storage.save_final(memory) catch e { output.log("the pumps' rest couldn't be saved: {e}") }
@@ -288,10 +294,7 @@ fn Controller.save(edit self) {
   memory = @station.memory()
   if @saved == memory { return }
   storage.save(memory) catch e {
-    if @saved is not none and not is_told_to_shut_down() {
-      output.log("alarm: hours and roles aren't being saved: {e}")
-    }
-
+    if @saved is not none and not is_told_to_shut_down() { alarm_log.note_save_failure(e) }
     @saved = none
     return
   }
@@ -373,46 +376,5 @@ spec fn is_each_failure_known(after: Panels) -> Bool {
     not Panels.send(pump: pump) called
       or after.is_unsent[pump]
       or Panels.send(pump: pump) returned true
-  }
-}
-
-data Alarms {
-  has_lost_level: Bool,
-  high_level: Bool,
-  faults: [Fault?; max_pumps],
-  is_still_running: [Bool; max_pumps],
-}
-
-fn alarms(station: Station) -> Alarms {
-  Alarms {
-    has_lost_level: station.reading is :lost,
-    high_level: station.is_at_high_alarm(),
-    faults: station.roster.faults(),
-    is_still_running: station.is_still_running,
-  }
-}
-
-fn log_alarms(before: Alarms, after: Alarms) {
-  if after.has_lost_level and not before.has_lost_level {
-    output.log("alarm: the sensors have sent no new report, so the pumps are stopped")
-  }
-
-  if after.high_level and not before.high_level { output.log("alarm: high level") }
-
-  for pump in 0..max_pumps {
-    number = roster.number(pump)
-    if before.faults[pump] != after.faults[pump] {
-      if before.faults[pump] is some(fault) {
-        output.log("pump {number} is no longer {fault.name}")
-      }
-
-      if after.faults[pump] is some(fault) { output.log("alarm: pump {number} has {fault.name}") }
-    }
-
-    match (before.is_still_running[pump], after.is_still_running[pump]) {
-      (false, true) => output.log("alarm: pump {number} is still running")
-      (true, false) => output.log("pump {number} is no longer running against its command")
-      else => {}
-    }
   }
 }

@@ -66,6 +66,17 @@ pub fn LinkTable.has_every_answer(self) -> Bool {
 
 pub fn LinkTable.take_replies(edit self) -> List<Reply> { replace(edit @waiting, []) }
 
+// The pumps whose panels are unreachable, in order.
+pub fn unreachable_pumps() -> List<Pump> {
+  now = Clock.monotonic()
+  var unreachable = List<Pump>()
+  for pump in 0..max_pumps {
+    if Links.is_unreachable(pump, now) { unreachable.push(pump) }
+  }
+
+  unreachable
+}
+
 // Returns false if it's canceled.
 pub fn wait_for_reply() -> Bool { reply_accepted.wait_until(() => Links.has_replies()) }
 

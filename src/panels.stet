@@ -5,7 +5,6 @@ import net
 import settings
 import tasks
 import ./links { Links }
-import ./output
 import ./replies
 import ./roster { Pump, max_pumps }
 
@@ -34,7 +33,6 @@ pub type Panels {
   count: Int = 0,
 
   pub readonly is_unsent: [Bool; max_pumps] = [false; max_pumps],  // of each pump's latest command
-  alarmed: List<Pump> = [],  // those that the log last gave as unreachable
 }
 
 pub fn Panels.new() -> Panels {
@@ -134,24 +132,4 @@ fn listen(pump: Pump, socket: net.Socket) {
       :closed | :canceled | :malformed => return
     }
   }
-}
-
-// Returns the pumps whose panels are unreachable, in order, and logs what has changed.
-pub fn Panels.check_alarms(edit self) -> List<Pump> {
-  now = Clock.monotonic()
-  var unreachable = List<Pump>()
-  for pump in 0..max_pumps {
-    number = roster.number(pump)
-    if Links.is_unreachable(pump, now) {
-      unreachable.push(pump)
-      if not @alarmed.has(pump) {
-        output.log("alarm: the panel of pump {number} is unreachable")
-      }
-    } else if @alarmed.has(pump) {
-      output.log("the panel of pump {number} is no longer unreachable")
-    }
-  }
-
-  @alarmed = unreachable
-  unreachable
 }
