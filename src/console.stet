@@ -50,9 +50,7 @@ fn run_command(command: Command) -> Text {
   // **Rule 9.**
   claim if succeeds and command is :set_out_for_service(number, true) and result == "ok" {
     any controller.submit(event) returned status {
-      event is :set_out_for_service(pump, true)
-        and pump == number - 1
-        and not status.is_unsent[pump]
+      event is :set_out_for_service(pump, true) and pump == number - 1 and status.was_sent[pump]
     }
   }
 
@@ -64,7 +62,7 @@ fn run_command(command: Command) -> Text {
       output.log(
         if is_out { "pump {number} is out for service" } else { "pump {number} is in service" }
       )
-      is_unreachable = status.is_unsent[pump] or status.unreachable.has(pump)
+      is_unreachable = not status.was_sent[pump] or status.unreachable.has(pump)
       confirmation(status.is_saved, is_out and is_unreachable)
     }
     :clear(number) => {

@@ -24,11 +24,16 @@ const max_batch_size = 100
 
 type Request = handle(Event) | status
 
+// For each pump, whether a command to its panel has just left this machine.
+pub type Sent = [Bool; max_pumps]
+
+const none_sent: Sent = [false; max_pumps]
+
 pub data Status {
   station: Station,
   is_saved: Bool,
-  unreachable: List<Pump>,       // in order
-  is_unsent: [Bool; max_pumps],  // of each pump's latest command
+  unreachable: List<Pump>,  // in order
+  was_sent: Sent,           // as this request was handled
 }
 
 pub locked port Requests = mailbox.Mailbox<Request, Status>
@@ -90,7 +95,8 @@ pub fn Controller.run(edit self) {
   as_cleanup(() => @shut_down())
 }
 
-// That cuts short any wait for the disk.
+// Whether the task that's in `run` has been canceled, as it is once a signal has closed the
+// console. A cancel also cuts short any save, which is then no fault of the disk's.
 fn is_told_to_shut_down() -> Bool { tasks.is_canceled() }
 
 fn send_ticks() {
@@ -124,7 +130,7 @@ fn Controller.answer(edit self, requests: [Request]) -> Status {
 
   // **Rule 9.** A caller who takes a pump out is told whether its command has just been sent.
   claim every pump in 0..result.station.roster.pump_count {
-    if requests.has(:handle(:set_out_for_service(pump, true))) and not result.is_unsent[pump] {
+    if requests.has(:handle(:set_out_for_service(pump, true))) and result.was_sent[pump] {
       Panels.send(pump: pump) returned true
     }
   }
@@ -132,19 +138,17 @@ fn Controller.answer(edit self, requests: [Request]) -> Status {
   events = Links.take_replies().map(reply => Event.reply(reply))
     + queue.drain(waiting_reports).map(report => Event.report(report))
     + requests.filter_map(request => if request is :handle(event) { event } else { none })
-  if not events.is_empty() { @handle(events) }
+  was_sent = if events.is_empty() { none_sent } else { @handle(events) }
+
+  // Commands change alarms too. A START ends `still-running`, and any of them may bounce.
   unreachable = links.unreachable_pumps()
   @alarms.note_station(@station)
   @alarms.note_panels(unreachable)
-  Status {
-    station: @station,
-    is_saved: @saved is not none,
-    unreachable,
-    is_unsent: @panels.is_unsent,
-  }
+  Status { station: @station, is_saved: @saved is not none, unreachable, was_sent }
 }
 
-fn Controller.handle(edit self, events: [Event]) {
+// Applies the events, saves what they changed, and then tells the panels.
+fn Controller.handle(edit self, events: [Event]) -> Sent {
   // **Rule 1.** Off-times are measured on the steady clock.
   claim before Station.handle(_, _, now) { Clock.monotonic returned now }
 
@@ -171,7 +175,6 @@ fn Controller.handle(edit self, events: [Event]) {
     or @station.roster.faults() == (old @station).roster.faults()
 
   // A confirm time begins once the pump's first START has been tried, whether or not it left.
-  claim before Station.note_starts_tried(_, _) { Controller.send_commands called }
   claim if Controller.send_commands called {
     every pump in @station.motors.chosen { @station.motors.phases[pump] is :started(_) }
   }
@@ -191,11 +194,7 @@ fn Controller.handle(edit self, events: [Event]) {
   }
 
   // **Rule 9.**
-  claim if events.any(event => event is :set_out_for_service(_, true)) {
-    every pump in 0..@station.roster.pump_count {
-      @panels.is_unsent[pump] or Panels.send(pump: pump) returned true
-    }
-  }
+  claim were_sent(result)
 
   // **Rule 10.** That holds even if the pumps were stopped by different events.
   claim before Controller.send_commands(controller) {
@@ -214,25 +213,28 @@ fn Controller.handle(edit self, events: [Event]) {
     @apply(event)
   }
 
-  // Most replies change nothing but the hours, which can wait for the next tick.
-  is_unchanged =
-    @station.motors.has_same_choice(motors_before) and @station.roster.faults() == faults_before
-  if is_unchanged and events.all(event => event is :reply(_)) { return }
-
-  // While the disk is failing, reports and replies don't wait for it.
-  if @saved is not none or events.any(event => event is not :report(_) | :reply(_)) { @save() }
+  has_new_choice = not @station.motors.has_same_choice(motors_before)
+  has_changed = has_new_choice or @station.roster.faults() != faults_before
+  if is_save_due(events, has_changed, is_disk_failing: @saved is none) { @save() }
 
   // A shutdown is about to stop every pump, so none is started now.
-  if is_told_to_shut_down() { return @panels.skip_round() }
-
-  // Datagrams get lost, so every tick repeats the commands. So does taking a pump out, to find
-  // whether its stop can be sent.
-  is_repeat_due = events.any(event => event is :tick | :set_out_for_service(_, true))
-  if is_repeat_due or not @station.motors.has_same_choice(motors_before) {
-    @send_commands()
-    @station.note_starts_tried(Clock.monotonic())
-  }
+  if is_told_to_shut_down() { return none_sent }
+  if has_new_choice or events.any(repeats_commands) { @send_commands() } else { none_sent }
 }
+
+fn is_save_due(events: [Event], has_changed: Bool, is_disk_failing: Bool) -> Bool {
+  if is_disk_failing { return events.any(retries_failing_disk) }
+
+  // Most replies change nothing but the hours, which can wait for the next tick.
+  has_changed or events.any(event => event is not :reply(_))
+}
+
+// Reports and replies don't wait for a disk that's known to be failing.
+fn retries_failing_disk(event: Event) -> Bool { event is not :report(_) | :reply(_) }
+
+// Datagrams get lost, so every tick repeats the commands. So does taking a pump out, to find
+// whether its stop can be sent.
+fn repeats_commands(event: Event) -> Bool { event is :tick | :set_out_for_service(_, true) }
 
 spec fn keeps_rest(before: Motors, after: Motors, pump: Pump) -> Bool {
   began_at = before.phases[pump].rest_began_at() else return true
@@ -270,7 +272,7 @@ pub fn Controller.shut_down(edit self) {
 
   // There will be no more ticks to repeat them.
   for _ in 0..final_stop_count {
-    @send_commands()
+    _ = @send_commands()
     _ = tasks.sleep(final_stop_interval)
   }
 
@@ -281,6 +283,9 @@ pub fn Controller.shut_down(edit self) {
   unreachable = links.unreachable_pumps()
   @alarms.note_panels(unreachable)
   memory = @station.final_memory(Clock.monotonic(), unreachable)
+
+  // The ordinary save comes first, so that the last hours and any late trip are kept even if the
+  // final one fails. That would then only lose the rest.
   @save()
   storage.save_final(memory) catch e { output.log("the pumps' rest couldn't be saved: {e}") }
 }
@@ -303,7 +308,7 @@ fn Controller.save(edit self) {
 }
 
 // The stops go first, so that a pump's replacement doesn't start while it's still running.
-fn Controller.send_commands(edit self) {
+fn Controller.send_commands(edit self) -> Sent {
   // **Rules 1, 4 and 6.** A panel is only told what the station has decided, and the stops go
   // first.
   claim before Panels.send(_, pump, order) {
@@ -325,9 +330,7 @@ fn Controller.send_commands(edit self) {
   claim every pump in 0..@station.roster.pump_count { Panels.send(pump: pump) called }
 
   // **Rule 9.**
-  claim every pump in 0..@station.roster.pump_count {
-    @panels.is_unsent[pump] or Panels.send(pump: pump) returned true
-  }
+  claim were_sent(result)
 
   // **Rule 1.** An off-time begins only once the stop has left, by the clock as it's read after
   // that.
@@ -336,18 +339,28 @@ fn Controller.send_commands(edit self) {
       and after Panels.send returned _ { Clock.monotonic returned time }
   }
 
-  // **Rule 12.** Just the chosen pumps have a START tried, and no stop disturbs a rest.
+  // **Rule 12.** Just the chosen pumps have a START tried, which ends their rest. No stop
+  // disturbs one.
   claim every pump in 0..max_pumps {
     Panels.send(pump: pump, order: :start) called == @station.motors.chosen.has(pump)
   }
 
-  claim every pump in 0..max_pumps { keeps_rest((old @station).motors, @station.motors, pump) }
-
-  // **Rule 5.** It does begin then.
-  claim every Panels.send(_, pump, order) returned has_left {
-    if has_left and order is :stop { @station.motors.phases[pump] is :resting(_) }
+  claim every pump in 0..max_pumps {
+    if @station.motors.chosen.has(pump) {
+      @station.motors.phases[pump] is :started(_)
+    } else {
+      keeps_rest((old @station).motors, @station.motors, pump)
+    }
   }
 
+  claim before Station.note_starts_tried(_, _) {
+    every pump in (old @station).motors.chosen { Panels.send(pump: pump, order: :start) called }
+  }
+
+  // **Rule 5.** An off-time does begin once the stop has left.
+  claim rests_after_each_stop(@station.motors)
+
+  var was_sent = none_sent
   chosen = @station.motors.chosen
   stop_order = @station.motors.stop_order
   for i, pump in stop_order {
@@ -357,24 +370,30 @@ fn Controller.send_commands(edit self) {
     }
 
     // Sending to one panel doesn't change what's known of another.
-    invariant is_each_failure_known(@panels)
+    invariant were_sent(was_sent) and rests_after_each_stop(@station.motors)
 
     if pump >= @station.roster.pump_count or chosen.has(pump) { continue }
-    if @panels.send(pump, :stop) { @station.note_stop_sent(pump, Clock.monotonic()) }
+    was_sent[pump] = @panels.send(pump, :stop)
+    if was_sent[pump] { @station.note_stop_sent(pump, Clock.monotonic()) }
   }
 
   for pump in chosen {
     // Nor does a start change what's known of the stops.
-    invariant is_each_failure_known(@panels)
+    invariant were_sent(was_sent) and rests_after_each_stop(@station.motors)
 
-    _ = @panels.send(pump, :start)
+    was_sent[pump] = @panels.send(pump, :start)
   }
+
+  @station.note_starts_tried(Clock.monotonic())
+  was_sent
 }
 
-spec fn is_each_failure_known(after: Panels) -> Bool {
+spec fn were_sent(sent: Sent) -> Bool {
+  every pump in 0..max_pumps { not sent[pump] or Panels.send(pump: pump) returned true }
+}
+
+spec fn rests_after_each_stop(after: Motors) -> Bool {
   every pump in 0..max_pumps {
-    not Panels.send(pump: pump) called
-      or after.is_unsent[pump]
-      or Panels.send(pump: pump) returned true
+    if Panels.send(pump: pump, order: :stop) returned true { after.phases[pump] is :resting(_) }
   }
 }

@@ -65,7 +65,7 @@ claim never uses Udp.write except [Panels.send]
 claim never uses Panels.send except [Controller.send_commands]
 claim never uses Station.note_stop_sent except [Controller.send_commands]
 claim never uses Motors.note_stop_sent except [Station.note_stop_sent]
-claim never uses Station.note_starts_tried except [Controller.handle]
+claim never uses Station.note_starts_tried except [Controller.send_commands]
 claim never uses Motors.note_starts_tried except [Station.note_starts_tried]
 claim never uses Controller.send_commands except [Controller.handle, Controller.shut_down]
 claim never uses Station.handle except [Controller.handle, Controller.shut_down]

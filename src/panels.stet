@@ -6,7 +6,7 @@ import settings
 import tasks
 import ./links { Links }
 import ./replies
-import ./roster { Pump, max_pumps }
+import ./roster { Pump }
 
 // A socket that's backed up mustn't hold up the other pumps.
 const send_limit = 100ms
@@ -31,8 +31,6 @@ pub type Panels {
   // each start, so the count doesn't have to be saved.
   session: Text,
   count: Int = 0,
-
-  pub readonly is_unsent: [Bool; max_pumps] = [false; max_pumps],  // of each pump's latest command
 }
 
 pub fn Panels.new() -> Panels {
@@ -42,10 +40,6 @@ pub fn Panels.new() -> Panels {
 // Returns whether the command left this machine.
 pub fn Panels.send(edit self, pump: Pump, order: Order) -> Bool {
   claim result == Udp.write returned :sent
-  claim every other in 0..max_pumps {
-    @is_unsent[other] == if other == pump { not result } else { (old @is_unsent)[other] }
-  }
-
   claim @count == old @count + 1 and @session == old @session
   claim before Udp.write(_, datagram) {
     spec word = if order is :start { "START" } else { "STOP" }
@@ -54,7 +48,6 @@ pub fn Panels.send(edit self, pump: Pump, order: Order) -> Bool {
 
   @count += 1
   command = "{order.word} {roster.number(pump)} {@session} {@count}\n"
-  @is_unsent[pump] = true
   socket = Links.socket(pump) else {
     if Clock.monotonic() - @started_at >= first_lookup_time { note_failure(pump) }
     return false
@@ -66,12 +59,8 @@ pub fn Panels.send(edit self, pump: Pump, order: Order) -> Bool {
   // A write that a shutdown cut short would look like the panel's failure.
   has_left = tasks.uncanceled(send_limit, () => write(pump, socket, command))
   if not has_left { note_failure(pump) }
-  @is_unsent[pump] = not has_left
   has_left
 }
-
-// Notes that a round of commands was due, and wasn't tried. That's no panel's failure.
-pub fn Panels.skip_round(edit self) { @is_unsent = [true; max_pumps] }
 
 fn write(pump: Pump, socket: net.Socket, command: Str) -> Bool {
   var answer = Udp.write(socket, command)
