@@ -4,6 +4,7 @@ import codec
 import net
 import settings
 import tasks
+import ./datagrams { max_datagram_size }
 import ./links { Links }
 import ./replies
 import ./roster { Pump }
@@ -15,9 +16,6 @@ const send_limit = 100ms
 const first_lookup_time = 1s
 
 const lookup_retry_interval = 2s
-
-// No datagram is larger. If Stet had to drop one, it would write to the log from this thread.
-pub const max_datagram_size = 65_535
 
 pub table Order | word: Str {
   start         | "START"

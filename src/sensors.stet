@@ -1,7 +1,7 @@
 // Receives level reports. Each is one datagram, such as `LEVEL 1041 1250`, and gets no reply.
 import net
 import ./controller
-import ./panels { max_datagram_size }
+import ./datagrams { max_datagram_size }
 import ./station { Report }
 
 const max_report_size = 256

@@ -1,7 +1,7 @@
 // The controller's way out to the network, which a test can break for some of its commands.
 import net
 import tasks
-import /src/panels { max_datagram_size }
+import /src/datagrams { max_datagram_size }
 
 pub shared port Network = FakeNetwork {
   fail_next,
