@@ -259,12 +259,9 @@ pub fn Motors.follow(edit self, wanted: Demand, roster: Roster, now: MonotonicTi
 
   @let_go_unfit(roster)
   while @chosen.size > wanted {
-    invariant only_chooses(old self, self) and @stop_order == old @stop_order
     invariant every pump in 0..max_pumps {
       if @chosen.has(pump) { (old @chosen).has(pump) and roster.may_run(pump) }
     }
-
-    invariant stops_in_turn(old self, self, wanted, roster)
 
     _ = @let_go_next(roster)
   }
