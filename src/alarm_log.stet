@@ -29,6 +29,7 @@ pub fn AlarmLog.new(station: Station) -> AlarmLog {
 
 pub fn AlarmLog.note_station(edit self, station: Station) {
   after = alarms_of(station)
+  if after == @station_alarms { return }
   before = replace(edit @station_alarms, after)
   if after.has_lost_level and not before.has_lost_level {
     output.log("alarm: the sensors have sent no new report, so the pumps are stopped")
@@ -55,6 +56,7 @@ pub fn AlarmLog.note_station(edit self, station: Station) {
 }
 
 pub fn AlarmLog.note_panels(edit self, unreachable: [Pump]) {
+  if unreachable == @unreachable { return }
   for pump in 0..max_pumps {
     number = roster.number(pump)
     match (@unreachable.has(pump), unreachable.has(pump)) {
