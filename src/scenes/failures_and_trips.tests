@@ -195,12 +195,21 @@ test "a START ends the alarm of a pump that's still running, with one line in th
     wait(1100ms)
     expect logged("pump 2") == ["alarm: pump 2 is still running"]
 
+    // The line mustn't have to wait for a reply.
+    if each(false, true) {
+      for pump in 1..=3 { Site.set_condition(pump, :mute) }
+    }
+
     report(1, 2100)
     both_lines: List<Text> = [
       "alarm: pump 2 is still running",
       "pump 2 is no longer running against its command",
     ]
     expect Site.running() == [1, 2, 3] and logged("pump 2") == both_lines
+    for pump in 1..=3 {
+      Site.set_condition(pump, if pump == 2 { :stuck } else { :sound })
+    }
+
     wait(5s)
     expect alarms().is_empty() and logged("pump 2") == both_lines
   })
