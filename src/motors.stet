@@ -60,7 +60,7 @@ fn move_to_front(order: StopOrder, pump: Pump) -> StopOrder {
 // that command which ends or begins its rest.
 pub type Phase =
   | owed_first_stop(carried_rest: Duration)  // Each pump begins here, with its rest from last run.
-  | resting(since: MonotonicTime)  // since its stop was sent, less any carried rest
+  | resting(since: MonotonicTime)  // when its stop was sent, set back by any carried rest
   | owed_start(resting_since: MonotonicTime)  // If it's let go now, it goes on resting.
   | started(confirm_from: MonotonicTime)  // A START has been tried, even if it couldn't be sent.
   | owed_stop  // It was let go after a START.
@@ -285,6 +285,8 @@ pub fn Motors.follow(edit self, wanted: Demand, roster: Roster, now: MonotonicTi
       if not roster.is_available(pump) { return }
       if @chosen.all(other => roster.is_available(other)) { return }
       failed = @let_go_next(roster)
+
+      // A failed pump that was already running is swapped for one that was already rested.
       prove not roster.is_available(failed)
       prove not (old @chosen).has(pump)
       prove (old self).is_rested(pump, now)
