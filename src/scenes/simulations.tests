@@ -5,7 +5,7 @@ import server/scenarios {
   becomes_true, close, power_loss, start, udp_connect_to, wait, write_bytes,
 }
 import ./helpers/fake_panels { FakePanels, Site, trip }
-import ./helpers/site { Options, RunList, Runs, ask, confirming, operator, report, shows }
+import ./helpers/site { Options, RunList, Runs, alarms, ask, confirming, operator, report, shows }
 
 data WatchedUdp {}
 
@@ -128,6 +128,21 @@ test "sensors and operators that act at once are taken one at a time" {
 
     expect shows("level 1002\nsequence 2\n") and shows("pump 3 lead running")
     expect Site.running() == [3]
+  })
+}
+
+test "operators who act at once are each told of their own pump's panel" {
+  supervise(() => {
+    wait(11s)
+    report(1, 1500)
+    Site.set_listening(1, false)
+    wait(1100ms)
+    replies = simulate(only: [], () => tasks.map([1, 2], pump => {
+      write_bytes("operator {pump}", "out {pump}\n", 1s).bytes().utf8_lossy()
+    }))
+
+    expect replies == ["error done but panel unreachable\n", "ok\n"]
+    expect Site.running() == [1, 3] and alarms() == ["no-panel 1"]
   })
 }
 

@@ -1,8 +1,5 @@
 // Commands that can't be sent or that bounce, and what the console and the log say of them.
-import tasks
-import server/scenarios {
-  becomes_true, checkpoint, consistently, set_disk_fault, wait, write_bytes,
-}
+import server/scenarios { becomes_true, checkpoint, consistently, set_disk_fault, wait }
 import ./helpers/fake_network { BreakableUdp, FakeNetwork, Lookup, Network }
 import ./helpers/fake_panels { FakePanels, Site }
 import ./helpers/site { Options, RunList, Runs, alarms, ask, report, restart, shows, shut_down }
@@ -177,21 +174,6 @@ test "commands that vanish silently raise no alarm" {
     report(1, 1000)
     Site.set_deaf(true)
     expect ask("out 1") == "ok\n" and alarms().is_empty() and Site.running() == [1]
-  })
-}
-
-test "operators who act at once are each told of their own pump's panel" {
-  site.run(() => {
-    wait(11s)
-    report(1, 1500)
-    Site.set_listening(1, false)
-    wait(1100ms)
-    replies = simulate(only: [], () => tasks.map([1, 2], pump => {
-      write_bytes("operator {pump}", "out {pump}\n", 1s).bytes().utf8_lossy()
-    }))
-
-    expect replies == ["error done but panel unreachable\n", "ok\n"]
-    expect Site.running() == [1, 3] and alarms() == ["no-panel 1"]
   })
 }
 

@@ -46,8 +46,9 @@ pub fn run(options: Options = Options {}, scene: fn()) {
   })
 }
 
-// Sets up the sensor and the panels. A supervised controller is started at once, and again after
-// each crash, as `simulate` needs. But it can't be sent signals, so other scenes start their own.
+// Sets up the sensor and the panels. `simulate` needs a supervised controller, which is started at
+// once and again after each crash. It would delay any other as it does the test's own tasks. But a
+// supervised one can't be sent signals, so other scenes start their own.
 pub fn run_on_machine(options: Options = Options {}, is_supervised: Bool = false, scene: fn()) {
   scenarios.run(
     main.main,
