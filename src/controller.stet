@@ -377,7 +377,12 @@ fn Controller.send_commands(edit self) -> Sent {
     if was_sent[pump] { @station.note_stop_sent(pump, Clock.monotonic()) }
   }
 
-  for pump in chosen {
+  for i, pump in chosen {
+    // Each panel has had its command, unless it's owed a START that's still to come.
+    invariant every done in 0..@station.roster.pump_count {
+      if not chosen.has(done) or chosen[..i].has(done) { Panels.send(pump: done) called }
+    }
+
     // Nor does a start change what's known of the stops.
     invariant were_sent(was_sent) and rests_after_each_stop(@station.motors)
 

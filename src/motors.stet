@@ -1,7 +1,6 @@
 // Which pumps are chosen to run, what each has been told, and how long the others have rested.
 must not panic
 
-import arrays
 import ./roster { Pump, Roster, max_pumps }
 import ./set_points { Demand }
 
@@ -119,10 +118,13 @@ pub fn Motors.new(
   stop_order: StopOrder = by_number,
   carried: Rests = no_rests,
 ) -> Motors {
-  claim result.chosen.is_empty()
+  claim result.chosen.is_empty() and result.min_off == min_off and result.stop_order == stop_order
   claim every pump in 0..max_pumps { result.phases[pump] == :owed_first_stop(carried[pump]) }
 
-  Motors { min_off, stop_order, phases: arrays.map(carried, rest => Phase.owed_first_stop(rest)) }
+  var phases = [Phase.owed_stop; max_pumps]
+  for pump in 0..max_pumps { phases[pump] = :owed_first_stop(carried[pump]) }
+
+  Motors { min_off, stop_order, phases }
 }
 
 pub fn Motors.rests(self, now: MonotonicTime) -> Rests {
@@ -132,11 +134,16 @@ pub fn Motors.rests(self, now: MonotonicTime) -> Rests {
       == if phase.rest_began_at() is some(time) { now - time } else { phase.unused_carried_rest() }
   }
 
-  arrays.map(@phases, phase => match phase {
-    :owed_first_stop(carried_rest) => carried_rest
-    :resting(since) | :owed_start(since) => now - since
-    :started(_) | :owed_stop => 0s
-  })
+  var rests = no_rests
+  for pump in 0..max_pumps {
+    rests[pump] = match @phases[pump] {
+      :owed_first_stop(carried_rest) => carried_rest
+      :resting(since) | :owed_start(since) => now - since
+      :started(_) | :owed_stop => 0s
+    }
+  }
+
+  rests
 }
 
 pub fn Motors.started(self) -> List<Pump> {
