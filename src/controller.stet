@@ -364,6 +364,7 @@ fn Controller.send_commands(edit self) -> Sent {
   chosen = @station.motors.chosen
   stop_order = @station.motors.stop_order
   for i, pump in stop_order {
+    // So far, just the unchosen pumps ahead of this one have had a command.
     invariant every done in 0..@station.roster.pump_count {
       Panels.send(pump: done) called
         == (motors.place(stop_order, done) < i and not chosen.has(done))
